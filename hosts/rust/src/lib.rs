@@ -1,0 +1,3 @@
+//! The planner's side of the job: it keeps the pit map, and hands it to the library as a plan.
+
+pub mod pit;
