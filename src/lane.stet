@@ -1,0 +1,103 @@
+// The traffic on one stretch.
+//
+// A lane is measured in steps, each of which an unhindered truck drives in a second. In any second
+// a vehicle either takes a whole step or doesn't, so one at half speed steps every other second.
+// That makes lost time a count of whole seconds, with no fractions to share among the causes.
+
+import ./losses { Cause }
+import ./units { KmPerHour }
+
+pub type VehicleId = truck(Size) | cart(Size)
+
+pub type Steps = Int where it >= 1
+
+// The km/h that a vehicle is held to, which may be 0, and why.
+pub data Slowdown { speed: Size, cause: Cause }
+
+// How a vehicle spent a second. A planned stop, to load or tip, is work and not a loss.
+pub type Outcome = drove(speed: Size) | planned_stop | lost(Cause)
+
+pub data Vehicle {
+  id: VehicleId,
+  // The steps that it has taken on this lane.
+  position: Size = 0,
+  // The seconds that it still has to stand at the lane's end.
+  stop_seconds: Size,
+  // The distance that it has crept toward its next step, in km/h times seconds.
+  creep: Size,
+  // What last delayed it on this lane, which is charged for any vehicle that it holds up.
+  blame: Cause,
+  // How it spent its latest second on this lane.
+  outcome: Outcome? = none,
+}
+
+// Any number of vehicles can wait at position 0. So a long queue never blocks the junction behind
+// it, and a crowded circuit can't lock solid.
+pub type Lane {
+  pub readonly speed: KmPerHour,
+  pub readonly length: Steps,
+  // How far behind the vehicle ahead each has to stay.
+  pub readonly gap: Steps,
+  // The front one comes first.
+  pub readonly vehicles: List<Vehicle> = [],
+}
+
+pub fn Lane.new(speed: KmPerHour, length: Steps, gap: Steps) -> Lane { Lane { speed, length, gap } }
+
+// Adds a vehicle at the back. It keeps its creep from the last lane, or it would lose part of a
+// step at every junction.
+pub fn Lane.enter(edit self, id: VehicleId, stop_seconds: Size = 0, creep: Size = 0) {
+  blame: Cause = if id is :cart(_) { :following_cart } else { :queueing }
+  @vehicles.push(Vehicle { id, stop_seconds, creep, blame })
+}
+
+// Removes the front vehicle, if it has reached the end and finished its stop.
+pub fn Lane.leave(edit self) -> Vehicle? {
+  front = try @vehicles.first()
+  if front.position < @length or front.stop_seconds > 0 { return none }
+  @vehicles.remove(0)
+}
+
+// Passes one second, and sets each vehicle's outcome.
+pub fn Lane.advance(edit self, slowdown_of: fn(Vehicle) -> Slowdown?) {
+  for at in 0..@vehicles.size {
+    var vehicle = @vehicles[at]
+    if vehicle.position >= @length {
+      vehicle.stand()
+    } else if at > 0 and @vehicles[at - 1].position - vehicle.position <= @gap {
+      vehicle.lose(@vehicles[at - 1].blame)
+    } else {
+      vehicle.drive(@speed, slowdown_of(vehicle))
+    }
+
+    @vehicles[at] = vehicle
+  }
+}
+
+fn Vehicle.stand(edit self) {
+  if @stop_seconds > 0 { @stop_seconds -= 1 }
+  @blame = :queueing
+  @outcome = :planned_stop
+}
+
+fn Vehicle.lose(edit self, cause: Cause) {
+  @blame = cause
+  @outcome = :lost(cause)
+}
+
+fn Vehicle.drive(edit self, full_speed: KmPerHour, slowdown: Slowdown?) {
+  var speed: Size = full_speed
+  if slowdown is some(slow) and slow.speed < full_speed {
+    speed = slow.speed
+    @creep += speed
+    if @creep < full_speed {
+      @lose(slow.cause)
+      return
+    }
+
+    @creep -= full_speed
+  }
+
+  @position += 1
+  @outcome = :drove(speed)
+}
