@@ -1,26 +1,26 @@
 // Dries and waters a mine's haul roads as driverless trucks pass, and counts the time that the
 // trucks lose.
 
-import ./src/geometry { Line }
+import ./src/hauler { Hauler }
 import ./src/plan { Plan }
-import ./src/report { Report, StretchReport }
-import ./src/surface { Surface }
+import ./src/report { LostMinutes, Report, TruckReport }
+import ./src/road { Road }
 import ./src/validation { BadPlan, validate }
 import ./src/weather { Weather }
 
 // A mine at work, which runs a second at a time.
-pub type Mine { seconds: Int = 0, surfaces: List<Surface> }
+pub type Mine { seconds: Int = 0, roads: List<Road>, haulers: List<Hauler> }
 
 // Sets up the mine as it is at the start of a shift.
 export fn Mine.new(plan: Plan) -> Mine fails BadPlan {
   validate(plan)
-  lines = plan.stretches.map(stretch => Line.of(stretch, plan.junctions))
-  Mine {
-    surfaces: List.filled_by(
-      lines.size,
-      at => Surface.new(plan.stretches[at], lines[at].whole_metres()),
-    ),
+  var mine = Mine {
+    roads: plan.stretches.map(stretch => Road.new(stretch, plan)),
+    haulers: plan.trucks.map(truck => Hauler.new(truck, plan.circuits)),
   }
+
+  for number in 0..plan.trucks.size { mine.begin_leg(number, 0) }
+  mine
 }
 
 // Runs the mine on through a spell of steady weather.
@@ -29,14 +29,62 @@ export fn Mine.run(edit self, weather: Weather, seconds: u32) {
 }
 
 fn Mine.tick(edit self, weather: Weather) {
-  for edit surface in @surfaces { surface.expose(weather) }
+  for edit road in @roads {
+    road.surface.expose(weather)
+    road.lane.advance(_ => none)
+  }
+
+  @count_second()
+
+  // This waits until every lane has moved, so that nothing moves on two of them in one second.
+  @cross_junctions()
+}
+
+fn Mine.count_second(edit self) {
+  for number, edit hauler in @haulers {
+    edit road = @roads[hauler.leg().stretch]
+    outcome = road.lane.vehicle(:truck(number)).outcome else panic("every lane has advanced")
+    hauler.spend(outcome)
+    if outcome is :lost(cause) { road.lost.charge(cause) }
+  }
+
   @seconds += 1
+}
+
+fn Mine.cross_junctions(edit self) {
+  for at in 0..@roads.size {
+    vehicle = @roads[at].lane.leave() else continue
+    if vehicle.id is :truck(number) {
+      @haulers[number].finish_leg()
+      @begin_leg(number, vehicle.creep)
+    }
+  }
+}
+
+fn Mine.begin_leg(edit self, number: Size, creep: Size) {
+  leg = @haulers[number].leg()
+  @roads[leg.stretch].lane.enter(:truck(number), leg.stop_seconds, creep)
 }
 
 // Returns the totals so far, and how things stand now.
 export fn Mine.report(self) -> Report {
   Report {
     seconds: @seconds,
-    stretches: @surfaces.map(surface => StretchReport { water: surface.depth() }),
+    lost_minutes: LostMinutes.of(@haulers.map(hauler => hauler.lost)),
+    trucks: List.filled_by(@haulers.size, number => @truck_report(number)),
+    stretches: @roads.map(road => road.report()),
+  }
+}
+
+fn Mine.truck_report(self, number: Size) -> TruckReport {
+  hauler = @haulers[number]
+  stretch = hauler.leg().stretch
+  road = @roads[stretch]
+  TruckReport {
+    working_seconds: hauler.working_seconds,
+    lost: hauler.lost,
+    laps: hauler.laps(),
+    stretch,
+    metres_along: road.metres(road.lane.vehicle(:truck(number)).position),
   }
 }

@@ -1,11 +1,29 @@
-import ./src/plan { Junction, Stretch }
+import ./src/losses { Losses }
+import ./src/plan { Circuit, Junction, Leg, Stretch, Truck }
+
+const still = Weather { evaporation: 0 }
 
 // A kilometre of road, out to the east and back. Each way takes 100 seconds, at 10 metres a second.
 fn out_and_back() -> Plan {
   Plan {
     junctions: [Junction { east: 0, north: 0 }, Junction { east: 1000, north: 0 }],
     stretches: [Stretch { from: 0, to: 1, speed: 36 }, Stretch { from: 1, to: 0, speed: 36 }],
+    circuits: [Circuit { legs: [Leg { stretch: 0 }, Leg { stretch: 1 }] }],
   }
+}
+
+// The same road, damp enough to raise no dust, with trucks that set off together.
+fn damp_haul(trucks: Size) -> Plan {
+  var plan = out_and_back()
+  for edit stretch in plan.stretches { stretch.water = 500 }
+  plan.trucks = List.filled(trucks, Truck { circuit: 0 })
+  plan
+}
+
+fn report_after(plan: Plan, weather: Weather, seconds: u32) -> Report {
+  var mine = Mine.new(plan)
+  mine.run(weather, seconds)
+  mine.report()
 }
 
 test "each stretch dries from its own depth, through changing weather" {
@@ -24,4 +42,43 @@ test "a stretch has to join two places on the map" {
   expect Mine.new(plan) fails :unknown_junction(1)
   plan.junctions.push(plan.junctions[1])
   expect Mine.new(plan) fails :no_length(1)
+}
+
+test "a circuit has to be a closed loop of known stretches" {
+  var plan = out_and_back()
+  plan.circuits.push(Circuit { legs: [] })
+  expect Mine.new(plan) fails :empty_circuit(1)
+  plan.circuits[1].legs.push(Leg { stretch: 0 })
+  expect Mine.new(plan) fails :broken_circuit(1, 0)
+  plan.circuits[1].legs.push(Leg { stretch: 2 })
+  expect Mine.new(plan) fails :unknown_stretch(1, 1)
+}
+
+test "a truck has to start on a leg that's in the plan" {
+  var plan = damp_haul(1)
+  plan.trucks.push(each(Truck { circuit: 1 }, Truck { circuit: 0, first_leg: 2 }))
+  expect Mine.new(plan) fails :unknown_start(1)
+}
+
+test "an unhindered truck loses nothing, and its stops count as work" {
+  var plan = damp_haul(1)
+  plan.circuits[0].legs[0].stop_seconds = 50
+  expect report_after(plan, still, 3 * 250 + 170).trucks[0] == TruckReport {
+    working_seconds: 920,
+    lost: Losses {},
+    laps: 3,
+    stretch: 1,
+    metres_along: 200.0,
+  }
+}
+
+test "trucks queue for a shovel in the order that they came" {
+  var plan = damp_haul(3)
+  plan.circuits[0].legs[0].stop_seconds = 120
+  report = report_after(plan, still, 190)
+  expect report.stretches[0].traffic == [:truck(0), :truck(1), :truck(2)]
+  expect report.trucks.map(truck => truck.metres_along) == [1000.0, 950.0, 900.0]
+  expect report.trucks.map(truck => truck.lost.total()) == [0, 95, 100]
+  expect report.stretches[0].lost == Losses { queueing: 195 }
+  expect report.lost_minutes.queueing == 3.25
 }

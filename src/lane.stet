@@ -44,6 +44,10 @@ pub type Lane {
 
 pub fn Lane.new(speed: KmPerHour, length: Steps, gap: Steps) -> Lane { Lane { speed, length, gap } }
 
+pub fn Lane.vehicle(self, id: VehicleId) -> Vehicle {
+  @vehicles.first_where(vehicle => vehicle.id == id) else panic("the vehicle is on this lane")
+}
+
 // Adds a vehicle at the back. It keeps its creep from the last lane, or it would lose part of a
 // step at every junction.
 pub fn Lane.enter(edit self, id: VehicleId, stop_seconds: Size = 0, creep: Size = 0) {

@@ -20,4 +20,31 @@ pub data Stretch {
   soaked_at: Microns = 3000,
 }
 
-pub data Plan { junctions: List<Junction>, stretches: List<Stretch> }
+pub data Leg {
+  stretch: Size,
+  // How long a truck stands at the stretch's end, to load or tip. It blocks the lane meanwhile.
+  stop_seconds: u32 = 0,
+}
+
+// A closed loop, in which each leg begins where the one before it ends.
+pub data Circuit { legs: List<Leg> }
+
+pub data Truck {
+  circuit: Size,
+  // The leg of its circuit that it starts on.
+  first_leg: Size = 0,
+}
+
+// How the trucks are set to drive.
+pub data Driving {
+  // The distance that each keeps from the vehicle ahead.
+  gap: Metres = 50,
+}
+
+pub data Plan {
+  junctions: List<Junction>,
+  stretches: List<Stretch>,
+  circuits: List<Circuit> = [],
+  trucks: List<Truck> = [],
+  driving: Driving = Driving {},
+}

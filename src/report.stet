@@ -1,12 +1,47 @@
 // What the planner gets back. Lists are in the plan's order, and totals run from the start.
 
-pub data StretchReport {
-  // The water that's on it now, in microns.
-  water: Int,
-}
+import ./lane { VehicleId }
+import ./losses { Losses }
 
 pub data Report {
   // How long the mine has run.
   seconds: Int,
+  lost_minutes: LostMinutes,
+  trucks: List<TruckReport>,
   stretches: List<StretchReport>,
+}
+
+// The truck minutes that the whole fleet has lost to each cause.
+pub data LostMinutes { dust: F64, slippery_ground: F64, following_cart: F64, queueing: F64 }
+
+pub fn LostMinutes.of(losses: [Losses]) -> LostMinutes {
+  LostMinutes {
+    dust: minutes(losses.sum(lost => lost.dust)),
+    slippery_ground: minutes(losses.sum(lost => lost.slippery_ground)),
+    following_cart: minutes(losses.sum(lost => lost.following_cart)),
+    queueing: minutes(losses.sum(lost => lost.queueing)),
+  }
+}
+
+fn minutes(seconds: Int) -> F64 { F64(seconds) / 60.0 }
+
+pub data TruckReport {
+  // How long its driving, loading and tipping would have taken if nothing had hindered it.
+  working_seconds: Int,
+  // The rest of its seconds.
+  lost: Losses,
+  // How many times it has come back to where it started.
+  laps: Int,
+  // The stretch that it's on now.
+  stretch: Size,
+  metres_along: F64,
+}
+
+pub data StretchReport {
+  // The water that's on it now, in microns.
+  water: Int,
+  // The seconds that trucks lost while they were on it.
+  lost: Losses,
+  // The vehicles that are on it now, from front to back.
+  traffic: List<VehicleId>,
 }

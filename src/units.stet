@@ -14,3 +14,16 @@ pub type Microns = Int where 0 <= it <= 1_000_000
 pub type MicronsPerHour = Int where 0 <= it <= 1_000_000
 
 pub const seconds_per_hour = 3600
+
+// Rounds to the nearest second, but never to none.
+pub fn seconds_to_drive(metres: Int, speed: KmPerHour) -> Int {
+  metres_per_hour = speed * 1000
+  max(1, (metres * seconds_per_hour + metres_per_hour / 2) / metres_per_hour)
+}
+
+test seconds_to_drive {
+  1000, 36 => 100
+  1004, 36 => 100
+  1005, 36 => 101
+  1, 200   => 1
+}

@@ -1,25 +1,60 @@
 // Refuses a plan whose parts don't fit together.
 
-import ./plan { Plan }
+import ./plan { Leg, Plan, Stretch }
 
 // Why a plan was refused. Each number is an index into one of its lists.
-pub type BadPlan = unknown_junction(stretch: Size) | no_length(stretch: Size)
+pub type BadPlan =
+  | unknown_junction(stretch: Size)
+  | no_length(stretch: Size)
+  | empty_circuit(circuit: Size)
+  | unknown_stretch(circuit: Size, leg: Size)
+  | broken_circuit(circuit: Size, leg: Size)
+  | unknown_start(truck: Size)
 
 pub BadPlan is Shown {
   fn text(self) -> Text {
     match self {
       :unknown_junction(stretch) => "stretch {stretch} names a junction that isn't in the plan"
       :no_length(stretch) => "stretch {stretch} ends where it begins"
+      :empty_circuit(circuit) => "circuit {circuit} has no legs"
+      :unknown_stretch(circuit, leg) =>
+        "leg {leg} of circuit {circuit} names a stretch that isn't in the plan"
+      :broken_circuit(circuit, leg) =>
+        "leg {leg} of circuit {circuit} doesn't end where the next begins"
+      :unknown_start(truck) => "truck {truck} starts on a circuit or a leg that isn't in the plan"
     }
   }
 }
 
-pub fn validate(plan: Plan) fails BadPlan { validate_stretches(plan) }
+pub fn validate(plan: Plan) fails BadPlan {
+  validate_stretches(plan)
+  for index, circuit in plan.circuits { validate_circuit(index, circuit.legs, plan.stretches) }
+  validate_trucks(plan)
+}
 
 fn validate_stretches(plan: Plan) fails BadPlan {
   for index, stretch in plan.stretches {
     from = plan.junctions.get(stretch.from) else fail :unknown_junction(index)
     to = plan.junctions.get(stretch.to) else fail :unknown_junction(index)
     if from == to { fail :no_length(index) }
+  }
+}
+
+fn validate_circuit(index: Size, legs: [Leg], stretches: [Stretch]) fails BadPlan {
+  if legs.is_empty() { fail :empty_circuit(index) }
+  if legs.find_where(leg => leg.stretch >= stretches.size) is some(at) {
+    fail :unknown_stretch(index, at)
+  }
+
+  for at, leg in legs {
+    next = legs[(at + 1) % legs.size]
+    if stretches[leg.stretch].to != stretches[next.stretch].from { fail :broken_circuit(index, at) }
+  }
+}
+
+fn validate_trucks(plan: Plan) fails BadPlan {
+  for index, truck in plan.trucks {
+    circuit = plan.circuits.get(truck.circuit) else fail :unknown_start(index)
+    if truck.first_leg >= circuit.legs.size { fail :unknown_start(index) }
   }
 }

@@ -1,6 +1,6 @@
 //! The map of a small open pit.
 
-use stet_haulroad::{Junction, Plan, Stretch};
+use stet_haulroad::{Circuit, Junction, Leg, Plan, Stretch, Truck};
 
 /// The places on the map, with their metres east, north and up.
 const PLACES: [(&str, i64, i64, i64); 7] = [
@@ -23,14 +23,16 @@ const ROADS: [(&str, &str, i64, i64); 6] = [
     ("fork", "dump", 35, 50),
 ];
 
+const LOADING_SECONDS: u32 = 110;
+const TIPPING_SECONDS: u32 = 60;
+
+/// Ten trucks haul from one shovel: half take ore to the crusher, and half take waste to the dump.
 pub fn plan() -> Plan {
-    Plan {
-        junctions: PLACES
-            .iter()
-            .map(|&(_, east, north, height)| Junction { east, north, height })
-            .collect(),
-        stretches: stretches(),
-    }
+    let junctions = PLACES.map(|(_, east, north, height)| Junction { east, north, height });
+    let mut plan = Plan::with_defaults(junctions.into(), stretches());
+    plan.circuits = ["crusher", "dump"].map(|tip| circuit(tip, &plan.stretches)).into();
+    plan.trucks = (0..10).map(|number| Truck { circuit: number % 2, first_leg: number }).collect();
+    plan
 }
 
 fn place(name: &str) -> usize {
@@ -45,4 +47,22 @@ fn stretches() -> Vec<Stretch> {
             [Stretch::with_defaults(from, to, loaded), Stretch::with_defaults(to, from, empty)]
         })
         .collect()
+}
+
+fn circuit(tip: &str, stretches: &[Stretch]) -> Circuit {
+    let way_out = ["shovel", "ramp foot", "switchback", "crest", "fork"];
+    let route: Vec<&str> =
+        way_out.into_iter().chain([tip]).chain(way_out.into_iter().rev()).collect();
+    let leg = |from, to| Leg {
+        stretch: stretches
+            .iter()
+            .position(|stretch| (stretch.from, stretch.to) == (place(from), place(to)))
+            .expect("a road joins the two places"),
+        stop_seconds: match to {
+            "shovel" => LOADING_SECONDS,
+            _ if to == tip => TIPPING_SECONDS,
+            _ => 0,
+        },
+    };
+    Circuit { legs: route.windows(2).map(|pair| leg(pair[0], pair[1])).collect() }
 }
