@@ -1,20 +1,22 @@
 // Dries and waters a mine's haul roads as driverless trucks pass, and counts the time that the
 // trucks lose.
 
+import ./src/driving { truck_slowdown }
 import ./src/hauler { Hauler }
-import ./src/plan { Plan }
+import ./src/plan { Driving, Plan }
 import ./src/report { LostMinutes, Report, TruckReport }
 import ./src/road { Road }
 import ./src/validation { BadPlan, validate }
 import ./src/weather { Weather }
 
 // A mine at work, which runs a second at a time.
-pub type Mine { seconds: Int = 0, roads: List<Road>, haulers: List<Hauler> }
+pub type Mine { driving: Driving, seconds: Int = 0, roads: List<Road>, haulers: List<Hauler> }
 
 // Sets up the mine as it is at the start of a shift.
 export fn Mine.new(plan: Plan) -> Mine fails BadPlan {
   validate(plan)
   var mine = Mine {
+    driving: plan.driving,
     roads: plan.stretches.map(stretch => Road.new(stretch, plan)),
     haulers: plan.trucks.map(truck => Hauler.new(truck, plan.circuits)),
   }
@@ -31,7 +33,7 @@ export fn Mine.run(edit self, weather: Weather, seconds: u32) {
 fn Mine.tick(edit self, weather: Weather) {
   for edit road in @roads {
     road.surface.expose(weather)
-    road.lane.advance(_ => none)
+    road.lane.advance(_ => truck_slowdown(@driving, road.stretch, road.surface.depth()))
   }
 
   @count_second()

@@ -1,5 +1,5 @@
 import ./src/losses { Losses }
-import ./src/plan { Circuit, Junction, Leg, Stretch, Truck }
+import ./src/plan { Circuit, Junction, Leg, Ramp, Stretch, Truck }
 
 const still = Weather { evaporation: 0 }
 
@@ -81,4 +81,25 @@ test "trucks queue for a shovel in the order that they came" {
   expect report.trucks.map(truck => truck.lost.total()) == [0, 95, 100]
   expect report.stretches[0].lost == Losses { queueing: 195 }
   expect report.lost_minutes.queueing == 3.25
+}
+
+const clay_ramp = Ramp { slippery_above: 200, crawl_at: 500, water_limit: 300 }
+
+test "a truck that crawls up a wet ramp loses the extra time to slippery ground" {
+  var plan = damp_haul(1)
+  plan.stretches[0].ramp = clay_ramp
+
+  // A kilometre at 5 km/h takes 720 seconds.
+  report = report_after(plan, still, 820)
+  expect report.trucks[0].laps == 1
+  expect report.stretches.map(stretch => stretch.lost)
+    == [Losses { slippery_ground: 620 }, Losses {}]
+}
+
+test "a slowed truck loses no extra time at junctions" {
+  var plan = damp_haul(1)
+  plan.junctions[1].east = 10
+  plan.driving.crawl_speed = 27
+  for edit stretch in plan.stretches { stretch.ramp = clay_ramp }
+  expect report_after(plan, still, 400).trucks[0].lost == Losses { slippery_ground: 100 }
 }

@@ -5,6 +5,16 @@ import ./units { Coordinate, KmPerHour, Metres, Microns }
 // A place where stretches begin or end.
 pub data Junction { east: Coordinate, north: Coordinate, height: Coordinate = 0 }
 
+// How water affects a steep stretch.
+pub data Ramp {
+  // Trucks begin to slow down when it's wetter than this.
+  slippery_above: Microns,
+  // They're down to a crawl when it's this wet.
+  crawl_at: Microns,
+  // No cart makes it wetter than this, though rain may.
+  water_limit: Microns,
+} where slippery_above < crawl_at, "a ramp's crawl_at has to be more than its slippery_above"
+
 // One straight lane, driven one way. A two-way road is two stretches, and a bend is several.
 pub data Stretch {
   // The junction where it begins.
@@ -14,6 +24,8 @@ pub data Stretch {
   // How fast trucks drive it when nothing hinders them.
   speed: KmPerHour,
   width: Metres = 15,
+  // A stretch that isn't a ramp is never slippery.
+  ramp: Ramp? = none,
   // The water that's on it at the start.
   water: Microns = 0,
   // The most water that it holds. Any more runs off.
@@ -39,6 +51,7 @@ pub data Truck {
 pub data Driving {
   // The distance that each keeps from the vehicle ahead.
   gap: Metres = 50,
+  crawl_speed: KmPerHour = 5,
 }
 
 pub data Plan {

@@ -1,6 +1,6 @@
 //! The map of a small open pit.
 
-use stet_haulroad::{Circuit, Junction, Leg, Plan, Stretch, Truck};
+use stet_haulroad::{Circuit, Junction, Leg, Plan, Ramp, Stretch, Truck};
 
 /// The places on the map, with their metres east, north and up.
 const PLACES: [(&str, i64, i64, i64); 7] = [
@@ -23,6 +23,8 @@ const ROADS: [(&str, &str, i64, i64); 6] = [
     ("fork", "dump", 35, 50),
 ];
 
+const RAMP: Ramp = Ramp { slippery_above: 250, crawl_at: 1200, water_limit: 400 };
+
 const LOADING_SECONDS: u32 = 110;
 const TIPPING_SECONDS: u32 = 60;
 
@@ -42,11 +44,16 @@ fn place(name: &str) -> usize {
 fn stretches() -> Vec<Stretch> {
     ROADS
         .iter()
-        .flat_map(|&(from, to, loaded, empty)| {
-            let (from, to) = (place(from), place(to));
-            [Stretch::with_defaults(from, to, loaded), Stretch::with_defaults(to, from, empty)]
-        })
+        .flat_map(|&(from, to, loaded, empty)| [lane(from, to, loaded), lane(to, from, empty)])
         .collect()
+}
+
+fn lane(from: &str, to: &str, speed: i64) -> Stretch {
+    let is_ramp = from == "switchback" || to == "switchback";
+    Stretch {
+        ramp: is_ramp.then_some(RAMP),
+        ..Stretch::with_defaults(place(from), place(to), speed)
+    }
 }
 
 fn circuit(tip: &str, stretches: &[Stretch]) -> Circuit {
