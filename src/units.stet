@@ -8,6 +8,8 @@ pub type Metres = Int where 1 <= it <= 1000
 
 pub type KmPerHour = Int where 1 <= it <= 200
 
+pub type MetresPerSecond = F64 where -200.0 <= it <= 200.0
+
 // A depth of water. 1,000 microns is a millimetre, or a litre on each square metre.
 pub type Microns = Int where 0 <= it <= 1_000_000
 
