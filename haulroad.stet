@@ -1,6 +1,7 @@
 // Dries and waters a mine's haul roads as driverless trucks pass, and counts the time that the
 // trucks lose.
 
+import ./src/air { Air, level_of }
 import ./src/driving { truck_slowdown }
 import ./src/hauler { Hauler }
 import ./src/plan { Driving, Plan }
@@ -10,14 +11,20 @@ import ./src/validation { BadPlan, validate }
 import ./src/weather { Weather }
 
 // A mine at work, which runs a second at a time.
-pub type Mine { driving: Driving, seconds: Int = 0, roads: List<Road>, haulers: List<Hauler> }
+pub type Mine {
+  driving: Driving,
+  seconds: Int = 0,
+  roads: List<Road>,
+  haulers: List<Hauler>,
+  air: Air = Air.new(),
+}
 
 // Sets up the mine as it is at the start of a shift.
 export fn Mine.new(plan: Plan) -> Mine fails BadPlan {
   validate(plan)
   var mine = Mine {
     driving: plan.driving,
-    roads: plan.stretches.map(stretch => Road.new(stretch, plan)),
+    roads: List.filled_by(plan.stretches.size, index => Road.new(plan, index)),
     haulers: plan.trucks.map(truck => Hauler.new(truck, plan.circuits)),
   }
 
@@ -31,15 +38,25 @@ export fn Mine.run(edit self, weather: Weather, seconds: u32) {
 }
 
 fn Mine.tick(edit self, weather: Weather) {
-  for edit road in @roads {
-    road.surface.expose(weather)
-    road.lane.advance(_ => truck_slowdown(@driving, road.stretch, road.surface.depth()))
-  }
-
+  @air.blow(weather)
+  for edit road in @roads { road.surface.expose(weather) }
+  @drive()
+  for road in @roads { road.raise_dust(edit @air) }
   @count_second()
 
   // This waits until every lane has moved, so that nothing moves on two of them in one second.
   @cross_junctions()
+}
+
+fn Mine.drive(edit self) {
+  for edit road in @roads {
+    slowdowns = road.lane.vehicles.map(vehicle => {
+      dust = level_of(road.wisps_ahead(vehicle.position, @air))
+      truck_slowdown(@driving, road.stretch, road.surface.depth(), dust)
+    })
+
+    road.lane.advance(slowdowns)
+  }
 }
 
 fn Mine.count_second(edit self) {

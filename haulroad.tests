@@ -103,3 +103,43 @@ test "a slowed truck loses no extra time at junctions" {
   for edit stretch in plan.stretches { stretch.ramp = clay_ramp }
   expect report_after(plan, still, 400).trucks[0].lost == Losses { slippery_ground: 100 }
 }
+
+// The same road, dry, with a truck starting from each end.
+fn dusty_haul() -> Plan {
+  Plan { ..out_and_back(), trucks: [Truck { circuit: 0 }, Truck { circuit: 0, first_leg: 1 }] }
+}
+
+test "trucks that pass on a dry road lose time in each other's dust, and on a damp one don't" {
+  var plan = dusty_haul()
+  for truck in report_after(plan, still, 100).trucks { expect truck.lost == Losses { dust: 6 } }
+
+  for edit stretch in plan.stretches { stretch.water = stretch.damp_at }
+  expect report_after(plan, still, 100).trucks.all(truck => truck.lost == Losses {})
+}
+
+test "a truck outruns its own dust, unless the wind carries it ahead" {
+  plan = Plan { ..out_and_back(), trucks: [Truck { circuit: 0 }] }
+  expect report_after(plan, still, 100).trucks[0].lost.dust == 0
+  expect report_after(plan, Weather { ..still, wind_east: 12.0 }, 100).trucks[0].lost.dust > 0
+}
+
+// Two roads side by side, each with a truck. The southern one is all silt, and the one that's 60
+// metres north of it has none.
+fn neighbours() -> Plan {
+  var plan = out_and_back()
+  for edit stretch in plan.stretches { stretch.silt = 100 }
+  plan.junctions += [Junction { east: 0, north: 60 }, Junction { east: 1000, north: 60 }]
+  plan.stretches += [
+    Stretch { from: 2, to: 3, speed: 36, silt: 0 },
+    Stretch { from: 3, to: 2, speed: 36, silt: 0 },
+  ]
+  plan.circuits.push(Circuit { legs: [Leg { stretch: 3 }, Leg { stretch: 2 }] })
+  plan.trucks = [Truck { circuit: 0 }, Truck { circuit: 1 }]
+  plan
+}
+
+test "dust blinds a truck on the road downwind, and not on the one upwind" {
+  wind_north = each(-5.0, 0.0, 5.0)
+  report = report_after(neighbours(), Weather { ..still, wind_north }, 100)
+  expect (report.trucks[1].lost.dust > 0) == (wind_north > 0.0)
+}

@@ -24,6 +24,8 @@ pub data Wisp {
   dry_level: F64,
 }
 
+pub fn level_of(wisps: [Wisp]) -> F64 { wisps.sum(wisp => wisp.level) }
+
 pub type Air {
   seconds: Int = 0,
   // How far the wind has carried the air since the start.

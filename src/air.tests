@@ -1,11 +1,7 @@
 const calm = Weather { evaporation: 0 }
 const origin = vec3(0.0, 0.0, 0.0)
 
-fn Air.level_at(self, point: Point) -> F64 {
-  var level = 0.0
-  for wisp in @wisps_at(point) { level += wisp.level }
-  level
-}
+fn Air.level_at(self, point: Point) -> F64 { level_of(@wisps_at(point)) }
 
 fn one_puff_after(weather: Weather, seconds: Int) -> Air {
   var air = Air.new()

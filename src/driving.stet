@@ -4,6 +4,18 @@ import ./lane { Slowdown }
 import ./plan { Driving, Stretch }
 import ./units { KmPerHour }
 
+// Returns whichever of dust and ground slows a truck more. That one is charged for all of the
+// delay, since the truck would go no faster without the other. A tie goes to dust.
+pub fn truck_slowdown(driving: Driving, stretch: Stretch, depth: Int, dust: F64) -> Slowdown? {
+  in_dust = speed_in_dust(driving, stretch, dust)
+  on_ground = speed_on_ground(driving, stretch, depth)
+  if on_ground < in_dust {
+    return Slowdown { speed: on_ground, cause: :slippery_ground }
+  }
+
+  if in_dust < stretch.speed { Slowdown { speed: in_dust, cause: :dust } } else { none }
+}
+
 // Returns the km/h that a truck can hold on a stretch with this many microns of water.
 pub fn speed_on_ground(driving: Driving, stretch: Stretch, depth: Int) -> Size {
   ramp = stretch.ramp else return stretch.speed
@@ -15,15 +27,22 @@ pub fn speed_on_ground(driving: Driving, stretch: Stretch, depth: Int) -> Size {
   )
 }
 
+// Returns the km/h that a truck can hold with this level of dust ahead.
+pub fn speed_in_dust(driving: Driving, stretch: Stretch, dust: F64) -> Size {
+  if dust >= F64(driving.blind_at) { return 0 }
+  level = dust.to_int() else panic("a level of dust is a number")
+  eased_speed(
+    driving,
+    stretch.speed,
+    level - driving.hazy_above,
+    driving.blind_at - driving.hazy_above,
+  )
+}
+
 // Falls evenly from full speed to a crawl, as `excess` goes from 0 to `span`.
 fn eased_speed(driving: Driving, full_speed: KmPerHour, excess: Int, span: Int) -> Size {
   crawl = min(driving.crawl_speed, full_speed)
   if excess <= 0 { return full_speed }
   if excess >= span { return crawl }
   full_speed - (full_speed - crawl) * excess / span
-}
-
-pub fn truck_slowdown(driving: Driving, stretch: Stretch, depth: Int) -> Slowdown? {
-  speed = speed_on_ground(driving, stretch, depth)
-  if speed < stretch.speed { Slowdown { speed, cause: :slippery_ground } } else { none }
 }

@@ -23,3 +23,6 @@ fn point_of(junction: Junction) -> Point {
 pub fn Line.whole_metres(self) -> Int {
   @length.round().to_int() else panic("coordinates are bounded")
 }
+
+// Returns the point that's this far along. Past the end, it carries straight on.
+pub fn Line.point_at(self, metres: F64) -> Point { @start + @heading.scale(metres) }

@@ -62,8 +62,10 @@ pub fn Lane.leave(edit self) -> Vehicle? {
   @vehicles.remove(0)
 }
 
-// Passes one second, and sets each vehicle's outcome.
-pub fn Lane.advance(edit self, slowdown_of: fn(Vehicle) -> Slowdown?) {
+// Passes one second, given what slows each vehicle, and sets their outcomes.
+pub fn Lane.advance(edit self, slowdowns: [Slowdown?]) {
+  require slowdowns.size == @vehicles.size
+
   for at in 0..@vehicles.size {
     var vehicle = @vehicles[at]
     if vehicle.position >= @length {
@@ -71,7 +73,7 @@ pub fn Lane.advance(edit self, slowdown_of: fn(Vehicle) -> Slowdown?) {
     } else if at > 0 and @vehicles[at - 1].position - vehicle.position <= @gap {
       vehicle.lose(@vehicles[at - 1].blame)
     } else {
-      vehicle.drive(@speed, slowdown_of(vehicle))
+      vehicle.drive(@speed, slowdowns[at])
     }
 
     @vehicles[at] = vehicle

@@ -1,5 +1,5 @@
 fn run(edit lane: Lane, seconds: Int, slowdown_of: fn(Vehicle) -> Slowdown?) {
-  for _ in 0..seconds { lane.advance(slowdown_of) }
+  for _ in 0..seconds { lane.advance(lane.vehicles.map(slowdown_of)) }
 }
 
 // Slows just the vehicle with this id.
@@ -64,7 +64,7 @@ test "vehicles leave in the order that they came, whatever their speeds" (events
         entered += 1
       }
       :pass(seconds, speeds) => for _ in 0..seconds {
-        lane.advance(vehicle => match vehicle.id {
+        run(edit lane, 1, vehicle => match vehicle.id {
           :truck(number) | :cart(number) => Slowdown { speed: speeds[number % 3], cause: :dust }
         })
 

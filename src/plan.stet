@@ -1,6 +1,6 @@
 // What the planner supplies. Its parts refer to each other by their indexes in the plan's lists.
 
-import ./units { Coordinate, KmPerHour, Metres, Microns }
+import ./units { Coordinate, DustLevel, KmPerHour, Metres, Microns, Percent }
 
 // A place where stretches begin or end.
 pub data Junction { east: Coordinate, north: Coordinate, height: Coordinate = 0 }
@@ -26,8 +26,12 @@ pub data Stretch {
   width: Metres = 15,
   // A stretch that isn't a ramp is never slippery.
   ramp: Ramp? = none,
+  // The share of its surface that's fine enough to blow away. Dust is in proportion to this.
+  silt: Percent = 8,
   // The water that's on it at the start.
   water: Microns = 0,
+  // It raises no dust when it's this wet.
+  damp_at: Microns = 200,
   // The most water that it holds. Any more runs off.
   soaked_at: Microns = 3000,
 }
@@ -52,7 +56,11 @@ pub data Driving {
   // The distance that each keeps from the vehicle ahead.
   gap: Metres = 50,
   crawl_speed: KmPerHour = 5,
-}
+  // A truck begins to slow down when the dust ahead is thicker than this.
+  hazy_above: DustLevel = 25,
+  // It takes dust this thick for an obstacle, and stops.
+  blind_at: DustLevel = 60,
+} where hazy_above < blind_at, "blind_at has to be more than hazy_above"
 
 pub data Plan {
   junctions: List<Junction>,

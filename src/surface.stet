@@ -31,3 +31,8 @@ pub fn Surface.expose(edit self, weather: Weather) {
   // A dry road has nothing more to lose, and a soaked one sheds the rest.
   @millilitres = (@millilitres + change / seconds_per_hour).clamp(0, @soaked_at * @area)
 }
+
+// Returns the share of a dry road's dust that a stretch gives at this depth of water.
+pub fn dryness(stretch: Stretch, depth: Int) -> F64 {
+  if depth >= stretch.damp_at { 0.0 } else { 1.0 - F64(depth) / F64(stretch.damp_at) }
+}

@@ -15,6 +15,11 @@ pub type Microns = Int where 0 <= it <= 1_000_000
 
 pub type MicronsPerHour = Int where 0 <= it <= 1_000_000
 
+pub type Percent = Int where 0 <= it <= 100
+
+// How thick dust is. It's about 100 right behind a truck at 50 km/h, on a dry road with 8% silt.
+pub type DustLevel = Int where 0 <= it <= 1_000_000
+
 pub const seconds_per_hour = 3600
 
 // Rounds to the nearest second, but never to none.
