@@ -10,14 +10,34 @@ pub type SquareMetres = Int where it >= 1
 pub type Surface {
   pub readonly area: SquareMetres,
   soaked_at: Microns,
+  // A ramp's limit on spraying.
+  pub readonly limit: Microns?,
   pub readonly millilitres: Size,
+  // All the millilitres that carts have put on it.
+  pub readonly sprayed: Size = 0,
   // What the weather has added or removed that isn't yet a whole millilitre, in 3,600ths of one.
   remainder: Int = 0,
 }
+  // **Ramp limit.** Only the weather can add water that leaves a ramp over its limit.
+  claim every method except [expose] {
+    @millilitres <= old @millilitres or @is_within_limit(@millilitres)
+  }
+  claim every method { @limit == old @limit and @area == old @area }
+
+pub spec fn Surface.is_within_limit(self, millilitres: Int) -> Bool {
+  if @limit is some(microns) { millilitres <= microns * @area } else { true }
+}
 
 pub fn Surface.new(stretch: Stretch, metres: Int) -> Surface {
+  claim result.limit == stretch.ramp?.water_limit and result.area == metres * stretch.width
+
   area = metres * stretch.width
-  Surface { area, soaked_at: stretch.soaked_at, millilitres: stretch.water * area }
+  Surface {
+    area,
+    soaked_at: stretch.soaked_at,
+    limit: stretch.ramp?.water_limit,
+    millilitres: stretch.water * area,
+  }
 }
 
 // Returns the depth in microns, rounded up so that it never understates the water.
@@ -30,6 +50,15 @@ pub fn Surface.expose(edit self, weather: Weather) {
 
   // A dry road has nothing more to lose, and a soaked one sheds the rest.
   @millilitres = (@millilitres + change / seconds_per_hour).clamp(0, @soaked_at * @area)
+}
+
+// Takes as much of the offered water as its limit allows, and returns how much that was.
+pub fn Surface.accept_spray(edit self, offered: Size) -> Size {
+  var amount = offered
+  if @limit is some(microns) { amount = min(amount, max(0, microns * @area - @millilitres)) }
+  @millilitres += amount
+  @sprayed += amount
+  amount
 }
 
 // Returns the share of a dry road's dust that a stretch gives at this depth of water.

@@ -1,0 +1,45 @@
+// A cart's water.
+
+import ./surface { Surface }
+import ./units { Litres }
+
+// All the amounts are in millilitres.
+pub type Tank {
+  pub readonly capacity: Size,
+  pub readonly level: Size,
+  // All that has been put in, including the first load.
+  pub readonly loaded: Size,
+  pub readonly sprayed: Size = 0,
+}
+  // **No more than it carries.** What's been sprayed is what was loaded, less what's left.
+  claim @sprayed + @level == @loaded and @level <= @capacity
+
+pub fn Tank.full(litres: Litres) -> Tank {
+  capacity = litres * 1000
+  Tank { capacity, level: capacity, loaded: capacity }
+}
+
+pub fn Tank.is_full(self) -> Bool { @level == @capacity }
+
+// Takes in as much of the offered water as fits.
+pub fn Tank.fill(edit self, offered: Size) {
+  amount = min(offered, @capacity - @level)
+  @level += amount
+  @loaded += amount
+}
+
+// Sprays as much of the wanted water as the tank has and the surface may take.
+pub fn Tank.spray(edit self, edit surface: Surface, wanted: Size) {
+  // The road gains just what the tank loses.
+  claim surface.millilitres - old surface.millilitres == old @level - @level
+  claim 0 <= old @level - @level <= wanted
+
+  // It only stops short when the tank is empty or the ramp is at its limit.
+  claim @level == old @level - wanted
+    or @level == 0
+    or not surface.is_within_limit(surface.millilitres + 1)
+
+  amount = surface.accept_spray(min(wanted, @level))
+  @level -= amount
+  @sprayed += amount
+}
