@@ -1,0 +1,64 @@
+import ./plan { Junction, Plan, Stretch }
+
+// Stretches 0 to 3 go from junction 0 out to 1 and 2 and back, and 4 and 5 go out to 3 and back.
+// Stretch 6 goes to 4, which has no way back, and 7 comes from 5, which can't be reached.
+const links: [(Size, Size); 8] = [(0, 1), (1, 2), (2, 1), (1, 0), (0, 3), (3, 0), (0, 4), (5, 0)]
+
+fn pit() -> Routes {
+  Routes.new(Plan {
+    junctions: List.filled_by(6, at => Junction { east: at * 100, north: 0 }),
+    stretches: links.map(((from, to)) => Stretch { from, to, speed: 36 }),
+  })
+}
+
+// Each stretch takes 100 seconds, and those with a saving need a litre.
+fn offering(savings: [(Size, F64)]) -> List<Prospect> {
+  var prospects = links.map(((from, to)) => Prospect { from, to, seconds: 100 })
+  for (stretch, saving) in savings {
+    prospects[stretch].millilitres = 1000
+    prospects[stretch].saving = saving
+  }
+
+  prospects
+}
+
+fn trip(prospects: [Prospect], millilitres: Size = 9000) -> List<Size> {
+  best_trip(pit(), prospects, 0, millilitres) else []
+}
+
+test "a cart goes where it saves the most" {
+  expect trip(offering([(0, 50.0), (4, 60.0)])) == [4]
+  expect trip(offering([(0, 70.0), (4, 60.0)])) == [0]
+  expect trip(offering([])).is_empty()
+}
+
+test "a far stretch has to be worth the longer drive" {
+  expect trip(offering([(1, 100.0), (4, 60.0)])) == [4]
+  expect trip(offering([(1, 120.0), (4, 60.0)])) == [0, 1]
+}
+
+test "what's sprayed on the way counts, as far as the water goes" {
+  prospects = offering([(0, 58.0), (1, 58.0), (4, 60.0)])
+  expect trip(prospects, 2000) == [0, 1]
+  expect trip(prospects, 1500) == [4]
+}
+
+test "a cart stays put if it would hold trucks up for longer than it saves them" {
+  var prospects = offering([(1, 60.0)])
+  for edit prospect in prospects { (prospect.lag, prospect.trucks_per_second) = (40.0, 0.02) }
+
+  // Over both stretches it lags by 80 seconds, so 1.6 trucks lose 40 seconds each on average.
+  expect trip(prospects).is_empty()
+  prospects[1].saving = 65.0
+  expect trip(prospects) == [0, 1]
+}
+
+test "a cart isn't sent where it can't go, or can't come back from" {
+  expect trip(offering([(6, 900.0), (7, 900.0), (4, 5.0)])) == [4]
+}
+
+test "a cart fills at the nearest standpipe that it can come back from" {
+  expect trip_to_water(pit(), offering([]), 0, [2, 3]) == [4]
+  expect trip_to_water(pit(), offering([]), 0, [4, 2]) == [0, 1]
+  expect trip_to_water(pit(), offering([]), 2, [3, 2]).is_empty()
+}

@@ -1,0 +1,46 @@
+import ./plan { Ramp }
+
+const dry_flat = Outlook {
+  stretch: Stretch { from: 0, to: 1, speed: 40 },
+  driving: Driving {},
+  weather: Weather { evaporation: 1200 },
+  activity: Activity { traffic: 1.0, dust_risk: 0.2 },
+  depth: 0,
+}
+
+fn dry_ramp(dust_risk: F64, water_limit: Int) -> Outlook {
+  var outlook = dry_flat
+  outlook.stretch.ramp = Ramp { slippery_above: 200, crawl_at: 1000, water_limit }
+  outlook.activity.dust_risk = dust_risk
+  outlook
+}
+
+fn Outlook.microns(self) -> Size? { @best_dose(800)?.microns }
+
+test "flat ground in the sun gets the heaviest spray" { expect dry_flat.microns() == 800 }
+
+test "when nothing dries, a road gets just enough to lay its dust for the hour" {
+  night = Outlook { ..dry_flat, weather: Weather { evaporation: 0 } }
+  expect night.best_dose(800) == Dose { microns: 200, saving: 720.0 }
+}
+
+test "a ramp is only made slippery as far as its dust makes that worthwhile" {
+  expect dry_ramp(0.01, 2000).microns() == 200
+  expect dry_ramp(0.2, 2000).microns() is some(microns) and 200 < microns < 800
+  expect dry_ramp(5.0, 2000).microns() == 800
+}
+
+test "no dust is bad enough to take a ramp past its limit" {
+  expect Outlook { ..dry_ramp(100.0, 250), depth: 100 }.microns() == 150
+  expect Outlook { ..dry_ramp(100.0, 50), depth: 100 }.microns() is none
+}
+
+test "a stretch is left until it's about to raise dust" {
+  expect Outlook { ..dry_flat, depth: 300 }.microns() is none
+  expect Outlook { ..dry_flat, depth: 299 }.microns() == 800
+}
+
+test "a stretch is left alone in the rain, or if its dust troubles nobody" {
+  expect Outlook { ..dry_flat, weather: Weather { evaporation: 0, rain: 5000 } }.microns() is none
+  expect Outlook { ..dry_flat, activity: Activity { traffic: 1.0 } }.microns() is none
+}

@@ -1,0 +1,50 @@
+// Finds ways through the pit for carts.
+
+import graph
+import ./plan { Plan }
+
+pub type Routes { network: graph.Network, districts: graph.Components }
+
+// The plan's stretches have to join junctions that are in it.
+pub fn Routes.new(plan: Plan) -> Routes {
+  edges = plan.stretches.map(stretch => (Int(stretch.from), Int(stretch.to)))
+  network =
+    graph.Network.from_edges(plan.junctions.size, edges) else panic("the stretches were validated")
+  districts = network.graph.strongly_connected_components()
+  Routes { network, districts }
+}
+
+pub fn Routes.junction_count(self) -> Size { @districts.labels.size }
+
+// Whether there's a way from each of these junctions to the other.
+pub fn Routes.has_round_trip(self, from: Size, to: Size) -> Bool {
+  @districts.labels[from] == @districts.labels[to]
+}
+
+// Returns the quickest ways from a junction, given the seconds that each stretch takes.
+pub fn Routes.quickest_from(self, junction: Size, seconds: [u32]) -> Ways {
+  // allow(slow-guard): the check loops over the starts, and there is only one.
+  Ways { paths: @network.shortest_paths([junction], seconds) }
+}
+
+// The quickest way from one junction to each of the others.
+pub type Ways { paths: graph.ShortestPaths }
+
+// Returns the junctions that can be reached. Each comes after all those on the way to it.
+pub fn Ways.nearest_first(self) -> List<Size> {
+  var reached = List<(Int, Size)>()
+  for junction in 0..@paths.node_count {
+    if @paths.cost(junction) is some(seconds) { reached.push((seconds, junction)) }
+  }
+
+  reached.sort_by_int(((seconds, _)) => seconds)
+  reached.map(((_, junction)) => junction)
+}
+
+// Returns the stretch by which the way arrives at a junction, or none for where it starts.
+pub fn Ways.last_stretch(self, junction: Size) -> Size? { (try @paths.last_step(junction)).1 }
+
+pub fn Ways.stretches_to(self, junction: Size) -> List<Size> {
+  path = @paths.path(junction) else panic("the junction can be reached")
+  path.edges.map(edge => Size(edge))
+}
