@@ -1,21 +1,31 @@
 // Dries and waters a mine's haul roads as driverless trucks pass, and counts the time that the
 // trucks lose.
 
+part src/watering
+
+import ./src/activity { Activity, share_dust_risk }
 import ./src/air { Air, level_of }
-import ./src/driving { truck_slowdown }
+import ./src/dispatch { best_trip, trip_to_water }
+import ./src/driving { cart_slowdown, share_lost_to_dust, truck_slowdown }
 import ./src/hauler { Hauler }
+import ./src/lane { Slowdown }
 import ./src/plan { Driving, Plan }
 import ./src/report { LostMinutes, Report, TruckReport }
 import ./src/road { Road }
+import ./src/routes { Routes }
+import ./src/tanker { Job, Pass, Tanker }
 import ./src/validation { BadPlan, validate }
 import ./src/weather { Weather }
 
 // A mine at work, which runs a second at a time.
 pub type Mine {
   driving: Driving,
+  routes: Routes,
+  standpipes: List<Size>,
   seconds: Int = 0,
   roads: List<Road>,
   haulers: List<Hauler>,
+  tankers: List<Tanker>,
   air: Air = Air.new(),
 }
 
@@ -24,8 +34,11 @@ export fn Mine.new(plan: Plan) -> Mine fails BadPlan {
   validate(plan)
   var mine = Mine {
     driving: plan.driving,
+    routes: Routes.new(plan),
+    standpipes: plan.standpipes,
     roads: List.filled_by(plan.stretches.size, index => Road.new(plan, index)),
     haulers: plan.trucks.map(truck => Hauler.new(truck, plan.circuits)),
+    tankers: plan.carts.map(cart => Tanker.new(cart)),
   }
 
   for number in 0..plan.trucks.size { mine.begin_leg(number, 0) }
@@ -42,21 +55,49 @@ fn Mine.tick(edit self, weather: Weather) {
   for edit road in @roads { road.surface.expose(weather) }
   @drive()
   for road in @roads { road.raise_dust(edit @air) }
+  @work_carts()
   @count_second()
 
   // This waits until every lane has moved, so that nothing moves on two of them in one second.
-  @cross_junctions()
+  @cross_junctions(weather)
+  @dispatch_carts(weather)
 }
 
+// Moves every vehicle, and notes each road's activity for the forecasts.
 fn Mine.drive(edit self) {
-  for edit road in @roads {
-    slowdowns = road.lane.vehicles.map(vehicle => {
-      dust = level_of(road.wisps_ahead(vehicle.position, @air))
-      truck_slowdown(@driving, road.stretch, road.surface.depth(), dust)
-    })
-
-    road.lane.advance(slowdowns)
+  var latest = List.filled(@roads.size, Activity {})
+  for at in 0..@roads.size {
+    slowdowns = @slowdowns_on(@roads[at], edit latest)
+    edit lane = @roads[at].lane
+    lane.advance(slowdowns)
+    latest[at].traffic = F64(
+      lane.vehicles.count(vehicle => vehicle.id is :truck(_) and vehicle.outcome is some(:drove(_)))
+    )
   }
+
+  for at, edit road in @roads { road.activity.blend(latest[at], @seconds) }
+}
+
+// Returns what slows each vehicle on a road, and adds the dust that its trucks see to `latest`.
+fn Mine.slowdowns_on(self, road: Road, edit latest: [Activity]) -> List<Slowdown?> {
+  road.lane.vehicles.map(vehicle => match vehicle.id {
+    :cart(number) =>
+      cart_slowdown(@driving, road.stretch, road.surface.depth(), @tankers[number].cart)
+    :truck(_) => {
+      wisps = road.wisps_ahead(vehicle.position, @air)
+
+      // Dust costs nothing to a truck that's loading or tipping, or waiting its turn to.
+      if vehicle.outcome is not some(:planned_stop | :lost(:queueing)) {
+        share_dust_risk(
+          edit latest,
+          wisps,
+          level => share_lost_to_dust(@driving, road.stretch, level),
+        )
+      }
+
+      truck_slowdown(@driving, road.stretch, road.surface.depth(), level_of(wisps))
+    }
+  })
 }
 
 fn Mine.count_second(edit self) {
@@ -70,12 +111,18 @@ fn Mine.count_second(edit self) {
   @seconds += 1
 }
 
-fn Mine.cross_junctions(edit self) {
+fn Mine.cross_junctions(edit self, weather: Weather) {
   for at in 0..@roads.size {
     vehicle = @roads[at].lane.leave() else continue
-    if vehicle.id is :truck(number) {
-      @haulers[number].finish_leg()
-      @begin_leg(number, vehicle.creep)
+    match vehicle.id {
+      :truck(number) => {
+        @haulers[number].finish_leg()
+        @begin_leg(number, vehicle.creep)
+      }
+      :cart(number) => {
+        @tankers[number].finish_pass(@roads[at].stretch.to)
+        @begin_pass(number, vehicle.creep, weather)
+      }
     }
   }
 }
@@ -92,6 +139,7 @@ export fn Mine.report(self) -> Report {
     lost_minutes: LostMinutes.of(@haulers.map(hauler => hauler.lost)),
     trucks: List.filled_by(@haulers.size, number => @truck_report(number)),
     stretches: @roads.map(road => road.report()),
+    carts: @tankers.map(tanker => tanker.report()),
   }
 }
 

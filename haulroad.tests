@@ -1,5 +1,5 @@
 import ./src/losses { Losses }
-import ./src/plan { Circuit, Junction, Leg, Ramp, Stretch, Truck }
+import ./src/plan { Cart, Circuit, Junction, Leg, Ramp, Stretch, Truck }
 
 const still = Weather { evaporation: 0 }
 
@@ -142,4 +142,46 @@ test "dust blinds a truck on the road downwind, and not on the one upwind" {
   wind_north = each(-5.0, 0.0, 5.0)
   report = report_after(neighbours(), Weather { ..still, wind_north }, 100)
   expect (report.trucks[1].lost.dust > 0) == (wind_north > 0.0)
+}
+
+const hot = Weather { evaporation: 1200 }
+
+fn with_cart(plan: Plan) -> Plan {
+  Plan { ..plan, carts: plan.carts + [Cart { start: 0, capacity: 30_000 }], standpipes: [0] }
+}
+
+test "a cart needs a place to start, and a standpipe that it can come back from" {
+  var plan = with_cart(out_and_back())
+  plan.standpipes = [2]
+  expect Mine.new(plan) fails :unknown_standpipe(0)
+  plan.junctions.push(Junction { east: 0, north: 500 })
+  plan.stretches.push(Stretch { from: 0, to: 2, speed: 36 })
+  expect Mine.new(plan) fails :no_standpipe(0)
+  plan.carts[0].start = 3
+  expect Mine.new(plan) fails :unknown_cart_start(0)
+}
+
+test "a cart keeps refilling, and saves more time than trucks lose behind it" {
+  dry = report_after(dusty_haul(), hot, 7200).lost_minutes
+  report = report_after(with_cart(dusty_haul()), hot, 7200)
+  expect report.lost_minutes.dust + report.lost_minutes.following_cart < dry.dust / 4.0
+  expect report.carts[0].sprayed > 2 * 30_000_000
+}
+
+test "a cart waters the road that the dust comes from, and not the one where it's seen" {
+  var plan = with_cart(neighbours())
+  plan.stretches += [Stretch { from: 0, to: 2, speed: 36 }, Stretch { from: 2, to: 0, speed: 36 }]
+  report = report_after(plan, Weather { ..hot, wind_north: 5.0 }, 900)
+  expect report.trucks[0].lost.dust == 0
+  expect report.stretches[..4].map(stretch => stretch.sprayed > 0) == [true, true, false, false]
+}
+
+test "a cart stays parked in the rain" {
+  report = report_after(with_cart(dusty_haul()), Weather { evaporation: 0, rain: 5000 }, 1800)
+  expect report.carts[0].place == :parked(0) and report.carts[0].sprayed == 0
+}
+
+test "two carts that are free together don't both water the same stretch" {
+  report = report_after(with_cart(with_cart(dusty_haul())), hot, 900)
+  expect report.stretches.map(stretch => stretch.sprayed) == [12_000_000, 12_000_000]
 }

@@ -71,11 +71,11 @@ pub fn best_trip(
 // Returns the stretches to the nearest standpipe that the cart can come back from.
 pub fn trip_to_water(
   routes: Routes,
-  prospects: [Prospect],
+  seconds: [u32],
   start: Size,
   standpipes: [Size],
 ) -> List<Size> {
-  ways = routes.quickest_from(start, prospects.map(prospect => prospect.seconds))
+  ways = routes.quickest_from(start, seconds)
   junctions = ways.nearest_first()
   nearest = junctions.first_where(
     junction => standpipes.has(junction) and routes.has_round_trip(start, junction)

@@ -58,7 +58,7 @@ test "a cart isn't sent where it can't go, or can't come back from" {
 }
 
 test "a cart fills at the nearest standpipe that it can come back from" {
-  expect trip_to_water(pit(), offering([]), 0, [2, 3]) == [4]
-  expect trip_to_water(pit(), offering([]), 0, [4, 2]) == [0, 1]
-  expect trip_to_water(pit(), offering([]), 2, [3, 2]).is_empty()
+  expect trip_to_water(pit(), [100; 8], 0, [2, 3]) == [4]
+  expect trip_to_water(pit(), [100; 8], 0, [4, 2]) == [0, 1]
+  expect trip_to_water(pit(), [100; 8], 2, [3, 2]).is_empty()
 }

@@ -1,7 +1,7 @@
-// How a driverless truck responds to what it meets.
+// How trucks and carts respond to what they meet.
 
 import ./lane { Slowdown }
-import ./plan { Driving, Stretch }
+import ./plan { Cart, Driving, Stretch }
 import ./units { KmPerHour }
 
 // Returns whichever of dust and ground slows a truck more. That one is charged for all of the
@@ -14,6 +14,21 @@ pub fn truck_slowdown(driving: Driving, stretch: Stretch, depth: Int, dust: F64)
   }
 
   if in_dust < stretch.speed { Slowdown { speed: in_dust, cause: :dust } } else { none }
+}
+
+// A cart has a driver, who isn't fooled by dust, but it needs grip as a truck does. The cause is
+// what any trucks that it holds up are charged to.
+pub fn cart_slowdown(driving: Driving, stretch: Stretch, depth: Int, cart: Cart) -> Slowdown? {
+  on_ground = speed_on_ground(driving, stretch, depth)
+  if on_ground < min(cart.speed, stretch.speed) {
+    return Slowdown { speed: on_ground, cause: :slippery_ground }
+  }
+
+  if cart.speed < stretch.speed {
+    Slowdown { speed: cart.speed, cause: :following_cart }
+  } else {
+    none
+  }
 }
 
 // Returns the km/h that a truck can hold on a stretch with this many microns of water.
@@ -37,6 +52,11 @@ pub fn speed_in_dust(driving: Driving, stretch: Stretch, dust: F64) -> Size {
     level - driving.hazy_above,
     driving.blind_at - driving.hazy_above,
   )
+}
+
+// Returns the share of each second that a truck loses to this level of dust.
+pub fn share_lost_to_dust(driving: Driving, stretch: Stretch, dust: F64) -> F64 {
+  1.0 - F64(speed_in_dust(driving, stretch, dust)) / F64(stretch.speed)
 }
 
 // Falls evenly from full speed to a crawl, as `excess` goes from 0 to `span`.

@@ -1,6 +1,6 @@
 // What the planner supplies. Its parts refer to each other by their indexes in the plan's lists.
 
-import ./units { Coordinate, DustLevel, KmPerHour, Metres, Microns, Percent }
+import ./units { Coordinate, DustLevel, KmPerHour, Litres, Metres, Microns, Percent }
 
 // A place where stretches begin or end.
 pub data Junction { east: Coordinate, north: Coordinate, height: Coordinate = 0 }
@@ -51,6 +51,18 @@ pub data Truck {
   first_leg: Size = 0,
 }
 
+// A water cart.
+pub data Cart {
+  // The junction where it starts, with a full tank.
+  start: Size,
+  capacity: Litres,
+  speed: KmPerHour = 30,
+  // The most that it can lay in one pass.
+  heaviest_spray: Microns = 800,
+  // How fast it fills at a standpipe.
+  fill_per_second: Litres = 200,
+}
+
 // How the trucks are set to drive.
 pub data Driving {
   // The distance that each keeps from the vehicle ahead.
@@ -67,5 +79,8 @@ pub data Plan {
   stretches: List<Stretch>,
   circuits: List<Circuit> = [],
   trucks: List<Truck> = [],
+  carts: List<Cart> = [],
+  // The junctions where carts can fill.
+  standpipes: List<Size> = [],
   driving: Driving = Driving {},
 }

@@ -9,6 +9,7 @@ pub data Report {
   lost_minutes: LostMinutes,
   trucks: List<TruckReport>,
   stretches: List<StretchReport>,
+  carts: List<CartReport>,
 }
 
 // The truck minutes that the whole fleet has lost to each cause.
@@ -40,8 +41,27 @@ pub data TruckReport {
 pub data StretchReport {
   // The water that's on it now, in microns.
   water: Int,
+  // The millilitres that carts have put on it.
+  sprayed: Int,
   // The seconds that trucks lost while they were on it.
   lost: Losses,
   // The vehicles that are on it now, from front to back.
   traffic: List<VehicleId>,
+}
+
+// Where a cart is, and what it's doing there.
+pub type CartPlace =
+  | parked(junction: Size)
+  | filling(junction: Size)
+  | driving(stretch: Size)
+  | spraying(stretch: Size)
+
+pub data CartReport {
+  place: CartPlace,
+  // The millilitres that it has taken on, including its first load.
+  loaded: Int,
+  // The millilitres that it has sprayed.
+  sprayed: Int,
+  // The millilitres that are in its tank now.
+  carrying: Int,
 }

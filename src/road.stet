@@ -1,13 +1,17 @@
 // A stretch while the mine runs, with its water and its traffic.
 
+import ./activity { Activity }
 import ./air { Air, Wisp }
+import ./dispatch { Prospect }
 import ./geometry { Line }
 import ./lane { Lane }
 import ./losses { Losses }
-import ./plan { Plan, Stretch }
+import ./outlook { Dose, Outlook }
+import ./plan { Cart, Driving, Plan, Stretch }
 import ./report { StretchReport }
 import ./surface { Surface, dryness }
 import ./units { seconds_to_drive }
+import ./weather { Weather }
 
 // How far ahead of a truck its sensor looks. In still air, that's beyond the reach of its own dust.
 const sensor_metres = 30.0
@@ -23,6 +27,7 @@ pub data Road {
   surface: Surface,
   lane: Lane,
   lost: Losses = Losses {},
+  activity: Activity = Activity {},
 }
 
 pub fn Road.new(plan: Plan, index: Size) -> Road {
@@ -58,9 +63,52 @@ pub fn Road.raise_dust(self, edit air: Air) {
   }
 }
 
+// Returns the best spray that a cart with this much water can give, if any would help.
+pub fn Road.best_dose(
+  self,
+  cart: Cart,
+  millilitres: Size,
+  driving: Driving,
+  weather: Weather,
+) -> Dose? {
+  outlook = Outlook {
+    stretch: @stretch,
+    driving,
+    weather,
+    activity: @activity,
+    depth: @surface.depth(),
+  }
+
+  outlook.best_dose(min(cart.heaviest_spray, millilitres / @surface.area))
+}
+
+pub fn Road.millilitres_for(self, dose: Dose?) -> Size { (dose?.microns else 0) * @surface.area }
+
+pub fn Road.prospect(self, cart: Cart, dose: Dose?) -> Prospect {
+  Prospect {
+    from: @stretch.from,
+    to: @stretch.to,
+    seconds: @seconds_for(cart),
+    lag: F64(@lane.length) * max(0.0, F64(@stretch.speed) / F64(cart.speed) - 1.0),
+    trucks_per_second: @activity.traffic / F64(@lane.length),
+    millilitres: @millilitres_for(dose),
+    saving: dose?.saving else 0.0,
+  }
+}
+
+// Estimates a cart's time on this road, including its wait behind any trucks that load or tip here.
+pub fn Road.seconds_for(self, cart: Cart) -> u32 {
+  drive = seconds_to_drive(@line.whole_metres(), min(cart.speed, @stretch.speed))
+  wait = @lane.vehicles.sum(vehicle => vehicle.stop_seconds)
+
+  // For choosing a way, a wait of over a century is as good as forever.
+  u32.of(max(drive, wait)) else u32.max_value()
+}
+
 pub fn Road.report(self) -> StretchReport {
   StretchReport {
     water: @surface.depth(),
+    sprayed: @surface.sprayed,
     lost: @lost,
     traffic: @lane.vehicles.map(vehicle => vehicle.id),
   }

@@ -1,6 +1,7 @@
 // Refuses a plan whose parts don't fit together.
 
 import ./plan { Leg, Plan, Stretch }
+import ./routes { Routes }
 
 // Why a plan was refused. Each number is an index into one of its lists.
 pub type BadPlan =
@@ -10,6 +11,9 @@ pub type BadPlan =
   | unknown_stretch(circuit: Size, leg: Size)
   | broken_circuit(circuit: Size, leg: Size)
   | unknown_start(truck: Size)
+  | unknown_standpipe(standpipe: Size)
+  | unknown_cart_start(cart: Size)
+  | no_standpipe(cart: Size)
 
 pub BadPlan is Shown {
   fn text(self) -> Text {
@@ -22,6 +26,10 @@ pub BadPlan is Shown {
       :broken_circuit(circuit, leg) =>
         "leg {leg} of circuit {circuit} doesn't end where the next begins"
       :unknown_start(truck) => "truck {truck} starts on a circuit or a leg that isn't in the plan"
+      :unknown_standpipe(standpipe) =>
+        "standpipe {standpipe} is at a junction that isn't in the plan"
+      :unknown_cart_start(cart) => "cart {cart} starts at a junction that isn't in the plan"
+      :no_standpipe(cart) => "cart {cart} can't drive to any standpipe and back"
     }
   }
 }
@@ -30,6 +38,7 @@ pub fn validate(plan: Plan) fails BadPlan {
   validate_stretches(plan)
   for index, circuit in plan.circuits { validate_circuit(index, circuit.legs, plan.stretches) }
   validate_trucks(plan)
+  validate_carts(plan)
 }
 
 fn validate_stretches(plan: Plan) fails BadPlan {
@@ -56,5 +65,19 @@ fn validate_trucks(plan: Plan) fails BadPlan {
   for index, truck in plan.trucks {
     circuit = plan.circuits.get(truck.circuit) else fail :unknown_start(index)
     if truck.first_leg >= circuit.legs.size { fail :unknown_start(index) }
+  }
+}
+
+fn validate_carts(plan: Plan) fails BadPlan {
+  if plan.standpipes.find_where(junction => junction >= plan.junctions.size) is some(index) {
+    fail :unknown_standpipe(index)
+  }
+
+  routes = Routes.new(plan)
+  for index, cart in plan.carts {
+    if cart.start >= plan.junctions.size { fail :unknown_cart_start(index) }
+    if not plan.standpipes.any(junction => routes.has_round_trip(cart.start, junction)) {
+      fail :no_standpipe(index)
+    }
   }
 }

@@ -1,0 +1,88 @@
+// A water cart while the mine runs, which carries out the trips that it's given.
+
+import ./dispatch { rest_seconds }
+import ./plan { Cart }
+import ./report { CartPlace, CartReport }
+import ./surface { Surface }
+import ./tank { Tank }
+
+// One stretch of a trip.
+pub data Pass { stretch: Size, is_for_spraying: Bool }
+
+pub type Job = spray(List<Pass>) | fill(way: List<Size>) | wait
+
+// A cart first drives its passes, and then does its chore off the road, where it holds nobody up.
+type Chore = rest(seconds: Size) | fill
+
+pub type Tanker {
+  pub readonly cart: Cart,
+  pub readonly tank: Tank,
+  // The junction that it's at, or last passed.
+  pub readonly junction: Size,
+  // What's left of its trip. It's on the first of these now.
+  pub readonly passes: List<Pass> = [],
+  chore: Chore = :rest(0),
+  // The millilitres that it still means to put on the stretch that it's on.
+  to_spray: Size = 0,
+}
+
+pub fn Tanker.new(cart: Cart) -> Tanker {
+  Tanker { cart, tank: Tank.full(cart.capacity), junction: cart.start }
+}
+
+pub fn Tanker.is_free(self) -> Bool { @passes.is_empty() and @chore == :rest(0) }
+
+// With less than a quarter of a tank, a trip would be mostly driving.
+pub fn Tanker.is_low(self) -> Bool { @tank.level < @tank.capacity / 4 }
+
+pub fn Tanker.assign(edit self, job: Job) {
+  @passes = match job {
+    :spray(passes) => passes
+    :fill(way) => way.map(stretch => Pass { stretch, is_for_spraying: false })
+    :wait => []
+  }
+
+  @chore = if job is :fill(_) { :fill } else { :rest(rest_seconds) }
+}
+
+pub fn Tanker.begin_pass(edit self, millilitres: Size) { @to_spray = millilitres }
+
+// Sprays the step that it has just taken, with an even share of the pass's water.
+pub fn Tanker.spray_step(edit self, edit surface: Surface, steps_left: Size) {
+  share = @to_spray / (steps_left + 1)
+  @to_spray -= share
+  @tank.spray(edit surface, share)
+}
+
+pub fn Tanker.finish_pass(edit self, junction: Size) {
+  _ = @passes.remove(0)
+  @junction = junction
+}
+
+// Passes one second off the road.
+pub fn Tanker.do_chore(edit self) {
+  match @chore {
+    :rest(seconds) => if seconds > 0 { @chore = :rest(seconds - 1) }
+    :fill => {
+      @tank.fill(@cart.fill_per_second * 1000)
+      if @tank.is_full() { @chore = :rest(0) }
+    }
+  }
+}
+
+pub fn Tanker.report(self) -> CartReport {
+  CartReport {
+    place: @place(),
+    loaded: @tank.loaded,
+    sprayed: @tank.sprayed,
+    carrying: @tank.level,
+  }
+}
+
+fn Tanker.place(self) -> CartPlace {
+  if @passes.first() is some(pass) {
+    return if @to_spray > 0 { :spraying(pass.stretch) } else { :driving(pass.stretch) }
+  }
+
+  if @chore is :fill { :filling(@junction) } else { :parked(@junction) }
+}

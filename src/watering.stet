@@ -1,0 +1,86 @@
+// Sends the mine's carts out, and has them spray.
+
+part of haulroad
+
+fn Mine.work_carts(edit self) {
+  for number, edit tanker in @tankers {
+    pass = tanker.passes.first() else {
+      tanker.do_chore()
+      continue
+    }
+
+    edit road = @roads[pass.stretch]
+    vehicle = road.lane.vehicle(:cart(number))
+    if vehicle.outcome is some(:drove(_)) {
+      tanker.spray_step(edit road.surface, road.lane.length - vehicle.position)
+    }
+  }
+}
+
+fn Mine.dispatch_carts(edit self, weather: Weather) {
+  for number in 0..@tankers.size {
+    if not @tankers[number].is_free() { continue }
+    job = @next_job(@tankers[number], weather)
+    @tankers[number].assign(job)
+    @begin_pass(number, 0, weather)
+  }
+}
+
+fn Mine.next_job(self, tanker: Tanker, weather: Weather) -> Job {
+  tank = tanker.tank
+  can_top_up = @standpipes.has(tanker.junction) and not tank.is_full()
+  if not (tanker.is_low() or can_top_up) {
+    if @spraying_trip(tanker, tank.level, weather) is some(passes) { return :spray(passes) }
+
+    // It may be that a trip only pays with more water.
+    if tank.is_full() or @spraying_trip(tanker, tank.capacity, weather) is none { return :wait }
+  }
+
+  seconds = @roads.map(road => road.seconds_for(tanker.cart))
+  :fill(trip_to_water(@routes, seconds, tanker.junction, @standpipes))
+}
+
+// Returns the cart's best trip if it had this much water.
+fn Mine.spraying_trip(self, tanker: Tanker, millilitres: Size, weather: Weather) -> List<Pass>? {
+  is_booked = @booked_stretches()
+  prospects = @roads.map(road => {
+    dose = if is_booked[road.index] {
+      none
+    } else {
+      road.best_dose(tanker.cart, millilitres, @driving, weather)
+    }
+
+    road.prospect(tanker.cart, dose)
+  })
+
+  stretches = try best_trip(@routes, prospects, tanker.junction, millilitres)
+  stretches.map(stretch => Pass { stretch, is_for_spraying: prospects[stretch].millilitres > 0 })
+}
+
+// Marks the stretches that a cart is spraying, or is on its way to spray.
+fn Mine.booked_stretches(self) -> List<Bool> {
+  var is_booked = List.filled(@roads.size, false)
+  for tanker in @tankers {
+    for pass in tanker.passes {
+      if pass.is_for_spraying { is_booked[pass.stretch] = true }
+    }
+  }
+
+  is_booked
+}
+
+// Puts a cart on the next stretch of its trip, if there is one. The dose is chosen afresh, since
+// the weather may have changed on the way.
+fn Mine.begin_pass(edit self, number: Size, creep: Size, weather: Weather) {
+  edit tanker = @tankers[number]
+  pass = tanker.passes.first() else return
+  edit road = @roads[pass.stretch]
+  dose = if pass.is_for_spraying {
+    road.best_dose(tanker.cart, tanker.tank.level, @driving, weather)
+  } else {
+    none
+  }
+
+  tanker.begin_pass(road.millilitres_for(dose))
+  road.lane.enter(:cart(number), creep: creep)
+}
