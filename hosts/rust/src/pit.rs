@@ -1,6 +1,6 @@
 //! The map of a small open pit.
 
-use stet_haulroad::{Circuit, Junction, Leg, Plan, Ramp, Stretch, Truck};
+use stet_haulroad::{Cart, Circuit, Junction, Leg, Plan, Ramp, Stretch, Truck};
 
 /// The places on the map, with their metres east, north and up.
 const PLACES: [(&str, i64, i64, i64); 7] = [
@@ -25,15 +25,17 @@ const ROADS: [(&str, &str, i64, i64); 6] = [
 
 const RAMP: Ramp = Ramp { slippery_above: 250, crawl_at: 1200, water_limit: 400 };
 
-const LOADING_SECONDS: u32 = 110;
-const TIPPING_SECONDS: u32 = 60;
+const LOADING_SECONDS: u32 = 75;
+const TIPPING_SECONDS: u32 = 45;
 
 /// Ten trucks haul from one shovel: half take ore to the crusher, and half take waste to the dump.
-pub fn plan() -> Plan {
+pub fn plan(carts: usize) -> Plan {
     let junctions = PLACES.map(|(_, east, north, height)| Junction { east, north, height });
     let mut plan = Plan::with_defaults(junctions.into(), stretches());
     plan.circuits = ["crusher", "dump"].map(|tip| circuit(tip, &plan.stretches)).into();
     plan.trucks = (0..10).map(|number| Truck { circuit: number % 2, first_leg: number }).collect();
+    plan.standpipes = vec![place("fork")];
+    plan.carts = vec![Cart::with_defaults(place("fork"), 75_000); carts];
     plan
 }
 

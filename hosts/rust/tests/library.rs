@@ -5,7 +5,7 @@ use stet_haulroad::{stet, BadPlan, Mine, Weather};
 
 #[test]
 fn a_shower_dries_off() {
-    let mut mine = Mine::new(&pit::plan()).unwrap();
+    let mut mine = Mine::new(&pit::plan(0)).unwrap();
     mine.run(&Weather { rain: 2000, ..Weather::with_defaults(0) }, 1800).unwrap();
     mine.run(&Weather::with_defaults(600), 3600).unwrap();
     assert!(mine.report().unwrap().stretches.iter().all(|stretch| stretch.water == 400));
@@ -13,7 +13,7 @@ fn a_shower_dries_off() {
 
 #[test]
 fn a_broken_plan_says_what_is_wrong() {
-    let mut plan = pit::plan();
+    let mut plan = pit::plan(0);
     plan.stretches[3].to = 99;
     let Err(stet::Error::Failed(problem)) = Mine::new(&plan) else {
         panic!("the plan wasn't refused");
@@ -24,7 +24,7 @@ fn a_broken_plan_says_what_is_wrong() {
 
 #[test]
 fn a_number_out_of_range_is_rejected() {
-    let mut plan = pit::plan();
+    let mut plan = pit::plan(0);
     plan.stretches[0].speed = 0;
     let Err(stet::Error::Call(error)) = Mine::new(&plan) else {
         panic!("the call wasn't rejected");

@@ -1,0 +1,39 @@
+//! Runs the small pit through whole shifts.
+
+use planner::{pit, shift};
+use stet_haulroad::{LostMinutes, Report};
+
+fn summer_shift(carts: usize) -> Vec<Report> {
+    shift::run(&pit::plan(carts), &shift::summer_day()).unwrap()
+}
+
+#[test]
+fn a_cart_lays_most_of_the_dust_and_raises_production() {
+    let (dry, watered) = (summer_shift(0).pop().unwrap(), summer_shift(1).pop().unwrap());
+    assert_eq!(dry.lost_minutes.following_cart, 0.0);
+    assert!(watered.lost_minutes.following_cart > 0.0);
+    assert!(watered.lost_minutes.dust < dry.lost_minutes.dust / 4.0);
+    assert!(shift::tonnes(&watered) > shift::tonnes(&dry));
+}
+
+#[test]
+fn the_books_balance_every_hour() {
+    for report in summer_shift(2) {
+        for truck in &report.trucks {
+            assert_eq!(truck.working_seconds + truck.lost.total().unwrap(), report.seconds);
+        }
+        for cart in &report.carts {
+            assert_eq!(cart.sprayed + cart.carrying, cart.loaded);
+        }
+    }
+}
+
+#[test]
+fn the_chart_shows_each_hour_and_not_the_running_total() {
+    let mut hours = summer_shift(0)[..2].to_vec();
+    hours[0].lost_minutes =
+        LostMinutes { dust: 8.0, slippery_ground: 0.0, following_cart: 0.0, queueing: 4.0 };
+    hours[1].lost_minutes =
+        LostMinutes { dust: 12.0, slippery_ground: 8.0, following_cart: 4.0, queueing: 4.0 };
+    assert!(shift::chart(&hours).ends_with("hour 1 |##.\nhour 2 |#~~c\n"));
+}
