@@ -15,11 +15,12 @@ import ./src/road { Road }
 import ./src/routes { Routes }
 import ./src/tanker { Job, Pass, Tanker }
 import ./src/validation { BadPlan, validate }
-import ./src/weather { Weather }
+import ./src/weather { Sky }
 
 // A mine at work, which runs a second at a time.
 pub type Mine {
   driving: Driving,
+  sky: Sky,
   routes: Routes,
   standpipes: List<Size>,
   seconds: Int = 0,
@@ -34,6 +35,7 @@ export fn Mine.new(plan: Plan) -> Mine fails BadPlan {
   validate(plan)
   var mine = Mine {
     driving: plan.driving,
+    sky: Sky { first: plan.weather, changes: plan.weather_changes },
     routes: Routes.new(plan),
     standpipes: plan.standpipes,
     roads: List.filled_by(plan.stretches.size, index => Road.new(plan, index)),
@@ -45,12 +47,13 @@ export fn Mine.new(plan: Plan) -> Mine fails BadPlan {
   mine
 }
 
-// Runs the mine on through a spell of steady weather.
-export fn Mine.run(edit self, weather: Weather, seconds: u32) {
-  for _ in 0..seconds { @tick(weather) }
+// Runs the mine on from where it had got to.
+export fn Mine.run(edit self, seconds: u32) {
+  for _ in 0..seconds { @tick() }
 }
 
-fn Mine.tick(edit self, weather: Weather) {
+fn Mine.tick(edit self) {
+  weather = @sky.weather_at(@seconds)
   @air.blow(weather)
   for edit road in @roads { road.surface.expose(weather) }
   @drive()
@@ -59,8 +62,8 @@ fn Mine.tick(edit self, weather: Weather) {
   @count_second()
 
   // This waits until every lane has moved, so that nothing moves on two of them in one second.
-  @cross_junctions(weather)
-  @dispatch_carts(weather)
+  @cross_junctions()
+  @dispatch_carts()
 }
 
 // Moves every vehicle, and notes each road's activity for the forecasts.
@@ -111,7 +114,7 @@ fn Mine.count_second(edit self) {
   @seconds += 1
 }
 
-fn Mine.cross_junctions(edit self, weather: Weather) {
+fn Mine.cross_junctions(edit self) {
   for at in 0..@roads.size {
     vehicle = @roads[at].lane.leave() else continue
     match vehicle.id {
@@ -121,7 +124,7 @@ fn Mine.cross_junctions(edit self, weather: Weather) {
       }
       :cart(number) => {
         @tankers[number].finish_pass(@roads[at].stretch.to)
-        @begin_pass(number, vehicle.creep, weather)
+        @begin_pass(number, vehicle.creep)
       }
     }
   }

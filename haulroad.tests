@@ -1,5 +1,6 @@
 import ./src/losses { Losses }
 import ./src/plan { Cart, Circuit, Junction, Leg, Ramp, Stretch, Truck }
+import ./src/weather { Weather, WeatherChange }
 
 const still = Weather { evaporation: 0 }
 
@@ -8,6 +9,7 @@ fn out_and_back() -> Plan {
   Plan {
     junctions: [Junction { east: 0, north: 0 }, Junction { east: 1000, north: 0 }],
     stretches: [Stretch { from: 0, to: 1, speed: 36 }, Stretch { from: 1, to: 0, speed: 36 }],
+    weather: still,
     circuits: [Circuit { legs: [Leg { stretch: 0 }, Leg { stretch: 1 }] }],
   }
 }
@@ -21,19 +23,24 @@ fn damp_haul(trucks: Size) -> Plan {
 }
 
 fn report_after(plan: Plan, weather: Weather, seconds: u32) -> Report {
-  var mine = Mine.new(plan)
-  mine.run(weather, seconds)
+  var mine = Mine.new(Plan { ..plan, weather })
+  mine.run(seconds)
   mine.report()
 }
 
 test "each stretch dries from its own depth, through changing weather" {
   var plan = out_and_back()
   plan.stretches[0].water = 500
-  var mine = Mine.new(plan)
-  mine.run(Weather { evaporation: 1200 }, 600)
-  mine.run(Weather { evaporation: 0, rain: 600 }, 60)
-  expect mine.report().seconds == 660
-  expect mine.report().stretches.map(stretch => stretch.water) == [310, 10]
+  plan.weather_changes = [WeatherChange { at: 600, weather: Weather { ..still, rain: 600 } }]
+  report = report_after(plan, Weather { evaporation: 1200 }, 660)
+  expect report.seconds == 660
+  expect report.stretches.map(stretch => stretch.water) == [310, 10]
+}
+
+test "changes of weather have to be in order" {
+  var plan = out_and_back()
+  plan.weather_changes = [0, 60, each(59, 60)].map(at => WeatherChange { at, weather: still })
+  expect Mine.new(plan) fails :weather_out_of_order(2)
 }
 
 test "a stretch has to join two places on the map" {

@@ -1,4 +1,5 @@
 import ./plan { Junction, Plan, Stretch }
+import ./weather { Weather }
 
 // Stretches 0 to 3 go from junction 0 out to 1 and 2 and back, and 4 and 5 go out to 3 and back.
 // Stretch 6 goes to 4, which has no way back, and 7 comes from 5, which can't be reached.
@@ -8,6 +9,7 @@ fn pit() -> Routes {
   Routes.new(Plan {
     junctions: List.filled_by(6, at => Junction { east: at * 100, north: 0 }),
     stretches: links.map(((from, to)) => Stretch { from, to, speed: 36 }),
+    weather: Weather { evaporation: 0 },
   })
 }
 

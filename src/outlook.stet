@@ -4,24 +4,15 @@ import ./activity { Activity }
 import ./driving { speed_on_ground }
 import ./plan { Driving, Stretch }
 import ./surface { dryness }
-import ./units { seconds_per_hour }
-import ./weather { Weather }
-
-// A forecast looks an hour ahead, in periods of five minutes.
-const periods = 12
-const period_seconds = 300
-
-// A stretch isn't due for water until it's this close to raising dust. Topping it up sooner always
-// seems to save a little, but the same water saves more later, and each pass holds up trucks.
-const notice_seconds = 300
+import ./weather { Forecast, period_seconds }
 
 const doses_tried = 16
 
-// All that a forecast for one stretch depends on. It takes the weather and traffic to be steady.
+// All that a forecast for one stretch depends on. It takes the wind and traffic to be steady.
 pub data Outlook {
   stretch: Stretch,
   driving: Driving,
-  weather: Weather,
+  forecast: Forecast,
   activity: Activity,
   depth: Int,
 }
@@ -31,9 +22,7 @@ pub data Dose { microns: Size, saving: F64 }
 
 // Returns the spray of up to `most` microns that saves the most time, or none if none would help.
 pub fn Outlook.best_dose(self, most: Size) -> Dose? {
-  if @activity.dust_risk == 0.0 or @depth_after(0, notice_seconds) >= @stretch.damp_at {
-    return none
-  }
+  if not @is_due() { return none }
 
   heaviest = min(most, @room())
   unsprayed = @loss_with(0)
@@ -48,25 +37,29 @@ pub fn Outlook.best_dose(self, most: Size) -> Dose? {
   if best.saving >= 1.0 { best } else { none }
 }
 
+// A stretch isn't due for water until it's within a period of raising dust. Topping it up sooner
+// always seems to save a little, but the same water saves more later, and each pass holds up
+// trucks.
+fn Outlook.is_due(self) -> Bool {
+  @activity.dust_risk > 0.0 and @depth + @forecast[0] < @stretch.damp_at
+}
+
 // Returns how many more microns the stretch can hold, and may be given.
 fn Outlook.room(self) -> Size {
   deepest = min(@stretch.soaked_at, @stretch.ramp?.water_limit else @stretch.soaked_at)
   max(0, deepest - @depth)
 }
 
-fn Outlook.depth_after(self, dose: Size, seconds: Int) -> Int {
-  change = @weather.wetting_rate() * seconds / seconds_per_hour
-  (@depth + dose + change).clamp(0, @stretch.soaked_at)
-}
-
 // Returns the truck seconds that the stretch would cost over the forecast, if it got this dose now.
 fn Outlook.loss_with(self, dose: Size) -> F64 {
-  var loss = 0.0
+  var depth = @depth + dose, rate = @loss_rate(depth), loss = 0.0
+  for wetting in @forecast {
+    depth = (depth + wetting).clamp(0, @stretch.soaked_at)
 
-  // This is the trapezoid rule, which counts the moment after the spray, when a ramp is wettest.
-  for period in 0..=periods {
-    weight = if period == 0 or period == periods { 0.5 } else { 1.0 }
-    loss += @loss_rate(@depth_after(dose, period * period_seconds)) * weight * F64(period_seconds)
+    // Both ends of a period count, since a ramp is at its wettest right after the spray.
+    end_rate = @loss_rate(depth)
+    loss += (rate + end_rate) / 2.0 * F64(period_seconds)
+    rate = end_rate
   }
 
   loss

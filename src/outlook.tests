@@ -3,7 +3,7 @@ import ./plan { Ramp }
 const dry_flat = Outlook {
   stretch: Stretch { from: 0, to: 1, speed: 40 },
   driving: Driving {},
-  weather: Weather { evaporation: 1200 },
+  forecast: [-100; 12],
   activity: Activity { traffic: 1.0, dust_risk: 0.2 },
   depth: 0,
 }
@@ -20,7 +20,7 @@ fn Outlook.microns(self) -> Size? { @best_dose(800)?.microns }
 test "flat ground in the sun gets the heaviest spray" { expect dry_flat.microns() == 800 }
 
 test "when nothing dries, a road gets just enough to lay its dust for the hour" {
-  night = Outlook { ..dry_flat, weather: Weather { evaporation: 0 } }
+  night = Outlook { ..dry_flat, forecast: [0; 12] }
   expect night.best_dose(800) == Dose { microns: 200, saving: 720.0 }
 }
 
@@ -41,6 +41,14 @@ test "a stretch is left until it's about to raise dust" {
 }
 
 test "a stretch is left alone in the rain, or if its dust troubles nobody" {
-  expect Outlook { ..dry_flat, weather: Weather { evaporation: 0, rain: 5000 } }.microns() is none
+  expect Outlook { ..dry_flat, forecast: [400; 12] }.microns() is none
   expect Outlook { ..dry_flat, activity: Activity { traffic: 1.0 } }.microns() is none
+}
+
+test "a ramp isn't watered just before a shower" {
+  var outlook = dry_ramp(0.2, 2000)
+  outlook.forecast = [-10; 12]
+  expect outlook.microns() == 250
+  outlook.forecast[1] = 600
+  expect outlook.microns() is none
 }

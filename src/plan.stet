@@ -1,6 +1,7 @@
 // What the planner supplies. Its parts refer to each other by their indexes in the plan's lists.
 
 import ./units { Coordinate, DustLevel, KmPerHour, Litres, Metres, Microns, Percent }
+import ./weather { Weather, WeatherChange }
 
 // A place where stretches begin or end.
 pub data Junction { east: Coordinate, north: Coordinate, height: Coordinate = 0 }
@@ -77,6 +78,10 @@ pub data Driving {
 pub data Plan {
   junctions: List<Junction>,
   stretches: List<Stretch>,
+  // The weather at the start.
+  weather: Weather,
+  // In order of time. Carts plan for what's coming, so they go easy on a ramp before rain.
+  weather_changes: List<WeatherChange> = [],
   circuits: List<Circuit> = [],
   trucks: List<Truck> = [],
   carts: List<Cart> = [],

@@ -11,7 +11,7 @@ import ./plan { Cart, Driving, Plan, Stretch }
 import ./report { StretchReport }
 import ./surface { Surface, dryness }
 import ./units { seconds_to_drive }
-import ./weather { Weather }
+import ./weather { Forecast }
 
 // How far ahead of a truck its sensor looks. In still air, that's beyond the reach of its own dust.
 const sensor_metres = 30.0
@@ -69,12 +69,12 @@ pub fn Road.best_dose(
   cart: Cart,
   millilitres: Size,
   driving: Driving,
-  weather: Weather,
+  forecast: Forecast,
 ) -> Dose? {
   outlook = Outlook {
     stretch: @stretch,
     driving,
-    weather,
+    forecast,
     activity: @activity,
     depth: @surface.depth(),
   }

@@ -14,6 +14,7 @@ pub type BadPlan =
   | unknown_standpipe(standpipe: Size)
   | unknown_cart_start(cart: Size)
   | no_standpipe(cart: Size)
+  | weather_out_of_order(change: Size)
 
 pub BadPlan is Shown {
   fn text(self) -> Text {
@@ -30,6 +31,7 @@ pub BadPlan is Shown {
         "standpipe {standpipe} is at a junction that isn't in the plan"
       :unknown_cart_start(cart) => "cart {cart} starts at a junction that isn't in the plan"
       :no_standpipe(cart) => "cart {cart} can't drive to any standpipe and back"
+      :weather_out_of_order(change) => "weather change {change} isn't later than the one before it"
     }
   }
 }
@@ -39,6 +41,7 @@ pub fn validate(plan: Plan) fails BadPlan {
   for index, circuit in plan.circuits { validate_circuit(index, circuit.legs, plan.stretches) }
   validate_trucks(plan)
   validate_carts(plan)
+  validate_weather(plan)
 }
 
 fn validate_stretches(plan: Plan) fails BadPlan {
@@ -79,5 +82,12 @@ fn validate_carts(plan: Plan) fails BadPlan {
     if not plan.standpipes.any(junction => routes.has_round_trip(cart.start, junction)) {
       fail :no_standpipe(index)
     }
+  }
+}
+
+fn validate_weather(plan: Plan) fails BadPlan {
+  changes = plan.weather_changes
+  for index in 1..changes.size {
+    if changes[index].at <= changes[index - 1].at { fail :weather_out_of_order(index) }
   }
 }

@@ -17,23 +17,23 @@ fn Mine.work_carts(edit self) {
   }
 }
 
-fn Mine.dispatch_carts(edit self, weather: Weather) {
+fn Mine.dispatch_carts(edit self) {
   for number in 0..@tankers.size {
     if not @tankers[number].is_free() { continue }
-    job = @next_job(@tankers[number], weather)
+    job = @next_job(@tankers[number])
     @tankers[number].assign(job)
-    @begin_pass(number, 0, weather)
+    @begin_pass(number, 0)
   }
 }
 
-fn Mine.next_job(self, tanker: Tanker, weather: Weather) -> Job {
+fn Mine.next_job(self, tanker: Tanker) -> Job {
   tank = tanker.tank
   can_top_up = @standpipes.has(tanker.junction) and not tank.is_full()
   if not (tanker.is_low() or can_top_up) {
-    if @spraying_trip(tanker, tank.level, weather) is some(passes) { return :spray(passes) }
+    if @spraying_trip(tanker, tank.level) is some(passes) { return :spray(passes) }
 
     // It may be that a trip only pays with more water.
-    if tank.is_full() or @spraying_trip(tanker, tank.capacity, weather) is none { return :wait }
+    if tank.is_full() or @spraying_trip(tanker, tank.capacity) is none { return :wait }
   }
 
   seconds = @roads.map(road => road.seconds_for(tanker.cart))
@@ -41,13 +41,14 @@ fn Mine.next_job(self, tanker: Tanker, weather: Weather) -> Job {
 }
 
 // Returns the cart's best trip if it had this much water.
-fn Mine.spraying_trip(self, tanker: Tanker, millilitres: Size, weather: Weather) -> List<Pass>? {
+fn Mine.spraying_trip(self, tanker: Tanker, millilitres: Size) -> List<Pass>? {
   is_booked = @booked_stretches()
+  forecast = @sky.forecast(@seconds)
   prospects = @roads.map(road => {
     dose = if is_booked[road.index] {
       none
     } else {
-      road.best_dose(tanker.cart, millilitres, @driving, weather)
+      road.best_dose(tanker.cart, millilitres, @driving, forecast)
     }
 
     road.prospect(tanker.cart, dose)
@@ -71,12 +72,12 @@ fn Mine.booked_stretches(self) -> List<Bool> {
 
 // Puts a cart on the next stretch of its trip, if there is one. The dose is chosen afresh, since
 // the weather may have changed on the way.
-fn Mine.begin_pass(edit self, number: Size, creep: Size, weather: Weather) {
+fn Mine.begin_pass(edit self, number: Size, creep: Size) {
   edit tanker = @tankers[number]
   pass = tanker.passes.first() else return
   edit road = @roads[pass.stretch]
   dose = if pass.is_for_spraying {
-    road.best_dose(tanker.cart, tanker.tank.level, @driving, weather)
+    road.best_dose(tanker.cart, tanker.tank.level, @driving, @sky.forecast(@seconds))
   } else {
     none
   }

@@ -8,7 +8,7 @@ fn main() -> Result<(), Box<dyn Error>> {
     println!("Truck minutes lost in the shift");
     println!("carts   dust  slippery   cart  queueing  water (kL)  tonnes");
     for carts in 0..=3 {
-        let hours = shift::run(&pit::plan(carts), &shift::summer_day())?;
+        let hours = shift::run(&pit::plan(carts))?;
         let report = hours.last().expect("a shift has hours");
         let [dust, slippery, cart, queueing] = shift::by_cause(&report.lost_minutes);
         let water = report.carts.iter().map(|cart| cart.sprayed).sum::<i64>() / 1_000_000;

@@ -1,6 +1,8 @@
-//! The map of a small open pit.
+//! The map of a small open pit, and a day's weather there.
 
-use stet_haulroad::{Cart, Circuit, Junction, Leg, Plan, Ramp, Stretch, Truck};
+use stet_haulroad::{
+    Cart, Circuit, Junction, Leg, Plan, Ramp, Stretch, Truck, Weather, WeatherChange,
+};
 
 /// The places on the map, with their metres east, north and up.
 const PLACES: [(&str, i64, i64, i64); 7] = [
@@ -31,12 +33,32 @@ const TIPPING_SECONDS: u32 = 45;
 /// Ten trucks haul from one shovel: half take ore to the crusher, and half take waste to the dump.
 pub fn plan(carts: usize) -> Plan {
     let junctions = PLACES.map(|(_, east, north, height)| Junction { east, north, height });
-    let mut plan = Plan::with_defaults(junctions.into(), stretches());
+    let hours = summer_day();
+    let mut plan = Plan::with_defaults(junctions.into(), stretches(), hours[0]);
+    plan.weather_changes = (1..hours.len())
+        .map(|hour| WeatherChange { at: hour * 3600, weather: hours[hour] })
+        .collect();
     plan.circuits = ["crusher", "dump"].map(|tip| circuit(tip, &plan.stretches)).into();
     plan.trucks = (0..10).map(|number| Truck { circuit: number % 2, first_leg: number }).collect();
     plan.standpipes = vec![place("fork")];
     plan.carts = vec![Cart::with_defaults(place("fork"), 75_000); carts];
     plan
+}
+
+/// The weather for each hour of a day shift that heats up, and ends with a shower.
+fn summer_day() -> Vec<Weather> {
+    let fine =
+        |evaporation, wind_east| Weather { wind_east, ..Weather::with_defaults(evaporation) };
+    vec![
+        fine(300, 0.0),
+        fine(500, 0.0),
+        fine(800, -1.0),
+        fine(1100, -2.0),
+        fine(1300, -4.0),
+        fine(1300, -6.0),
+        Weather { rain: 1000, wind_north: 5.0, ..fine(200, 3.0) },
+        fine(600, 1.0),
+    ]
 }
 
 fn place(name: &str) -> usize {

@@ -1,33 +1,18 @@
 //! Runs a plan through a shift, and charts what it cost.
 
 use std::error::Error;
-use stet_haulroad::{LostMinutes, Mine, Plan, Report, Weather};
+use stet_haulroad::{LostMinutes, Mine, Plan, Report};
 
+const HOURS: usize = 8;
 const TONNES_PER_LOAD: i64 = 240;
 const MINUTES_PER_MARK: f64 = 4.0;
 
-/// The weather for each hour of a day shift that heats up, and ends with a shower.
-pub fn summer_day() -> Vec<Weather> {
-    let fine =
-        |evaporation, wind_east| Weather { wind_east, ..Weather::with_defaults(evaporation) };
-    vec![
-        fine(300, 0.0),
-        fine(500, 0.0),
-        fine(800, -1.0),
-        fine(1100, -2.0),
-        fine(1300, -4.0),
-        fine(1300, -6.0),
-        Weather { rain: 1000, wind_north: 5.0, ..fine(200, 3.0) },
-        fine(600, 1.0),
-    ]
-}
-
 /// Returns the report at the end of each hour.
-pub fn run(plan: &Plan, hours: &[Weather]) -> Result<Vec<Report>, Box<dyn Error>> {
+pub fn run(plan: &Plan) -> Result<Vec<Report>, Box<dyn Error>> {
     let mut mine = Mine::new(plan)?;
     let mut reports = Vec::new();
-    for weather in hours {
-        mine.run(weather, 3600)?;
+    for _ in 0..HOURS {
+        mine.run(3600)?;
         reports.push(mine.report()?);
     }
     Ok(reports)

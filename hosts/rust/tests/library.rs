@@ -1,13 +1,15 @@
 //! Calls the built library as a planner would.
 
 use planner::pit;
-use stet_haulroad::{stet, BadPlan, Mine, Weather};
+use stet_haulroad::{stet, BadPlan, Mine, Weather, WeatherChange};
 
 #[test]
 fn a_shower_dries_off() {
-    let mut mine = Mine::new(&pit::plan(0)).unwrap();
-    mine.run(&Weather { rain: 2000, ..Weather::with_defaults(0) }, 1800).unwrap();
-    mine.run(&Weather::with_defaults(600), 3600).unwrap();
+    let mut plan = pit::plan(0);
+    plan.weather = Weather { rain: 2000, ..Weather::with_defaults(0) };
+    plan.weather_changes = vec![WeatherChange { at: 1800, weather: Weather::with_defaults(600) }];
+    let mut mine = Mine::new(&plan).unwrap();
+    mine.run(5400).unwrap();
     assert!(mine.report().unwrap().stretches.iter().all(|stretch| stretch.water == 400));
 }
 

@@ -4,7 +4,7 @@ use planner::{pit, shift};
 use stet_haulroad::{LostMinutes, Report};
 
 fn summer_shift(carts: usize) -> Vec<Report> {
-    shift::run(&pit::plan(carts), &shift::summer_day()).unwrap()
+    shift::run(&pit::plan(carts)).unwrap()
 }
 
 #[test]
