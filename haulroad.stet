@@ -29,9 +29,37 @@ pub type Mine {
   tankers: List<Tanker>,
   air: Air = Air.new(),
 }
+  // **One cause.** Each second of each truck is counted once, as work or as one kind of loss.
+  claim every hauler in @haulers { hauler.seconds_counted() == @seconds }
+  // **No more than it carries.** All the spray on the roads came out of the carts' tanks.
+  claim @roads.sum(road => road.surface.sprayed) == @tankers.sum(tanker => tanker.tank.sprayed)
+  // **Ramp limit.** Only the weather can wet a ramp past its limit, and no limit ever changes.
+  claim every method except [run, pass_weather] { is_watered_within_limits(old @roads, @roads) }
+  claim every method { has_same_limits(old @roads, @roads) }
+
+spec fn has_same_limits(before: [Road], after: [Road]) -> Bool {
+  before.size == after.size and every at in 0..after.size {
+    after[at].surface.limit == before[at].surface.limit
+      and after[at].surface.area == before[at].surface.area
+  }
+}
+
+spec fn is_watered_within_limits(before: [Road], after: [Road]) -> Bool {
+  before.size == after.size and every at in 0..after.size {
+    surface = after[at].surface
+    surface.millilitres <= before[at].surface.millilitres
+      or surface.is_within_limit(surface.millilitres)
+  }
+}
 
 // Sets up the mine as it is at the start of a shift.
 export fn Mine.new(plan: Plan) -> Mine fails BadPlan {
+  claim if succeeds {
+    result.roads.size == plan.stretches.size and every at, stretch in plan.stretches {
+      result.roads[at].surface.limit == stretch.ramp?.water_limit
+    }
+  }
+
   validate(plan)
   var mine = Mine {
     driving: plan.driving,
@@ -49,13 +77,21 @@ export fn Mine.new(plan: Plan) -> Mine fails BadPlan {
 
 // Runs the mine on from where it had got to.
 export fn Mine.run(edit self, seconds: u32) {
-  for _ in 0..seconds { @tick() }
+  claim @seconds == old @seconds + seconds
+
+  for _ in 0..seconds {
+    @pass_weather()
+    @work()
+  }
 }
 
-fn Mine.tick(edit self) {
+fn Mine.pass_weather(edit self) {
   weather = @sky.weather_at(@seconds)
   @air.blow(weather)
   for edit road in @roads { road.surface.expose(weather) }
+}
+
+fn Mine.work(edit self) {
   @drive()
   for road in @roads { road.raise_dust(edit @air) }
   @work_carts()
@@ -137,6 +173,15 @@ fn Mine.begin_leg(edit self, number: Size, creep: Size) {
 
 // Returns the totals so far, and how things stand now.
 export fn Mine.report(self) -> Report {
+  claim every truck in result.trucks {
+    truck.working_seconds + truck.lost.charged_in_all() == result.seconds
+  }
+
+  // **No more than it carries.**
+  claim every cart in result.carts {
+    cart.carrying >= 0 and cart.sprayed == cart.loaded - cart.carrying
+  }
+
   Report {
     seconds: @seconds,
     lost_minutes: LostMinutes.of(@haulers.map(hauler => hauler.lost)),

@@ -41,6 +41,17 @@ pub type Lane {
   // The front one comes first.
   pub readonly vehicles: List<Vehicle> = [],
 }
+  // **Order.** Once a vehicle has set off, it's at least a gap behind every one that came before
+  // it.
+  claim every behind in 0..@vehicles.size {
+    every ahead in 0..behind {
+      @vehicles[behind].position == 0
+        or @vehicles[behind].position + @gap <= @vehicles[ahead].position
+    }
+  }
+  claim every method except [enter, leave] { @order() == (old self).order() }
+
+pub spec fn Lane.order(self) -> [VehicleId] { @vehicles.map(vehicle => vehicle.id) }
 
 pub fn Lane.new(speed: KmPerHour, length: Steps, gap: Steps) -> Lane { Lane { speed, length, gap } }
 
@@ -51,12 +62,16 @@ pub fn Lane.vehicle(self, id: VehicleId) -> Vehicle {
 // Adds a vehicle at the back. It keeps its creep from the last lane, or it would lose part of a
 // step at every junction.
 pub fn Lane.enter(edit self, id: VehicleId, stop_seconds: Size = 0, creep: Size = 0) {
+  claim @order() == (old self).order() + [id]
+
   blame: Cause = if id is :cart(_) { :following_cart } else { :queueing }
   @vehicles.push(Vehicle { id, stop_seconds, creep, blame })
 }
 
 // Removes the front vehicle, if it has reached the end and finished its stop.
 pub fn Lane.leave(edit self) -> Vehicle? {
+  claim (old self).order() == if result is some(gone) { [gone.id] + @order() } else { @order() }
+
   front = try @vehicles.first()
   if front.position < @length or front.stop_seconds > 0 { return none }
   @vehicles.remove(0)
@@ -65,6 +80,9 @@ pub fn Lane.leave(edit self) -> Vehicle? {
 // Passes one second, given what slows each vehicle, and sets their outcomes.
 pub fn Lane.advance(edit self, slowdowns: [Slowdown?]) {
   require slowdowns.size == @vehicles.size
+  claim every at in 0..@vehicles.size {
+    is_true_outcome((old @vehicles)[at], @vehicles[at], @length)
+  }
 
   for at in 0..@vehicles.size {
     var vehicle = @vehicles[at]
@@ -77,6 +95,16 @@ pub fn Lane.advance(edit self, slowdowns: [Slowdown?]) {
     }
 
     @vehicles[at] = vehicle
+  }
+}
+
+// A second counts as lost exactly when the vehicle had road ahead of it and didn't take a step.
+spec fn is_true_outcome(before: Vehicle, after: Vehicle, length: Int) -> Bool {
+  match after.outcome {
+    some(:drove(_)) => before.position < length and after.position == before.position + 1
+    some(:lost(_)) => before.position < length and after.position == before.position
+    some(:planned_stop) => before.position >= length and after.position == before.position
+    none => false
   }
 }
 

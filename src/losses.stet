@@ -23,8 +23,16 @@ pub spec fn Losses.charged_to(self, cause: Cause) -> Int {
   }
 }
 
+pub spec fn Losses.charged_in_all(self) -> Int {
+  @dust + @slippery_ground + @following_cart + @queueing
+}
+
 // Returns the seconds that were lost to all the causes together.
-export fn Losses.total(self) -> Int { @dust + @slippery_ground + @following_cart + @queueing }
+export fn Losses.total(self) -> Int {
+  claim result == @charged_in_all()
+
+  @dust + @slippery_ground + @following_cart + @queueing
+}
 
 // Counts one lost second.
 pub fn Losses.charge(edit self, cause: Cause) {

@@ -22,6 +22,7 @@ pub type Surface {
   claim every method except [expose] {
     @millilitres <= old @millilitres or @is_within_limit(@millilitres)
   }
+  claim every method except [expose] { @millilitres - old @millilitres == @sprayed - old @sprayed }
   claim every method { @limit == old @limit and @area == old @area }
 
 pub spec fn Surface.is_within_limit(self, millilitres: Int) -> Bool {

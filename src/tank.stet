@@ -13,6 +13,7 @@ pub type Tank {
 }
   // **No more than it carries.** What's been sprayed is what was loaded, less what's left.
   claim @sprayed + @level == @loaded and @level <= @capacity
+  claim every method except [fill] { @loaded == old @loaded }
 
 pub fn Tank.full(litres: Litres) -> Tank {
   capacity = litres * 1000
