@@ -192,3 +192,23 @@ test "two carts that are free together don't both water the same stretch" {
   report = report_after(with_cart(with_cart(dusty_haul())), hot, 900)
   expect report.stretches.map(stretch => stretch.sprayed) == [12_000_000, 12_000_000]
 }
+
+test "a mine with nothing in it runs, and loses nothing" {
+  report = report_after(Plan { junctions: [], stretches: [], weather: still }, hot, 60)
+  expect report.seconds == 60 and report.lost_minutes == LostMinutes.of([Losses {}])
+}
+
+test "the largest numbers that a plan allows don't overflow" {
+  var plan = with_cart(dusty_haul())
+  plan.junctions =
+    [-20_000_000, 20_000_000].map(far => Junction { east: far, north: far, height: far })
+  (speed, water, rain) = (each(1, 200), each(0, 1_000_000), each(0, 1_000_000))
+  for edit stretch in plan.stretches {
+    stretch = Stretch { ..stretch, speed, water, width: 1000, silt: 100, soaked_at: 1_000_000 }
+  }
+
+  plan.carts = [Cart { start: 0, capacity: 10_000_000, speed: 1, heaviest_spray: 1_000_000 }]
+  report =
+    report_after(plan, Weather { evaporation: 1_000_000 - rain, rain, wind_east: 200.0 }, 3600)
+  expect report.stretches.all(stretch => stretch.water == rain)
+}

@@ -120,6 +120,9 @@ fn Vehicle.lose(edit self, cause: Cause) {
 }
 
 fn Vehicle.drive(edit self, full_speed: KmPerHour, slowdown: Slowdown?) {
+  // Once a cart is free to move, it's the obstacle, and not whatever it was waiting for.
+  if @id is :cart(_) { @blame = slowdown?.cause else :following_cart }
+
   var speed: Size = full_speed
   if slowdown is some(slow) and slow.speed < full_speed {
     speed = slow.speed

@@ -53,6 +53,15 @@ test "a wait behind a loading truck is queueing, whatever delayed that truck bef
   expect lane.leave()?.id == :truck(0)
 }
 
+test "a cart that has finished waiting no longer passes on the blame" {
+  var lane = Lane.new(40, 100, 5)
+  for id in [VehicleId.truck(0), :cart(0), :truck(1)] { lane.enter(id) }
+  run(edit lane, 5, _ => none)
+  expect lane.vehicles[2].outcome == :lost(:queueing)
+  run(edit lane, 1, _ => none)
+  expect lane.vehicles[2].outcome == :lost(:following_cart)
+}
+
 type Event = enter(stop_seconds: u8) | pass(seconds: u8, speeds: [u8; 3])
 
 test "vehicles leave in the order that they came, whatever their speeds" (events: List<Event>) {

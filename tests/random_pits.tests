@@ -1,0 +1,272 @@
+// Runs random pits a second at a time, and checks the rules against the plan and the reports alone.
+
+import random { Rng }
+import /haulroad { Mine }
+import /src/plan { Cart, Circuit, Driving, Junction, Leg, Plan, Ramp, Stretch, Truck }
+import /src/report { Report }
+import /src/weather { Weather, WeatherChange }
+
+fn random_weather(edit rng: Rng) -> Weather {
+  Weather {
+    evaporation: rng.below(9000),
+    rain: if rng.below(4) == 0 { rng.below(30_000) } else { 0 },
+    wind_east: F64(rng.below(9) - 4),
+    wind_north: F64(rng.below(9) - 4),
+  }
+}
+
+fn random_stretch(edit rng: Rng, from: Size, to: Size) -> Stretch {
+  slippery_above = rng.below(400)
+  ramp = Ramp {
+    slippery_above,
+    crawl_at: slippery_above + 1 + rng.below(900),
+    water_limit: rng.below(400),
+  }
+
+  Stretch {
+    from,
+    to,
+    speed: 10 + rng.below(50),
+    width: 1 + rng.below(20),
+    ramp: if rng.below(2) == 0 { ramp } else { none },
+    silt: rng.below(40),
+    water: if rng.below(4) == 0 { rng.below(600) } else { 0 },
+  }
+}
+
+// A two-way ring road with a circuit in each direction, small tanks and fast-changing weather.
+fn random_pit(seed: u64) -> Plan {
+  var rng = random.new(seed)
+  size = 2 + rng.below(4)
+  var plan = Plan {
+    junctions: [],
+    stretches: [],
+    weather: random_weather(edit rng),
+    circuits: [Circuit { legs: [] }, Circuit { legs: [] }],
+    standpipes: [rng.below(size)],
+    driving: Driving { gap: 1 + rng.below(60) },
+  }
+
+  for at in 0..size {
+    plan.junctions.push(Junction { east: at * 40, north: rng.below(300), height: rng.below(30) })
+    plan.stretches.push(random_stretch(edit rng, at, (at + 1) % size))
+    plan.stretches.push(random_stretch(edit rng, (at + 1) % size, at))
+    plan.circuits[0].legs.push(Leg {
+      stretch: 2 * at,
+      stop_seconds: u32(rng.below(2) * rng.below(20)),
+    })
+
+    plan.circuits[1].legs.insert(0, Leg { stretch: 2 * at + 1 })
+    plan.weather_changes.push(WeatherChange {
+      at: 100 * (at + 1),
+      weather: random_weather(edit rng),
+    })
+  }
+
+  // This one shares a stretch with each of the others, so that trucks merge.
+  plan.circuits.push(Circuit { legs: [Leg { stretch: 0 }, Leg { stretch: 1 }] })
+  for _ in 0..rng.below(9) {
+    plan.trucks.push(Truck { circuit: rng.below(3), first_leg: rng.below(2) })
+  }
+
+  for _ in 0..rng.below(4) {
+    plan.carts.push(Cart {
+      start: rng.below(size),
+      capacity: 1 + rng.below(3000),
+      speed: 10 + rng.below(40),
+    })
+  }
+
+  plan
+}
+
+fn metres_of(plan: Plan, stretch: Stretch) -> F64 {
+  (from, to) = (plan.junctions[stretch.from], plan.junctions[stretch.to])
+  F64(
+    (to.east - from.east).pow(2) + (to.north - from.north).pow(2) + (to.height - from.height).pow(2)
+  ).sqrt()
+}
+
+fn check_tanks(plan: Plan, before: Report, after: Report) {
+  var poured = List.filled(plan.stretches.size, 0)
+  for number, cart in after.carts {
+    was = before.carts[number]
+    sprayed = cart.sprayed - was.sprayed
+    expect 0 <= sprayed <= was.carrying and cart.carrying <= plan.carts[number].capacity * 1000
+    if was.place is :spraying(stretch) { poured[stretch] += sprayed } else { expect sprayed == 0 }
+    expect cart.loaded == was.loaded
+      or (was.place is :filling(junction) and plan.standpipes.has(junction))
+  }
+
+  for at, stretch in after.stretches {
+    expect stretch.sprayed == before.stretches[at].sprayed + poured[at]
+  }
+}
+
+fn check_ramps(plan: Plan, before: Report, after: Report) {
+  for at, stretch in after.stretches {
+    ramp = plan.stretches[at].ramp else continue
+    expect stretch.sprayed == before.stretches[at].sprayed or stretch.water <= ramp.water_limit
+  }
+}
+
+fn check_order(before: Report, after: Report) {
+  var trucks_seen = 0
+  for at, stretch in after.stretches {
+    was = before.stretches[at].traffic
+    stayed = was.filter(id => stretch.traffic.has(id))
+    expect was.last_items(stayed.size) == stayed and stretch.traffic[..stayed.size] == stayed
+
+    trucks = stretch.traffic.filter_map(id => if id is :truck(number) {
+      after.trucks[number]
+    } else {
+      none
+    })
+
+    expect trucks.all(truck => truck.stretch == at)
+    for behind in 1..trucks.size {
+      expect trucks[behind].metres_along <= trucks[behind - 1].metres_along
+    }
+
+    trucks_seen += trucks.size
+  }
+
+  expect trucks_seen == after.trucks.size
+}
+
+// Returns the stretch and the metres along it that a truck would reach in this time, unhindered.
+fn unhindered_place(plan: Plan, truck: Truck, seconds: Int) -> (Size, F64) {
+  legs = plan.circuits[truck.circuit].legs
+  var left = F64(seconds), at = truck.first_leg
+  loop {
+    leg = legs[at % legs.size]
+    stretch = plan.stretches[leg.stretch]
+    metres = metres_of(plan, stretch)
+    drive = (metres.round() * 18.0 / F64(stretch.speed * 5)).round()
+    if left < drive + F64(leg.stop_seconds) {
+      return (leg.stretch, metres * min(left, drive) / drive)
+    }
+
+    left -= drive + F64(leg.stop_seconds)
+    at += 1
+  }
+}
+
+// A truck is behind an unhindered one by exactly the seconds that it's been charged.
+fn check_losses(plan: Plan, report: Report) {
+  for number, truck in report.trucks {
+    place = unhindered_place(plan, plan.trucks[number], report.seconds - truck.lost.total())
+    expect (truck.stretch, truck.metres_along) == place
+  }
+
+  lost = report.stretches.map(stretch => stretch.lost)
+  minutes = report.lost_minutes
+  expect minutes.dust == F64(lost.sum(here => here.dust)) / 60.0
+  expect minutes.slippery_ground == F64(lost.sum(here => here.slippery_ground)) / 60.0
+  expect minutes.following_cart == F64(lost.sum(here => here.following_cart)) / 60.0
+  expect minutes.queueing == F64(lost.sum(here => here.queueing)) / 60.0
+}
+
+fn run_checked(plan: Plan) -> Report {
+  var mine = Mine.new(plan)
+  var before = mine.report()
+  for _ in 0..600 {
+    mine.run(1)
+    after = mine.report()
+    check_tanks(plan, before, after)
+    check_ramps(plan, before, after)
+    check_order(before, after)
+    check_losses(plan, after)
+    before = after
+  }
+
+  before
+}
+
+fn run_whole(plan: Plan) -> Report {
+  var mine = Mine.new(plan)
+  mine.run(600)
+  mine.report()
+}
+
+test "the rules hold every second, and one long run gives the same answer" (seed: u64) {
+  set_time_limit(120s)
+  plan = random_pit(seed)
+  expect run_checked(plan) == run_whole(plan)
+}
+
+test "the random pits include every cause, and carts that refill" {
+  reports = List.filled_by(20, seed => run_whole(random_pit(u64(seed))))
+  expect reports.any(report => report.lost_minutes.dust > 0.0)
+  expect reports.any(report => report.lost_minutes.slippery_ground > 0.0)
+  expect reports.any(report => report.lost_minutes.following_cart > 0.0)
+  expect reports.any(report => report.lost_minutes.queueing > 0.0)
+  expect reports.any(report => report.carts.any(cart => cart.sprayed > 3_000_000))
+}
+
+test "nothing is charged to a cause that the pit doesn't have" (seed: u64) {
+  set_time_limit(120s)
+  plan = random_pit(seed)
+  paved = plan.stretches.map(stretch => Stretch { ..stretch, silt: 0 })
+  level = plan.stretches.map(stretch => Stretch { ..stretch, ramp: none })
+  expect run_whole(Plan { ..plan, stretches: paved }).lost_minutes.dust == 0.0
+  expect run_whole(Plan { ..plan, stretches: level }).lost_minutes.slippery_ground == 0.0
+  expect run_whole(Plan { ..plan, carts: [] }).lost_minutes.following_cart == 0.0
+  expect run_whole(Plan { ..plan, trucks: plan.trucks.first_items(1) }).lost_minutes.queueing == 0.0
+}
+
+test "a lone truck that laps a line of carts isn't queueing" {
+  plan = random_pit(68_719_476_736)
+  expect run_whole(Plan { ..plan, trucks: plan.trucks.first_items(1) }).lost_minutes.queueing == 0.0
+}
+
+test "any numbers that the types allow can be run" (
+  ends: (Junction, Junction),
+  lanes: (Stretch, Stretch),
+  cart: Cart,
+  driving: Driving,
+  weather: Weather,
+  change: WeatherChange,
+  stop_seconds: u32,
+) {
+  set_time_limit(120s)
+  plan = Plan {
+    junctions: [ends.0, ends.1],
+    stretches: [Stretch { ..lanes.0, from: 0, to: 1 }, Stretch { ..lanes.1, from: 1, to: 0 }],
+    weather,
+    weather_changes: [change],
+    circuits: [Circuit { legs: [Leg { stretch: 0, stop_seconds }, Leg { stretch: 1 }] }],
+    trucks: [0, 0, 1].map(first_leg => Truck { circuit: 0, first_leg }),
+    carts: [Cart { ..cart, start: 0 }],
+    standpipes: [1],
+    driving,
+  }
+
+  if ends.0 == ends.1 {
+    expect Mine.new(plan) fails :no_length(0)
+  } else {
+    expect run_whole(plan).trucks.all(truck => truck.working_seconds + truck.lost.total() == 600)
+  }
+}
+
+type Reference = junction | stretch | circuit | leg | cart_start | standpipe
+
+test "a plan with one index changed is either refused or run" (
+  seed: u64,
+  changed: Reference,
+  index: Size,
+) {
+  var plan = random_pit(seed)
+  match changed {
+    :junction => plan.stretches.push(Stretch { from: index, to: 0, speed: 30 })
+    :stretch => plan.circuits[0].legs[1].stretch = index
+    :circuit => plan.trucks.push(Truck { circuit: index })
+    :leg => plan.trucks.push(Truck { circuit: 0, first_leg: index })
+    :cart_start => plan.carts.push(Cart { start: index, capacity: 500 })
+    :standpipe => plan.standpipes[0] = index
+  }
+
+  var mine = Mine.new(plan) catch _ { return }
+  mine.run(30)
+  expect mine.report().seconds == 30
+}
