@@ -78,6 +78,7 @@ export fn Mine.new(plan: Plan) -> Mine fails BadPlan {
 // Runs the mine on from where it had got to.
 export fn Mine.run(edit self, seconds: u32) {
   claim @seconds == old @seconds + seconds
+  claim @haulers.size == old @haulers.size and @tankers.size == old @tankers.size
 
   for _ in 0..seconds {
     @pass_weather()
@@ -86,6 +87,9 @@ export fn Mine.run(edit self, seconds: u32) {
 }
 
 fn Mine.pass_weather(edit self) {
+  // This step is let off the ramp limit, so no cart may spray in it.
+  claim identical(@tankers, old @tankers)
+
   weather = @sky.weather_at(@seconds)
   @air.blow(weather)
   for edit road in @roads { road.surface.expose(weather) }
@@ -173,6 +177,12 @@ fn Mine.begin_leg(edit self, number: Size, creep: Size) {
 
 // Returns the totals so far, and how things stand now.
 export fn Mine.report(self) -> Report {
+  // No vehicle is left out, and each is reported as it is.
+  claim result.seconds == @seconds
+  claim result.trucks.map(truck => truck.lost) == @haulers.map(hauler => hauler.lost)
+  claim result.carts.map(cart => cart.sprayed) == @tankers.map(tanker => Int(tanker.tank.sprayed))
+
+  // **One cause.**
   claim every truck in result.trucks {
     truck.working_seconds + truck.lost.charged_in_all() == result.seconds
   }
