@@ -13,3 +13,41 @@
 3. Trucks keep their order on a single lane.
 4. Every lost truck second is charged to exactly one cause.
 5. The same plan and weather give the same answer, however the time is split into calls.
+
+## Other rules
+Roads and dust
+- Water is spread evenly over a stretch, so a ramp's limit is on its average depth. Split a long
+  ramp for a finer answer.
+- Rain, or the water that a ramp starts with, can put it over its limit. Carts then add none.
+- Only ramps get slippery, and a stretch is a ramp only if the plan says so, whatever its grade.
+- The weather is the same over the whole mine, and the last change holds for ever.
+- Dust from trucks and carts drifts level with the wind, spreads to 42 metres, and settles in a
+  minute. A truck senses it 30 metres ahead. Nothing is random.
+
+Traffic
+- A stretch's driving time is rounded to whole seconds, and is at least one. That skews lap times
+  if most stretches take only a few seconds.
+- Nothing overtakes, even a cart or a truck that's loading.
+- The gap is kept within a stretch. A queue that doesn't fit waits at the stretch's start, in order,
+  and doesn't block the junction.
+- Vehicles that reach a junction in the same second go on in the order of the stretches they came by.
+
+Lost time
+- Loading and tipping are work, and not losses.
+- A truck that's held up by the vehicle ahead is charged to what last delayed that one on the
+  stretch. If nothing did, it's following a cart or queueing.
+- Otherwise it's charged to whichever of dust and ground slows it more, and to dust on a tie.
+- Trucks that dust or a cart has bunched up, and that later wait at a shovel, are queueing there.
+
+Carts
+- A cart starts full, ignores dust, and slows on a wet ramp.
+- Carts judge a stretch by about the last half hour of its traffic and dust, wherever that dust was
+  seen, and by the next hour of rain and evaporation. So none sets off before dust has been seen.
+- A stretch is only sprayed if it would be raising dust five minutes later, and by one cart at a time.
+- A cart may make a ramp somewhat slippery, within its limit, if the dust would cost more.
+- A cart stays parked if it expects every trip to cost trucks more than it saves them. It never
+  goes where it can't come back from.
+- It rests for 20 seconds after each trip. Parking and filling are off the road, and any number of
+  carts can fill at once.
+- It refills at the nearest standpipe when it's under a quarter full, when a trip ends at one, or
+  when a trip would only pay with a full tank.
