@@ -80,7 +80,10 @@ export fn Mine.run(edit self, seconds: u32) {
   claim @seconds == old @seconds + seconds
   claim @haulers.size == old @haulers.size and @tankers.size == old @tankers.size
 
-  for _ in 0..seconds {
+  for passed in 0..seconds {
+    // Without this, the proof depends on a long search.
+    invariant @seconds == old @seconds + passed
+
     @pass_weather()
     @work()
   }
@@ -96,6 +99,8 @@ fn Mine.pass_weather(edit self) {
 }
 
 fn Mine.work(edit self) {
+  claim @seconds == old @seconds + 1
+
   @drive()
   for road in @roads { road.raise_dust(edit @air) }
   @work_carts()
