@@ -212,3 +212,16 @@ test "the largest numbers that a plan allows don't overflow" {
     report_after(plan, Weather { evaporation: 1_000_000 - rain, rain, wind_east: 200.0 }, 3600)
   expect report.stretches.all(stretch => stretch.water == rain)
 }
+
+test "a ramp gets just the litres that its limit allows, for its own width and sloping length" {
+  var plan = with_cart(dusty_haul())
+  width = each(4, 15, 30)
+  plan.junctions[1] = Junction { east: 960, north: 0, height: 280 }
+  for edit stretch in plan.stretches {
+    stretch.width = width
+    stretch.ramp = Ramp { slippery_above: 500, crawl_at: 900, water_limit: 150 }
+  }
+
+  report = report_after(plan, still, 1800)
+  expect report.stretches.all(stretch => stretch.sprayed == 150 * 1000 * width)
+}

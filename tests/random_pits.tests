@@ -1,91 +1,11 @@
 // Runs random pits a second at a time, and checks the rules against the plan and the reports alone.
 
-import random { Rng }
 import /haulroad { Mine }
-import /src/plan { Cart, Circuit, Driving, Junction, Leg, Plan, Ramp, Stretch, Truck }
+import /src/plan { Cart, Circuit, Driving, Junction, Leg, Plan, Stretch, Truck }
 import /src/report { Report }
 import /src/weather { Weather, WeatherChange }
-
-fn random_weather(edit rng: Rng) -> Weather {
-  Weather {
-    evaporation: rng.below(9000),
-    rain: if rng.below(4) == 0 { rng.below(30_000) } else { 0 },
-    wind_east: F64(rng.below(9) - 4),
-    wind_north: F64(rng.below(9) - 4),
-  }
-}
-
-fn random_stretch(edit rng: Rng, from: Size, to: Size) -> Stretch {
-  slippery_above = rng.below(400)
-  ramp = Ramp {
-    slippery_above,
-    crawl_at: slippery_above + 1 + rng.below(900),
-    water_limit: rng.below(400),
-  }
-
-  Stretch {
-    from,
-    to,
-    speed: 10 + rng.below(50),
-    width: 1 + rng.below(20),
-    ramp: if rng.below(2) == 0 { ramp } else { none },
-    silt: rng.below(40),
-    water: if rng.below(4) == 0 { rng.below(600) } else { 0 },
-  }
-}
-
-// A two-way ring road with a circuit in each direction, small tanks and fast-changing weather.
-fn random_pit(seed: u64) -> Plan {
-  var rng = random.new(seed)
-  size = 2 + rng.below(4)
-  var plan = Plan {
-    junctions: [],
-    stretches: [],
-    weather: random_weather(edit rng),
-    circuits: [Circuit { legs: [] }, Circuit { legs: [] }],
-    standpipes: [rng.below(size)],
-    driving: Driving { gap: 1 + rng.below(60) },
-  }
-
-  for at in 0..size {
-    plan.junctions.push(Junction { east: at * 40, north: rng.below(300), height: rng.below(30) })
-    plan.stretches.push(random_stretch(edit rng, at, (at + 1) % size))
-    plan.stretches.push(random_stretch(edit rng, (at + 1) % size, at))
-    plan.circuits[0].legs.push(Leg {
-      stretch: 2 * at,
-      stop_seconds: u32(rng.below(2) * rng.below(20)),
-    })
-
-    plan.circuits[1].legs.insert(0, Leg { stretch: 2 * at + 1 })
-    plan.weather_changes.push(WeatherChange {
-      at: 100 * (at + 1),
-      weather: random_weather(edit rng),
-    })
-  }
-
-  // This one shares a stretch with each of the others, so that trucks merge.
-  plan.circuits.push(Circuit { legs: [Leg { stretch: 0 }, Leg { stretch: 1 }] })
-  for _ in 0..rng.below(9) {
-    plan.trucks.push(Truck { circuit: rng.below(3), first_leg: rng.below(2) })
-  }
-
-  for _ in 0..rng.below(4) {
-    plan.carts.push(Cart {
-      start: rng.below(size),
-      capacity: 1 + rng.below(3000),
-      speed: 10 + rng.below(40),
-    })
-  }
-
-  plan
-}
-
-fn metres_of(plan: Plan, stretch: Stretch) -> F64 {
-  (from, to) = (plan.junctions[stretch.from], plan.junctions[stretch.to])
-  F64(
-    (to.east - from.east).pow(2) + (to.north - from.north).pow(2) + (to.height - from.height).pow(2)
-  ).sqrt()
-}
+import ./pits { metres_of, random_pit, varied_pit }
+import ./plain_water { PlainWater }
 
 fn check_tanks(plan: Plan, before: Report, after: Report) {
   var poured = List.filled(plan.stretches.size, 0)
@@ -169,10 +89,12 @@ fn check_losses(plan: Plan, report: Report) {
 
 fn run_checked(plan: Plan) -> Report {
   var mine = Mine.new(plan)
-  var before = mine.report()
+  var before = mine.report(), water = PlainWater.new(plan)
   for _ in 0..600 {
     mine.run(1)
     after = mine.report()
+    water.pass_weather(plan, before.seconds)
+    water.check_spray(plan, before, after)
     check_tanks(plan, before, after)
     check_ramps(plan, before, after)
     check_order(before, after)
@@ -192,6 +114,12 @@ fn run_whole(plan: Plan) -> Report {
 test "the rules hold every second, and one long run gives the same answer" (seed: u64) {
   set_time_limit(120s)
   plan = random_pit(seed)
+  expect run_checked(plan) == run_whole(plan)
+}
+
+test "the rules hold every second, whatever the plan's other numbers are" (seed: u64) {
+  set_time_limit(120s)
+  plan = varied_pit(seed)
   expect run_checked(plan) == run_whole(plan)
 }
 

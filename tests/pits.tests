@@ -1,0 +1,133 @@
+// Makes random pits, and reads facts from a plan without the library's help.
+
+import random { Rng }
+import /src/plan { Cart, Circuit, Driving, Junction, Leg, Plan, Ramp, Stretch, Truck }
+import /src/weather { Weather, WeatherChange }
+
+fn random_weather(edit rng: Rng) -> Weather {
+  Weather {
+    evaporation: rng.below(9000),
+    rain: if rng.below(4) == 0 { rng.below(30_000) } else { 0 },
+    wind_east: F64(rng.below(9) - 4),
+    wind_north: F64(rng.below(9) - 4),
+  }
+}
+
+fn random_stretch(edit rng: Rng, from: Size, to: Size) -> Stretch {
+  slippery_above = rng.below(400)
+  ramp = Ramp {
+    slippery_above,
+    crawl_at: slippery_above + 1 + rng.below(900),
+    water_limit: rng.below(400),
+  }
+
+  Stretch {
+    from,
+    to,
+    speed: 10 + rng.below(50),
+    width: 1 + rng.below(20),
+    ramp: if rng.below(2) == 0 { ramp } else { none },
+    silt: rng.below(40),
+    water: if rng.below(4) == 0 { rng.below(600) } else { 0 },
+  }
+}
+
+// A two-way ring road with a circuit in each direction, small tanks and fast-changing weather.
+pub fn random_pit(seed: u64) -> Plan {
+  var rng = random.new(seed)
+  size = 2 + rng.below(4)
+  var plan = Plan {
+    junctions: [],
+    stretches: [],
+    weather: random_weather(edit rng),
+    circuits: [Circuit { legs: [] }, Circuit { legs: [] }],
+    standpipes: [rng.below(size)],
+    driving: Driving { gap: 1 + rng.below(60) },
+  }
+
+  for at in 0..size {
+    plan.junctions.push(Junction { east: at * 40, north: rng.below(300), height: rng.below(30) })
+    plan.stretches.push(random_stretch(edit rng, at, (at + 1) % size))
+    plan.stretches.push(random_stretch(edit rng, (at + 1) % size, at))
+    plan.circuits[0].legs.push(Leg {
+      stretch: 2 * at,
+      stop_seconds: u32(rng.below(2) * rng.below(20)),
+    })
+
+    plan.circuits[1].legs.insert(0, Leg { stretch: 2 * at + 1 })
+    plan.weather_changes.push(WeatherChange {
+      at: 100 * (at + 1),
+      weather: random_weather(edit rng),
+    })
+  }
+
+  // This one shares a stretch with each of the others, so that trucks merge.
+  plan.circuits.push(Circuit { legs: [Leg { stretch: 0 }, Leg { stretch: 1 }] })
+  for _ in 0..rng.below(9) {
+    plan.trucks.push(Truck { circuit: rng.below(3), first_leg: rng.below(2) })
+  }
+
+  for _ in 0..rng.below(4) {
+    plan.carts.push(Cart {
+      start: rng.below(size),
+      capacity: 1 + rng.below(3000),
+      speed: 10 + rng.below(40),
+    })
+  }
+
+  plan
+}
+
+// Draws the numbers that `random_pit` leaves at their defaults, adds a road with no way back, and
+// has the weather go on changing for an hour.
+pub fn varied_pit(seed: u64) -> Plan {
+  var plan = random_pit(seed), rng = random.new(~seed)
+  hazy_above = rng.below(60)
+  plan.driving = Driving {
+    gap: plan.driving.gap,
+    crawl_speed: rng.between(1, 25),
+    hazy_above,
+    blind_at: hazy_above + rng.between(1, 90),
+  }
+
+  for edit stretch in plan.stretches {
+    stretch.damp_at = rng.below(500)
+    stretch.soaked_at = rng.between(100, 1500)
+  }
+
+  for edit cart in plan.carts {
+    cart.heaviest_spray = rng.below(600)
+    cart.fill_per_second = rng.between(1, 300)
+  }
+
+  plan.standpipes.push(rng.below(plan.junctions.size))
+  plan.standpipes.push(plan.junctions.size)
+  plan.stretches.push(random_stretch(edit rng, 0, plan.junctions.size))
+  plan.junctions.push(Junction { east: -20, north: rng.below(300) })
+
+  for period in 1..6 {
+    plan.weather_changes.push(WeatherChange {
+      at: 600 * period + rng.below(600),
+      weather: random_weather(edit rng),
+    })
+  }
+
+  plan
+}
+
+pub fn metres_of(plan: Plan, stretch: Stretch) -> F64 {
+  (from, to) = (plan.junctions[stretch.from], plan.junctions[stretch.to])
+  F64(
+    (to.east - from.east).pow(2) + (to.north - from.north).pow(2) + (to.height - from.height).pow(2)
+  ).sqrt()
+}
+
+pub fn whole(number: F64) -> Int { number.round().to_int() else panic("pits are small") }
+
+pub fn area_of(plan: Plan, stretch: Stretch) -> Int {
+  whole(metres_of(plan, stretch)) * stretch.width
+}
+
+pub fn weather_in(plan: Plan, second: Int) -> Weather {
+  plan.weather_changes.last_where(change => change.at <= second)?.weather else plan.weather
+}
