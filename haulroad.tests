@@ -225,3 +225,12 @@ test "a ramp gets just the litres that its limit allows, for its own width and s
   report = report_after(plan, still, 1800)
   expect report.stretches.all(stretch => stretch.sprayed == 150 * 1000 * width)
 }
+
+test "a cart lays its heaviest spray in a pass, and no more" {
+  var plan = with_cart(dusty_haul())
+  heaviest_spray = each(120, 350)
+  plan.carts[0].heaviest_spray = heaviest_spray
+
+  // That's long enough to finish the first stretch, and too soon to come round to it again.
+  expect report_after(plan, hot, 300).stretches[0].sprayed == heaviest_spray * 1000 * 15
+}
