@@ -234,3 +234,42 @@ test "a cart lays its heaviest spray in a pass, and no more" {
   // That's long enough to finish the first stretch, and too soon to come round to it again.
   expect report_after(plan, hot, 300).stretches[0].sprayed == heaviest_spray * 1000 * 15
 }
+
+test "a queue is spaced by the plan's gap" {
+  var plan = damp_haul(3)
+  gap = each(20, 120)
+  plan.driving.gap = gap
+  plan.circuits[0].legs[0].stop_seconds = 120
+  expect report_after(plan, still, 190).trucks.map(truck => truck.metres_along)
+    == [1000.0, F64(1000 - gap), F64(1000 - 2 * gap)]
+}
+
+// Sends the second of two carts down the first stretch, a second before a truck joins it. Returns
+// what the truck loses in the next minute. It has to stay five steps behind the cart.
+fn lost_behind_cart(speed: Int, ramp: Ramp?) -> Losses {
+  var plan = with_cart(with_cart(damp_haul(1)))
+  plan.driving.crawl_speed = 18
+  plan.stretches[0].ramp = ramp
+  plan.trucks[0].first_leg = 1
+  plan.carts[1].speed = speed
+
+  var mine = Mine.new(plan)
+  mine.run(99)
+  mine.tankers[1].assign(:fill([0, 1]))
+  mine.begin_pass(1, 0)
+  mine.run(61)
+  mine.report().trucks[0].lost
+}
+
+test "a truck behind a cart loses time by that cart's own speed" {
+  expect lost_behind_cart(9, none) == Losses { following_cart: 50 }
+  expect lost_behind_cart(18, none) == Losses { following_cart: 35 }
+}
+
+test "a wait behind a cart that a wet ramp holds back is charged to the ground" {
+  expect lost_behind_cart(30, clay_ramp) == Losses { slippery_ground: 35 }
+}
+
+test "behind a cart that's slower still, the ground is charged only for the truck's own crawling" {
+  expect lost_behind_cart(9, clay_ramp) == Losses { slippery_ground: 10, following_cart: 40 }
+}

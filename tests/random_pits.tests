@@ -6,6 +6,7 @@ import /src/report { Report }
 import /src/weather { Weather, WeatherChange }
 import ./cart_log { CartLog }
 import ./pits { metres_of, random_pit, varied_pit }
+import ./plain_traffic { PlainTraffic }
 import ./plain_water { PlainWater }
 
 fn check_tanks(plan: Plan, before: Report, after: Report) {
@@ -90,12 +91,13 @@ fn check_losses(plan: Plan, report: Report) {
 
 fn run_checked(plan: Plan) -> Report {
   var mine = Mine.new(plan)
-  var before = mine.report(), water = PlainWater.new(plan)
+  var before = mine.report(), water = PlainWater.new(plan), traffic = PlainTraffic.new(plan)
   var logs = List.filled_by(plan.carts.size, number => CartLog.new(plan, number, before))
   for _ in 0..600 {
     mine.run(1)
     after = mine.report()
     water.pass_weather(plan, before.seconds)
+    traffic.check(water, before, after)
     water.check_spray(plan, before, after)
     for edit log in logs { log.check(plan, before, after) }
     check_tanks(plan, before, after)
