@@ -14,10 +14,10 @@ It asks how many carts a small pit needs on a summer's day, and then charts each
 
     Truck minutes lost in the shift
     carts   dust  slippery   cart  queueing  water (kL)  tonnes
-        0  184.3      75.6    0.0      50.5           0   69600
-        1   16.6      83.2    5.1      37.8         695   72000
-        2    5.7      89.5    7.6      39.8         765   72000
-        3    4.6      90.4   13.7      54.9         764   72000
+        0  183.4      75.7    0.0      53.4           0   69600
+        1   16.6      83.3    5.1      37.7         708   72000
+        2    6.0      88.8    6.7      39.4         752   72000
+        3    4.7      90.4   13.3      55.0         764   72000
 
 ## Use it in your program
 

@@ -84,6 +84,11 @@ pub fn Lane.advance(edit self, slowdowns: [Slowdown?]) {
     is_true_outcome((old @vehicles)[at], @vehicles[at], @length)
   }
 
+  // A truck that takes dust for an obstacle never drives into it.
+  claim every at in 0..@vehicles.size {
+    if slowdowns[at]?.speed == 0 { @vehicles[at].position == (old @vehicles)[at].position }
+  }
+
   for at in 0..@vehicles.size {
     var vehicle = @vehicles[at]
     if vehicle.position >= @length {
@@ -127,7 +132,10 @@ fn Vehicle.drive(edit self, full_speed: KmPerHour, slowdown: Slowdown?) {
   if slowdown is some(slow) and slow.speed < full_speed {
     speed = slow.speed
     @creep += speed
-    if @creep < full_speed {
+
+    // Creep from a faster lane can be worth several steps here, but not to a truck that has
+    // stopped.
+    if speed == 0 or @creep < full_speed {
       @lose(slow.cause)
       return
     }

@@ -17,6 +17,13 @@ test "a vehicle at a quarter of the speed steps every fourth second" {
   expect lane.vehicles[0].outcome == :lost(:slippery_ground)
 }
 
+test "a blinded truck stops, even with creep that it has carried from a faster lane" {
+  var lane = Lane.new(14, 100, 5)
+  lane.enter(:truck(0), creep: 49)
+  run(edit lane, 3, _ => Slowdown { speed: 0, cause: :dust })
+  expect lane.positions() == [0] and lane.vehicles[0].outcome == :lost(:dust)
+}
+
 test "trucks that merge together queue until there's a gap" {
   var lane = Lane.new(40, 100, 5)
   for number in 0..2 { lane.enter(:truck(number)) }

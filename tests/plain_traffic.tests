@@ -114,6 +114,7 @@ fn PlainTraffic.move(edit self, at: Size, place: Size, depth: Int) {
 
 // Returns whether a second at this speed completes a step.
 fn Mover.step(edit self, speed: Int, full_speed: Int) -> Bool {
+  if speed == 0 { return false }
   @creep += speed
   if @creep < full_speed { return false }
   @creep -= full_speed
