@@ -273,3 +273,31 @@ test "a wait behind a cart that a wet ramp holds back is charged to the ground" 
 test "behind a cart that's slower still, the ground is charged only for the truck's own crawling" {
   expect lost_behind_cart(9, clay_ramp) == Losses { slippery_ground: 10, following_cart: 40 }
 }
+
+test "traffic that has stopped fades from the carts' memory by a factor of e each half hour" {
+  // The truck drives for half an hour, and then stands.
+  var plan = damp_haul(1)
+  plan.junctions[1].east = 18_000
+  plan.circuits[0].legs[0].stop_seconds = 9000
+
+  var mine = Mine.new(plan)
+  for half_hours in 0..3 {
+    mine.run(1800)
+    expect (mine.roads[0].activity.traffic - F64(-half_hours).exp()).abs() < 0.001
+  }
+}
+
+test "a cart goes on watering a road after the wind turns, until it has forgotten the dust" {
+  var plan = with_cart(neighbours())
+  plan.weather = Weather { ..hot, wind_north: 5.0 }
+  plan.weather_changes = [WeatherChange { at: 3600, weather: Weather { ..hot, wind_north: -5.0 } }]
+
+  var mine = Mine.new(plan)
+  hours_with_spray = List.filled_by(7, _ => {
+    before = mine.report().carts[0].sprayed
+    mine.run(3600)
+    mine.report().carts[0].sprayed > before
+  })
+
+  expect hours_with_spray[0] and hours_with_spray[1] and not hours_with_spray[6]
+}

@@ -1,5 +1,6 @@
 // Runs random pits a second at a time, and checks the rules against the plan and the reports alone.
 
+import random
 import /haulroad { Mine }
 import /src/plan { Cart, Circuit, Driving, Junction, Leg, Plan, Stretch, Truck }
 import /src/report { Report }
@@ -89,11 +90,11 @@ fn check_losses(plan: Plan, report: Report) {
   expect minutes.queueing == F64(lost.sum(here => here.queueing)) / 60.0
 }
 
-fn run_checked(plan: Plan) -> Report {
+fn run_checked(plan: Plan, seconds: u32 = 600) -> Report {
   var mine = Mine.new(plan)
   var before = mine.report(), water = PlainWater.new(plan), traffic = PlainTraffic.new(plan)
   var logs = List.filled_by(plan.carts.size, number => CartLog.new(plan, number, before))
-  for _ in 0..600 {
+  for _ in 0..seconds {
     mine.run(1)
     after = mine.report()
     water.pass_weather(plan, before.seconds)
@@ -110,9 +111,22 @@ fn run_checked(plan: Plan) -> Report {
   before
 }
 
-fn run_whole(plan: Plan) -> Report {
+fn run_whole(plan: Plan, seconds: u32 = 600) -> Report {
   var mine = Mine.new(plan)
-  mine.run(600)
+  mine.run(seconds)
+  mine.report()
+}
+
+// Runs in calls of uneven lengths, some of which are no time at all.
+fn run_in_pieces(plan: Plan, seconds: u32, seed: u64) -> Report {
+  var mine = Mine.new(plan), rng = random.new(seed), left = Int(seconds)
+  while left > 0 {
+    longest = [2, 60, 2400][rng.below(3)]
+    piece = min(left, rng.below(longest))
+    mine.run(u32(piece))
+    left -= piece
+  }
+
   mine.report()
 }
 
@@ -126,6 +140,36 @@ test "the rules hold every second, whatever the plan's other numbers are" (seed:
   set_time_limit(120s)
   plan = varied_pit(seed)
   expect run_checked(plan) == run_whole(plan)
+}
+
+// That's twice the carts' memory, and takes in the last change of weather.
+const long_run: u32 = 3700
+
+test "the rules hold for over an hour, however it's split into calls" (seed: u64) {
+  set_time_limit(120s)
+  plan = varied_pit(seed)
+  report = run_checked(plan, long_run)
+  expect run_whole(plan, long_run) == report and run_in_pieces(plan, long_run, seed) == report
+}
+
+test "the varied pits include ramps that are sprayed to their limit, and carts that work late" {
+  set_time_limit(120s)
+  var is_limit_reached = false, is_sprayed_late = false
+  for seed in 0..20 {
+    plan = varied_pit(u64(seed))
+    var mine = Mine.new(plan)
+    for _ in 0..long_run / 10 {
+      before = mine.report()
+      mine.run(10)
+      for at, stretch in mine.report().stretches {
+        if stretch.sprayed == before.stretches[at].sprayed { continue }
+        if stretch.water == plan.stretches[at].ramp?.water_limit { is_limit_reached = true }
+        if before.seconds > 1800 { is_sprayed_late = true }
+      }
+    }
+  }
+
+  expect is_limit_reached and is_sprayed_late
 }
 
 test "the random pits include every cause, and carts that refill" {
