@@ -33,14 +33,21 @@ pub type Mine {
   claim every hauler in @haulers { hauler.seconds_counted() == @seconds }
   // **No more than it carries.** All the spray on the roads came out of the carts' tanks.
   claim @roads.sum(road => road.surface.sprayed) == @tankers.sum(tanker => tanker.tank.sprayed)
-  // **Ramp limit.** Only the weather can wet a ramp past its limit, and no limit ever changes.
+  // **Ramp limit.** Only the weather can wet a ramp past its limit.
   claim every method except [run, pass_weather] { is_watered_within_limits(old @roads, @roads) }
-  claim every method { has_same_limits(old @roads, @roads) }
+  // What was taken from the plan never changes.
+  claim every method { has_same_layout(old @roads, @roads) }
+  claim every method { @driving == old @driving and identical(@sky, old @sky) }
 
-spec fn has_same_limits(before: [Road], after: [Road]) -> Bool {
+spec fn has_same_layout(before: [Road], after: [Road]) -> Bool {
   before.size == after.size and every at in 0..after.size {
-    after[at].surface.limit == before[at].surface.limit
-      and after[at].surface.area == before[at].surface.area
+    (was, now) = (before[at], after[at])
+    now.stretch == was.stretch
+      and now.surface.limit == was.surface.limit
+      and now.surface.area == was.surface.area
+      and now.lane.speed == was.lane.speed
+      and now.lane.length == was.lane.length
+      and now.lane.gap == was.lane.gap
   }
 }
 
@@ -56,8 +63,15 @@ spec fn is_watered_within_limits(before: [Road], after: [Road]) -> Bool {
 export fn Mine.new(plan: Plan) -> Mine fails BadPlan {
   claim if succeeds {
     result.roads.size == plan.stretches.size and every at, stretch in plan.stretches {
-      result.roads[at].surface.limit == stretch.ramp?.water_limit
+      result.roads[at].is_as_planned(plan, stretch)
+        and result.roads[at].surface.millilitres == stretch.water * result.roads[at].surface.area
     }
+  }
+
+  claim if succeeds {
+    result.driving == plan.driving
+      and identical(result.sky.first, plan.weather)
+      and identical(result.sky.changes, plan.weather_changes)
   }
 
   validate(plan)
@@ -186,6 +200,13 @@ export fn Mine.report(self) -> Report {
   claim result.seconds == @seconds
   claim result.trucks.map(truck => truck.lost) == @haulers.map(hauler => hauler.lost)
   claim result.carts.map(cart => cart.sprayed) == @tankers.map(tanker => Int(tanker.tank.sprayed))
+
+  // **Ramp limit.** A reported depth is that of the water on the stretch, rounded up.
+  claim result.stretches.size == @roads.size and every at, stretch in result.stretches {
+    surface = @roads[at].surface
+    (stretch.water - 1) * surface.area < surface.millilitres <= stretch.water * surface.area
+      and stretch.sprayed == surface.sprayed
+  }
 
   // **One cause.**
   claim every truck in result.trucks {

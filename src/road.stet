@@ -3,14 +3,14 @@
 import ./activity { Activity }
 import ./air { Air, Wisp }
 import ./dispatch { Prospect }
-import ./geometry { Line }
+import ./geometry { Line, is_distance }
 import ./lane { Lane }
 import ./losses { Losses }
 import ./outlook { Dose, Outlook }
 import ./plan { Cart, Driving, Plan, Stretch }
 import ./report { StretchReport }
 import ./surface { Surface, dryness }
-import ./units { seconds_to_drive }
+import ./units { is_driving_time, seconds_to_drive }
 import ./weather { Forecast }
 
 // How far ahead of a truck its sensor looks. In still air, that's beyond the reach of its own dust.
@@ -30,10 +30,26 @@ pub data Road {
   activity: Activity = Activity {},
 }
 
+// Whether its size, its limit and its lane are those that the plan gives for the stretch.
+pub spec fn Road.is_as_planned(self, plan: Plan, stretch: Stretch) -> Bool {
+  metres = @line.whole_metres
+  @stretch == stretch
+    and stretch.from < plan.junctions.size
+    and stretch.to < plan.junctions.size
+    and is_distance(metres, plan.junctions[stretch.from], plan.junctions[stretch.to])
+    and @surface.area == metres * stretch.width
+    and @surface.limit == stretch.ramp?.water_limit
+    and @lane.speed == stretch.speed
+    and is_driving_time(@lane.length, metres, stretch.speed)
+    and is_driving_time(@lane.gap, plan.driving.gap, stretch.speed)
+}
+
 pub fn Road.new(plan: Plan, index: Size) -> Road {
+  claim result.is_as_planned(plan, plan.stretches[index])
+
   stretch = plan.stretches[index]
   line = Line.of(stretch, plan.junctions)
-  metres = line.whole_metres()
+  metres = line.whole_metres
   length = seconds_to_drive(metres, stretch.speed)
   gap = seconds_to_drive(plan.driving.gap, stretch.speed)
   Road {
@@ -98,7 +114,7 @@ pub fn Road.prospect(self, cart: Cart, dose: Dose?) -> Prospect {
 
 // Estimates a cart's time on this road, including its wait behind any trucks that load or tip here.
 pub fn Road.seconds_for(self, cart: Cart) -> u32 {
-  drive = seconds_to_drive(@line.whole_metres(), min(cart.speed, @stretch.speed))
+  drive = seconds_to_drive(@line.whole_metres, min(cart.speed, @stretch.speed))
   wait = @lane.vehicles.sum(vehicle => vehicle.stop_seconds)
 
   // For choosing a way, a wait of over a century is as good as forever.

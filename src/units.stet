@@ -24,8 +24,17 @@ pub type DustLevel = Int where 0 <= it <= 1_000_000
 
 pub const seconds_per_hour = 3600
 
+// Whether this is within half a second of the exact time, or is the one second that's the least.
+pub spec fn is_driving_time(seconds: Int, metres: Int, speed: Int) -> Bool {
+  seconds >= 1
+    and metres * 3600 < (seconds * 1000 + 500) * speed
+    and (seconds == 1 or (seconds * 1000 - 500) * speed <= metres * 3600)
+}
+
 // Rounds to the nearest second, but never to none.
 pub fn seconds_to_drive(metres: Int, speed: KmPerHour) -> Int {
+  claim is_driving_time(result, metres, speed)
+
   metres_per_hour = speed * 1000
   max(1, (metres * seconds_per_hour + metres_per_hour / 2) / metres_per_hour)
 }
