@@ -15,7 +15,7 @@ import ./src/road { Road }
 import ./src/routes { Routes }
 import ./src/tanker { Job, Pass, Tanker }
 import ./src/validation { BadPlan, validate }
-import ./src/weather { Sky }
+import ./src/weather { Sky, are_in_order }
 
 // A mine at work, which runs a second at a time.
 pub type Mine {
@@ -29,11 +29,13 @@ pub type Mine {
   tankers: List<Tanker>,
   air: Air = Air.new(),
 }
+  claim are_in_order(@sky.changes)
   // **One cause.** Each second of each truck is counted once, as work or as one kind of loss.
   claim every hauler in @haulers { hauler.seconds_counted() == @seconds }
   // **No more than it carries.** All the spray on the roads came out of the carts' tanks.
   claim @roads.sum(road => road.surface.sprayed) == @tankers.sum(tanker => tanker.tank.sprayed)
-  // **Ramp limit.** Only the weather can wet a ramp past its limit.
+  // **Ramp limit.** Only the weather can wet a ramp past its limit. The two methods that this
+  // leaves out each claim how much the weather may add.
   claim every method except [run, pass_weather] { is_watered_within_limits(old @roads, @roads) }
   // What was taken from the plan never changes.
   claim every method { has_same_layout(old @roads, @roads) }
@@ -56,6 +58,18 @@ spec fn is_watered_within_limits(before: [Road], after: [Road]) -> Bool {
     surface = after[at].surface
     surface.millilitres <= before[at].surface.millilitres
       or surface.is_within_limit(surface.millilitres)
+  }
+}
+
+// Whether no ramp is above both its limit and its earlier depth by more than this much rain, which
+// is in 3,600ths of a micron. The 1 is for the part of a millilitre that had already fallen.
+spec fn is_only_over_by_rain(before: [Road], after: [Road], rainfall: Int) -> Bool {
+  before.size == after.size and every at in 0..after.size {
+    surface = after[at].surface
+    if surface.limit is some(microns) {
+      allowed = max(before[at].surface.millilitres, microns * surface.area)
+      surface.fine_water() < (allowed + 1) * 3600 + rainfall * surface.area
+    }
   }
 }
 
@@ -94,9 +108,18 @@ export fn Mine.run(edit self, seconds: u32) {
   claim @seconds == old @seconds + seconds
   claim @haulers.size == old @haulers.size and @tankers.size == old @tankers.size
 
+  // **Ramp limit.** Whatever a ramp gains beyond its limit fell as rain during this call.
+  claim is_only_over_by_rain(old @roads, @roads, @sky.rainfall(old @seconds, @seconds))
+
+  // So with no rain, a ramp ends within its limit or no wetter than it began.
+  claim if every second in old @seconds..@seconds { @sky.in_force(second).rain == 0 } {
+    is_watered_within_limits(old @roads, @roads)
+  }
+
   for passed in 0..seconds {
     // Without this, the proof depends on a long search.
     invariant @seconds == old @seconds + passed
+    invariant is_only_over_by_rain(old @roads, @roads, @sky.rainfall(old @seconds, @seconds))
 
     @pass_weather()
     @work()
@@ -106,6 +129,11 @@ export fn Mine.run(edit self, seconds: u32) {
 fn Mine.pass_weather(edit self) {
   // This step is let off the ramp limit, so no cart may spray in it.
   claim identical(@tankers, old @tankers)
+  claim every at, road in @roads {
+    road.surface.fine_water()
+      <= (old @roads)[at].surface.fine_water()
+        + @sky.in_force(@seconds).net_rain() * road.surface.area
+  }
 
   weather = @sky.weather_at(@seconds)
   @air.blow(weather)

@@ -18,16 +18,21 @@ pub type Surface {
   // What the weather has added or removed that isn't yet a whole millilitre, in 3,600ths of one.
   remainder: Int = 0,
 }
+  claim -3600 < @remainder < 3600
   // **Ramp limit.** Only the weather can add water that leaves a ramp over its limit.
   claim every method except [expose] {
     @millilitres <= old @millilitres or @is_within_limit(@millilitres)
   }
   claim every method except [expose] { @millilitres - old @millilitres == @sprayed - old @sprayed }
+  claim every method except [expose] { @remainder == old @remainder }
   claim every method { @limit == old @limit and @area == old @area }
 
 pub spec fn Surface.is_within_limit(self, millilitres: Int) -> Bool {
   if @limit is some(microns) { millilitres <= microns * @area } else { true }
 }
+
+// Its water in 3,600ths of a millilitre, including any rain that isn't yet a whole one.
+pub spec fn Surface.fine_water(self) -> Int { @millilitres * 3600 + max(0, @remainder) }
 
 pub fn Surface.new(stretch: Stretch, metres: Int) -> Surface {
   claim result.limit == stretch.ramp?.water_limit and result.area == metres * stretch.width
@@ -46,6 +51,9 @@ pub fn Surface.depth(self) -> Int { @millilitres.ceil_div(@area) }
 
 // Applies one second of sun and rain.
 pub fn Surface.expose(edit self, weather: Weather) {
+  // It gains no more than the rain that doesn't evaporate.
+  claim @fine_water() <= (old self).fine_water() + weather.net_rain() * @area
+
   change = @remainder + weather.wetting_rate() * @area
   @remainder = change % seconds_per_hour
 

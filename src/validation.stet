@@ -2,6 +2,7 @@
 
 import ./plan { Leg, Plan, Stretch }
 import ./routes { Routes }
+import ./weather { are_in_order }
 
 // Why a plan was refused. Each number is an index into one of its lists.
 pub type BadPlan =
@@ -86,6 +87,8 @@ fn validate_carts(plan: Plan) fails BadPlan {
 }
 
 fn validate_weather(plan: Plan) fails BadPlan {
+  claim succeeds == are_in_order(plan.weather_changes)
+
   changes = plan.weather_changes
   for index in 1..changes.size {
     if changes[index].at <= changes[index - 1].at { fail :weather_out_of_order(index) }

@@ -14,6 +14,9 @@ pub data Weather {
 // Returns the microns that a road gains in an hour, which is negative while it dries.
 pub fn Weather.wetting_rate(self) -> Int { @rain - @evaporation }
 
+// The microns an hour by which rain outdoes evaporation, if it does.
+pub spec fn Weather.net_rain(self) -> Int { max(0, @rain - @evaporation) }
+
 pub data WeatherChange {
   // How many seconds into the shift it comes.
   at: Size,
@@ -23,8 +26,28 @@ pub data WeatherChange {
 // The weather for all time. The changes are in order.
 pub data Sky { first: Weather, changes: List<WeatherChange> }
 
+pub spec fn are_in_order(changes: [WeatherChange]) -> Bool {
+  every later in 0..changes.size {
+    every earlier in 0..later { changes[earlier].at < changes[later].at }
+  }
+}
+
+// The weather of the latest change that has come by this time.
+pub spec fn Sky.in_force(self, seconds: Int) -> Weather {
+  @changes.last_where(change => change.at <= seconds)?.weather else @first
+}
+
+// The rain that doesn't evaporate between two times, in 3,600ths of a micron.
+pub spec fn Sky.rainfall(self, from: Int, until: Int) -> Int {
+  range_list(from, until).sum(second => @in_force(second).net_rain())
+}
+
 // Returns the weather during the second that follows this many.
-pub fn Sky.weather_at(self, seconds: Int) -> Weather { @after(@changes_by(seconds)) }
+pub fn Sky.weather_at(self, seconds: Int) -> Weather {
+  claim if are_in_order(@changes) { identical(result, @in_force(seconds)) }
+
+  @after(@changes_by(seconds))
+}
 
 fn Sky.changes_by(self, seconds: Int) -> Size {
   @changes.partition_point(change => change.at <= seconds)
