@@ -40,6 +40,12 @@ pub type Mine {
   // What was taken from the plan never changes.
   claim every method { has_same_layout(old @roads, @roads) }
   claim every method { @driving == old @driving and identical(@sky, old @sky) }
+  claim every method { has_same_carts(old @tankers, @tankers) }
+
+spec fn has_same_carts(before: [Tanker], after: [Tanker]) -> Bool {
+  before.size == after.size
+    and every number in 0..after.size { after[number].cart == before[number].cart }
+}
 
 spec fn has_same_layout(before: [Road], after: [Road]) -> Bool {
   before.size == after.size and every at in 0..after.size {
@@ -73,6 +79,12 @@ spec fn is_only_over_by_rain(before: [Road], after: [Road], rainfall: Int) -> Bo
   }
 }
 
+spec fn is_filled_within(before: [Tanker], after: [Tanker], seconds: Int) -> Bool {
+  before.size == after.size and every number, tanker in after {
+    tanker.tank.loaded <= before[number].tank.loaded + tanker.cart.fill_per_second * 1000 * seconds
+  }
+}
+
 // Sets up the mine as it is at the start of a shift.
 export fn Mine.new(plan: Plan) -> Mine fails BadPlan {
   claim if succeeds {
@@ -82,6 +94,7 @@ export fn Mine.new(plan: Plan) -> Mine fails BadPlan {
     }
   }
 
+  claim if succeeds { result.tankers.map(tanker => tanker.cart) == plan.carts }
   claim if succeeds {
     result.driving == plan.driving
       and identical(result.sky.first, plan.weather)
@@ -116,9 +129,13 @@ export fn Mine.run(edit self, seconds: u32) {
     is_watered_within_limits(old @roads, @roads)
   }
 
+  // **No more than it carries.** No cart takes on water faster than the plan says that it can.
+  claim is_filled_within(old @tankers, @tankers, seconds)
+
   for passed in 0..seconds {
     // Without this, the proof depends on a long search.
     invariant @seconds == old @seconds + passed
+    invariant is_filled_within(old @tankers, @tankers, passed)
     invariant is_only_over_by_rain(old @roads, @roads, @sky.rainfall(old @seconds, @seconds))
 
     @pass_weather()
@@ -142,6 +159,7 @@ fn Mine.pass_weather(edit self) {
 
 fn Mine.work(edit self) {
   claim @seconds == old @seconds + 1
+  claim is_filled_within(old @tankers, @tankers, 1)
 
   @drive()
   for road in @roads { road.raise_dust(edit @air) }
@@ -244,6 +262,11 @@ export fn Mine.report(self) -> Report {
   // **No more than it carries.**
   claim every cart in result.carts {
     cart.carrying >= 0 and cart.sprayed == cart.loaded - cart.carrying
+  }
+
+  claim every number, cart in result.carts {
+    cart.loaded == @tankers[number].tank.loaded
+      and cart.carrying <= @tankers[number].cart.capacity * 1000
   }
 
   Report {

@@ -22,6 +22,8 @@ pub data Dose { microns: Size, saving: F64 }
 
 // Returns the spray of up to `most` microns that saves the most time, or none if none would help.
 pub fn Outlook.best_dose(self, most: Size) -> Dose? {
+  claim if result is some(dose) { dose.microns <= most }
+
   if not @is_due() { return none }
 
   heaviest = min(most, @room())

@@ -87,6 +87,10 @@ pub fn Road.best_dose(
   driving: Driving,
   forecast: Forecast,
 ) -> Dose? {
+  claim if result is some(dose) {
+    dose.microns <= cart.heaviest_spray and dose.microns * @surface.area <= millilitres
+  }
+
   outlook = Outlook {
     stretch: @stretch,
     driving,

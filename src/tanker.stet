@@ -23,8 +23,15 @@ pub type Tanker {
   pub readonly passes: List<Pass> = [],
   chore: Chore = :rest(0),
   // The millilitres that it still means to put on the stretch that it's on.
-  to_spray: Size = 0,
+  pub readonly to_spray: Size = 0,
 }
+  claim @tank.capacity == @cart.capacity * 1000
+  claim every method { @cart == old @cart }
+  // It only takes on water in a chore, and only sprays what was set aside for the pass.
+  claim every method except [do_chore] { @tank.loaded == old @tank.loaded }
+  claim every method except [begin_pass] {
+    @to_spray <= old @to_spray and @tank.sprayed + @to_spray <= old @tank.sprayed + old @to_spray
+  }
 
 pub fn Tanker.new(cart: Cart) -> Tanker {
   Tanker { cart, tank: Tank.full(cart.capacity), junction: cart.start }
@@ -61,6 +68,13 @@ pub fn Tanker.finish_pass(edit self, junction: Size) {
 
 // Passes one second off the road.
 pub fn Tanker.do_chore(edit self) {
+  claim @tank.level
+    == if old @chore is :fill {
+      min(old @tank.level + @cart.fill_per_second * 1000, @tank.capacity)
+    } else {
+      old @tank.level
+    }
+
   match @chore {
     :rest(seconds) => if seconds > 0 { @chore = :rest(seconds - 1) }
     :fill => {

@@ -73,6 +73,12 @@ fn Mine.booked_stretches(self) -> List<Bool> {
 // Puts a cart on the next stretch of its trip, if there is one. The dose is chosen afresh, since
 // the weather may have changed on the way.
 fn Mine.begin_pass(edit self, number: Size, creep: Size) {
+  // It sets aside no more than its heaviest spray over the stretch.
+  claim if @tankers[number].passes.first() is some(pass) {
+    @tankers[number].to_spray
+      <= @tankers[number].cart.heaviest_spray * @roads[pass.stretch].surface.area
+  }
+
   edit tanker = @tankers[number]
   pass = tanker.passes.first() else return
   edit road = @roads[pass.stretch]
