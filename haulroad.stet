@@ -9,7 +9,7 @@ import ./src/dispatch { best_trip, trip_to_water }
 import ./src/driving { cart_slowdown, share_lost_to_dust, truck_slowdown }
 import ./src/hauler { Hauler }
 import ./src/lane { Slowdown }
-import ./src/plan { Driving, Plan }
+import ./src/plan { Driving, Leg, Plan }
 import ./src/report { LostMinutes, Report, TruckReport }
 import ./src/road { Road }
 import ./src/routes { Routes }
@@ -37,10 +37,32 @@ pub type Mine {
   // **Ramp limit.** Only the weather can wet a ramp past its limit. The two methods that this
   // leaves out each claim how much the weather may add.
   claim every method except [run, pass_weather] { is_watered_within_limits(old @roads, @roads) }
+  // **Order.** Each truck is on one lane, once, and it's the lane that its circuit gives.
+  claim every hauler in @haulers { hauler.stretch() < @roads.size }
+  claim are_on_their_lanes(@haulers, @roads)
+  // Time passes in just one step of a second, and tanks fill in just one.
+  claim every method except [run, work, count_second] { @seconds == old @seconds }
+  claim every method except [run, work, work_carts] { is_filled_within(old @tankers, @tankers, 0) }
   // What was taken from the plan never changes.
   claim every method { has_same_layout(old @roads, @roads) }
   claim every method { @driving == old @driving and identical(@sky, old @sky) }
   claim every method { has_same_carts(old @tankers, @tankers) }
+  claim every method { has_same_circuits(old @haulers, @haulers) }
+
+spec fn are_on_their_lanes(haulers: [Hauler], roads: [Road]) -> Bool {
+  every at, road in roads {
+    every number: Size {
+      belongs = number < haulers.size and haulers[number].stretch() == at
+      road.lane.times_listed(:truck(number)) == if belongs { 1 } else { 0 }
+    }
+  }
+}
+
+spec fn has_same_circuits(before: [Hauler], after: [Hauler]) -> Bool {
+  before.size == after.size and every number, hauler in after {
+    hauler.legs == before[number].legs and hauler.first_leg == before[number].first_leg
+  }
+}
 
 spec fn has_same_carts(before: [Tanker], after: [Tanker]) -> Bool {
   before.size == after.size
@@ -96,24 +118,38 @@ export fn Mine.new(plan: Plan) -> Mine fails BadPlan {
 
   claim if succeeds { result.tankers.map(tanker => tanker.cart) == plan.carts }
   claim if succeeds {
+    result.haulers.size == plan.trucks.size and every number, truck in plan.trucks {
+      hauler = result.haulers[number]
+      hauler.legs == plan.circuits[truck.circuit].legs
+        and hauler.first_leg == truck.first_leg
+        and hauler.legs_done == 0
+    }
+  }
+
+  claim if succeeds {
     result.driving == plan.driving
       and identical(result.sky.first, plan.weather)
       and identical(result.sky.changes, plan.weather_changes)
   }
 
   validate(plan)
-  var mine = Mine {
+  haulers = plan.trucks.map(truck => Hauler.new(truck, plan.circuits))
+  var roads = List.filled_by(plan.stretches.size, index => Road.new(plan, index))
+  for number, hauler in haulers {
+    invariant are_on_their_lanes(haulers[..number], roads)
+
+    begin_leg(edit roads, number, hauler.leg(), 0)
+  }
+
+  Mine {
     driving: plan.driving,
     sky: Sky { first: plan.weather, changes: plan.weather_changes },
     routes: Routes.new(plan),
     standpipes: plan.standpipes,
-    roads: List.filled_by(plan.stretches.size, index => Road.new(plan, index)),
-    haulers: plan.trucks.map(truck => Hauler.new(truck, plan.circuits)),
+    roads,
+    haulers,
     tankers: plan.carts.map(cart => Tanker.new(cart)),
   }
-
-  for number in 0..plan.trucks.size { mine.begin_leg(number, 0) }
-  mine
 }
 
 // Runs the mine on from where it had got to.
@@ -209,6 +245,8 @@ fn Mine.slowdowns_on(self, road: Road, edit latest: [Activity]) -> List<Slowdown
 }
 
 fn Mine.count_second(edit self) {
+  claim @seconds == old @seconds + 1
+
   for number, edit hauler in @haulers {
     edit road = @roads[hauler.leg().stretch]
     outcome = road.lane.vehicle(:truck(number)).outcome else panic("every lane has advanced")
@@ -225,7 +263,7 @@ fn Mine.cross_junctions(edit self) {
     match vehicle.id {
       :truck(number) => {
         @haulers[number].finish_leg()
-        @begin_leg(number, vehicle.creep)
+        begin_leg(edit @roads, number, @haulers[number].leg(), vehicle.creep)
       }
       :cart(number) => {
         @tankers[number].finish_pass(@roads[at].stretch.to)
@@ -235,9 +273,9 @@ fn Mine.cross_junctions(edit self) {
   }
 }
 
-fn Mine.begin_leg(edit self, number: Size, creep: Size) {
-  leg = @haulers[number].leg()
-  @roads[leg.stretch].lane.enter(:truck(number), leg.stop_seconds, creep)
+// This isn't a method, since a mine isn't whole while a truck is between two lanes.
+fn begin_leg(edit roads: [Road], number: Size, leg: Leg, creep: Size) {
+  roads[leg.stretch].lane.enter(:truck(number), leg.stop_seconds, creep)
 }
 
 // Returns the totals so far, and how things stand now.
@@ -246,6 +284,13 @@ export fn Mine.report(self) -> Report {
   claim result.seconds == @seconds
   claim result.trucks.map(truck => truck.lost) == @haulers.map(hauler => hauler.lost)
   claim result.carts.map(cart => cart.sprayed) == @tankers.map(tanker => Int(tanker.tank.sprayed))
+
+  // **Order.** Each truck is listed once, on the stretch that it's said to be on.
+  claim result.stretches.size == @roads.size and every at, stretch in result.stretches {
+    stretch.traffic == @roads[at].lane.order() and every number, truck in result.trucks {
+      stretch.traffic.count_of(:truck(number)) == if truck.stretch == at { 1 } else { 0 }
+    }
+  }
 
   // **Ramp limit.** A reported depth is that of the water on the stretch, rounded up.
   claim result.stretches.size == @roads.size and every at, stretch in result.stretches {

@@ -1,5 +1,5 @@
 import ./src/losses { Losses }
-import ./src/plan { Cart, Circuit, Junction, Leg, Ramp, Stretch, Truck }
+import ./src/plan { Cart, Circuit, Junction, Ramp, Stretch, Truck }
 import ./src/weather { Weather, WeatherChange }
 
 const still = Weather { evaporation: 0 }

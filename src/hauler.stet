@@ -5,18 +5,29 @@ import ./losses { Cause, Losses }
 import ./plan { Circuit, Leg, Truck }
 
 pub type Hauler {
-  legs: List<Leg>,
-  first_leg: Size,
-  legs_done: Size = 0,
+  pub readonly legs: List<Leg>,
+  pub readonly first_leg: Size,
+  pub readonly legs_done: Size = 0,
   pub readonly working_seconds: Size = 0,
   pub readonly lost: Losses = Losses {},
-}
+} where legs.size > 0
 
 pub fn Hauler.new(truck: Truck, circuits: [Circuit]) -> Hauler {
   Hauler { legs: circuits[truck.circuit].legs, first_leg: truck.first_leg }
 }
 
-pub fn Hauler.leg(self) -> Leg { @legs[(@first_leg + @legs_done) % @legs.size] }
+// The leg that its circuit gives it once it has finished this many.
+pub spec fn Hauler.leg_after(self, legs_done: Int) -> Leg {
+  @legs[(@first_leg + legs_done).floor_mod(@legs.size)]
+}
+
+pub spec fn Hauler.stretch(self) -> Int { @leg_after(@legs_done).stretch }
+
+pub fn Hauler.leg(self) -> Leg {
+  claim result == @leg_after(@legs_done)
+
+  @legs[(@first_leg + @legs_done) % @legs.size]
+}
 
 pub fn Hauler.laps(self) -> Int { @legs_done / @legs.size }
 

@@ -53,6 +53,8 @@ pub type Lane {
 
 pub spec fn Lane.order(self) -> [VehicleId] { @vehicles.map(vehicle => vehicle.id) }
 
+pub spec fn Lane.times_listed(self, id: VehicleId) -> Int { @order().count_of(id) }
+
 pub fn Lane.new(speed: KmPerHour, length: Steps, gap: Steps) -> Lane { Lane { speed, length, gap } }
 
 pub fn Lane.vehicle(self, id: VehicleId) -> Vehicle {

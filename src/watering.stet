@@ -3,6 +3,8 @@
 part of haulroad
 
 fn Mine.work_carts(edit self) {
+  claim is_filled_within(old @tankers, @tankers, 1)
+
   for number, edit tanker in @tankers {
     pass = tanker.passes.first() else {
       tanker.do_chore()
