@@ -40,6 +40,12 @@ pub type Mine {
   // **Order.** Each truck is on one lane, once, and it's the lane that its circuit gives.
   claim every hauler in @haulers { hauler.stretch() < @roads.size }
   claim are_on_their_lanes(@haulers, @roads)
+  // **Order.** Vehicles leave a lane in the order that they joined it, and a truck leaves one
+  // exactly when it finishes a leg. So none can drop out and join again further back.
+  claim every method { keeps_order(old @roads, @roads) }
+  claim every method {
+    leaves_by_finishing(old @haulers, old @roads, @haulers, @roads)
+  }
   // Time passes in just one step of a second, and tanks fill in just one.
   claim every method except [run, work, count_second] { @seconds == old @seconds }
   claim every method except [run, work, work_carts] { is_filled_within(old @tankers, @tankers, 0) }
@@ -56,6 +62,31 @@ spec fn are_on_their_lanes(haulers: [Hauler], roads: [Road]) -> Bool {
       road.lane.times_listed(:truck(number)) == if belongs { 1 } else { 0 }
     }
   }
+}
+
+spec fn keeps_order(before: [Road], after: [Road]) -> Bool {
+  before.size == after.size
+    and every at, road in after { road.lane.keeps_order_of(before[at].lane) }
+}
+
+spec fn leaves_by_finishing(
+  old_haulers: [Hauler],
+  old_roads: [Road],
+  haulers: [Hauler],
+  roads: [Road],
+) -> Bool {
+  old_haulers.size == haulers.size
+    and every number, hauler in haulers { hauler.legs_done >= old_haulers[number].legs_done }
+    and old_roads.size == roads.size
+    and every at, road in old_roads {
+      gone = roads[at].lane.departures - road.lane.departures
+      every place, vehicle in road.lane.vehicles {
+        if vehicle.id is :truck(number) and number < haulers.size {
+          finished = haulers[number].legs_done - old_haulers[number].legs_done
+          if place < gone { finished > 0 } else { finished == 0 }
+        }
+      }
+    }
 }
 
 spec fn has_same_circuits(before: [Hauler], after: [Hauler]) -> Bool {
@@ -172,6 +203,8 @@ export fn Mine.run(edit self, seconds: u32) {
     // Without this, the proof depends on a long search.
     invariant @seconds == old @seconds + passed
     invariant is_filled_within(old @tankers, @tankers, passed)
+    invariant keeps_order(old @roads, @roads)
+    invariant leaves_by_finishing(old @haulers, old @roads, @haulers, @roads)
     invariant is_only_over_by_rain(old @roads, @roads, @sky.rainfall(old @seconds, @seconds))
 
     @pass_weather()
@@ -259,16 +292,24 @@ fn Mine.count_second(edit self) {
 
 fn Mine.cross_junctions(edit self) {
   for at in 0..@roads.size {
-    vehicle = @roads[at].lane.leave() else continue
-    match vehicle.id {
-      :truck(number) => {
-        @haulers[number].finish_leg()
-        begin_leg(edit @roads, number, @haulers[number].leg(), vehicle.creep)
-      }
-      :cart(number) => {
-        @tankers[number].finish_pass(@roads[at].stretch.to)
-        @begin_pass(number, vehicle.creep)
-      }
+    invariant keeps_order(old @roads, @roads)
+    invariant leaves_by_finishing(old @haulers, old @roads, @haulers, @roads)
+
+    @hand_on(at)
+  }
+}
+
+// Moves a road's front vehicle to its next one, if it's ready to go.
+fn Mine.hand_on(edit self, at: Size) {
+  vehicle = @roads[at].lane.leave() else return
+  match vehicle.id {
+    :truck(number) => {
+      @haulers[number].finish_leg()
+      begin_leg(edit @roads, number, @haulers[number].leg(), vehicle.creep)
+    }
+    :cart(number) => {
+      @tankers[number].finish_pass(@roads[at].stretch.to)
+      @begin_pass(number, vehicle.creep)
     }
   }
 }

@@ -40,6 +40,8 @@ pub type Lane {
   pub readonly gap: Steps,
   // The front one comes first.
   pub readonly vehicles: List<Vehicle> = [],
+  // How many have left by its end.
+  pub readonly departures: Size = 0,
 }
   // **Order.** Once a vehicle has set off, it's at least a gap behind every one that came before
   // it.
@@ -50,6 +52,21 @@ pub type Lane {
     }
   }
   claim every method except [enter, leave] { @order() == (old self).order() }
+  claim every method except [leave] { @departures == old @departures }
+  claim every method { @keeps_order_of(old self) }
+
+// Whether those that were on it earlier have either left from the front, or are still at the front
+// in the same order and no further back.
+pub spec fn Lane.keeps_order_of(self, earlier: Lane) -> Bool {
+  gone = @departures - earlier.departures
+  gone >= 0 and every place, was in earlier.vehicles {
+    if place >= gone {
+      place - gone < @vehicles.size
+        and @vehicles[place - gone].id == was.id
+        and @vehicles[place - gone].position >= was.position
+    }
+  }
+}
 
 pub spec fn Lane.order(self) -> [VehicleId] { @vehicles.map(vehicle => vehicle.id) }
 
@@ -73,9 +90,17 @@ pub fn Lane.enter(edit self, id: VehicleId, stop_seconds: Size = 0, creep: Size 
 // Removes the front vehicle, if it has reached the end and finished its stop.
 pub fn Lane.leave(edit self) -> Vehicle? {
   claim (old self).order() == if result is some(gone) { [gone.id] + @order() } else { @order() }
+  claim @departures == old @departures + if result is none { 0 } else { 1 }
+
+  // No vehicle leaves early, and none is kept back.
+  claim (result is not none)
+    == ((old @vehicles).first() is some(first)
+      and first.position >= @length
+      and first.stop_seconds == 0)
 
   front = try @vehicles.first()
   if front.position < @length or front.stop_seconds > 0 { return none }
+  @departures += 1
   @vehicles.remove(0)
 }
 
