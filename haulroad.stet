@@ -8,7 +8,8 @@ import ./src/air { Air, level_of }
 import ./src/dispatch { best_trip, trip_to_water }
 import ./src/driving { cart_slowdown, share_lost_to_dust, truck_slowdown }
 import ./src/hauler { Hauler }
-import ./src/lane { Slowdown }
+import ./src/lane { Lane, Slowdown }
+import ./src/losses { Cause }
 import ./src/plan { Driving, Leg, Plan }
 import ./src/report { LostMinutes, Report, TruckReport }
 import ./src/road { Road }
@@ -32,6 +33,11 @@ pub type Mine {
   claim are_in_order(@sky.changes)
   // **One cause.** Each second of each truck is counted once, as work or as one kind of loss.
   claim every hauler in @haulers { hauler.seconds_counted() == @seconds }
+  // For each cause, the stretches' losses come to the same as the trucks'.
+  claim every cause: Cause {
+    @roads.sum(road => road.lost.charged_to(cause))
+      == @haulers.sum(hauler => hauler.lost.charged_to(cause))
+  }
   // **No more than it carries.** All the spray on the roads came out of the carts' tanks.
   claim @roads.sum(road => road.surface.sprayed) == @tankers.sum(tanker => tanker.tank.sprayed)
   // **Ramp limit.** Only the weather can wet a ramp past its limit. The two methods that this
@@ -136,6 +142,11 @@ spec fn is_filled_within(before: [Tanker], after: [Tanker], seconds: Int) -> Boo
   before.size == after.size and every number, tanker in after {
     tanker.tank.loaded <= before[number].tank.loaded + tanker.cart.fill_per_second * 1000 * seconds
   }
+}
+
+spec fn is_charged(number: Size, before: Hauler, after: Hauler, lane: Lane) -> Bool {
+  lane.vehicles.first_where(vehicle => vehicle.id == :truck(number))?.outcome is some(outcome)
+    and after.has_spent(outcome, before)
 }
 
 // Sets up the mine as it is at the start of a shift.
@@ -280,6 +291,11 @@ fn Mine.slowdowns_on(self, road: Road, edit latest: [Activity]) -> List<Slowdown
 fn Mine.count_second(edit self) {
   claim @seconds == old @seconds + 1
 
+  // **One cause.** Each truck is charged for just what happened to it on its lane.
+  claim every number, hauler in @haulers {
+    is_charged(number, (old @haulers)[number], hauler, (old @roads)[hauler.stretch()].lane)
+  }
+
   for number, edit hauler in @haulers {
     edit road = @roads[hauler.leg().stretch]
     outcome = road.lane.vehicle(:truck(number)).outcome else panic("every lane has advanced")
@@ -324,6 +340,7 @@ export fn Mine.report(self) -> Report {
   // No vehicle is left out, and each is reported as it is.
   claim result.seconds == @seconds
   claim result.trucks.map(truck => truck.lost) == @haulers.map(hauler => hauler.lost)
+  claim result.stretches.map(stretch => stretch.lost) == @roads.map(road => road.lost)
   claim result.carts.map(cart => cart.sprayed) == @tankers.map(tanker => Int(tanker.tank.sprayed))
 
   // **Order.** Each truck is listed once, on the stretch that it's said to be on.

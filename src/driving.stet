@@ -4,9 +4,19 @@ import ./lane { Slowdown }
 import ./plan { Cart, Driving, Stretch }
 import ./units { KmPerHour }
 
+spec fn is_slippery(stretch: Stretch, depth: Int) -> Bool {
+  stretch.ramp is some(ramp) and depth > ramp.slippery_above
+}
+
 // Returns whichever of dust and ground slows a truck more. That one is charged for all of the
 // delay, since the truck would go no faster without the other. A tie goes to dust.
 pub fn truck_slowdown(driving: Driving, stretch: Stretch, depth: Int, dust: F64) -> Slowdown? {
+  claim if dust >= F64(driving.blind_at) { result == Slowdown { speed: 0, cause: :dust } }
+  claim if result is some(slow) {
+    (slow.cause == :dust and dust > F64(driving.hazy_above))
+      or (slow.cause == :slippery_ground and is_slippery(stretch, depth))
+  }
+
   in_dust = speed_in_dust(driving, stretch, dust)
   on_ground = speed_on_ground(driving, stretch, depth)
   if on_ground < in_dust {
@@ -19,6 +29,14 @@ pub fn truck_slowdown(driving: Driving, stretch: Stretch, depth: Int, dust: F64)
 // A cart has a driver, who isn't fooled by dust, but it needs grip as a truck does. The cause is
 // what any trucks that it holds up are charged to.
 pub fn cart_slowdown(driving: Driving, stretch: Stretch, depth: Int, cart: Cart) -> Slowdown? {
+  claim (result?.speed else stretch.speed) <= cart.speed
+  claim if result is some(slow) {
+    (slow.cause == :following_cart and slow.speed == cart.speed)
+      or (slow.cause == :slippery_ground
+        and slow.speed < cart.speed
+        and is_slippery(stretch, depth))
+  }
+
   on_ground = speed_on_ground(driving, stretch, depth)
   if on_ground < min(cart.speed, stretch.speed) {
     return Slowdown { speed: on_ground, cause: :slippery_ground }

@@ -35,13 +35,18 @@ pub fn Hauler.finish_leg(edit self) { @legs_done += 1 }
 
 pub spec fn Hauler.seconds_counted(self) -> Int { @working_seconds + @lost.charged_in_all() }
 
+// Whether its losses differ from its earlier ones by just this outcome.
+pub spec fn Hauler.has_spent(self, outcome: Outcome, earlier: Hauler) -> Bool {
+  every cause: Cause {
+    @lost.charged_to(cause)
+      == earlier.lost.charged_to(cause) + if outcome == :lost(cause) { 1 } else { 0 }
+  }
+}
+
 // Accounts for one second.
 pub fn Hauler.spend(edit self, outcome: Outcome) {
   claim @seconds_counted() == (old self).seconds_counted() + 1
-  claim every cause: Cause {
-    @lost.charged_to(cause)
-      == (old @lost).charged_to(cause) + if outcome == :lost(cause) { 1 } else { 0 }
-  }
+  claim @has_spent(outcome, old self)
 
   match outcome {
     :drove(_) | :planned_stop => @working_seconds += 1

@@ -111,6 +111,25 @@ pub fn Lane.advance(edit self, slowdowns: [Slowdown?]) {
     is_true_outcome((old @vehicles)[at], @vehicles[at], @length)
   }
 
+  // **One cause.** A vehicle that's held up takes the blame of the one ahead. Any other only loses
+  // a second to its own slowdown.
+  claim every at in 0..@vehicles.size {
+    was = (old @vehicles)[at]
+    is_held = at > 0 and was.position + 1 + @gap > @vehicles[at - 1].position
+    if @vehicles[at].outcome is some(:lost(cause)) {
+      cause == if is_held { @vehicles[at - 1].blame } else { slowdowns[at]?.cause }
+    }
+  }
+
+  // One that has just been delayed passes that cause on, and one that's loading passes on queueing.
+  claim every vehicle in @vehicles {
+    match vehicle.outcome {
+      some(:lost(cause)) => vehicle.blame == cause
+      some(:planned_stop) => vehicle.blame == :queueing
+      else => true
+    }
+  }
+
   // A truck that takes dust for an obstacle never drives into it.
   claim every at in 0..@vehicles.size {
     if slowdowns[at]?.speed == 0 { @vehicles[at].position == (old @vehicles)[at].position }
