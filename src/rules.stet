@@ -1,0 +1,94 @@
+// The terms that the mine's claims are stated in. None of this is built.
+
+part of haulroad
+
+// Whether each cart has taken on no more than it could in this many seconds.
+spec fn is_filled_within(before: [Tanker], after: [Tanker], seconds: Int) -> Bool {
+  before.size == after.size and every number, tanker in after {
+    tanker.tank.loaded <= before[number].tank.loaded + tanker.cart.fill_per_second * 1000 * seconds
+  }
+}
+
+spec fn is_watered_within_limits(before: [Road], after: [Road]) -> Bool {
+  before.size == after.size and every at in 0..after.size {
+    surface = after[at].surface
+    surface.millilitres <= before[at].surface.millilitres
+      or surface.is_within_limit(surface.millilitres)
+  }
+}
+
+// Whether no ramp is above both its limit and its earlier depth by more than this much rain, which
+// is in 3,600ths of a micron. The 1 is for the part of a millilitre that had already fallen.
+spec fn is_only_over_by_rain(before: [Road], after: [Road], rainfall: Int) -> Bool {
+  before.size == after.size and every at in 0..after.size {
+    surface = after[at].surface
+    if surface.limit is some(microns) {
+      allowed = max(before[at].surface.millilitres, microns * surface.area)
+      surface.fine_water() < (allowed + 1) * 3600 + rainfall * surface.area
+    }
+  }
+}
+
+spec fn are_on_their_lanes(haulers: [Hauler], roads: [Road]) -> Bool {
+  every at, road in roads {
+    every number: Size {
+      belongs = number < haulers.size and haulers[number].stretch() == at
+      road.lane.times_listed(:truck(number)) == if belongs { 1 } else { 0 }
+    }
+  }
+}
+
+spec fn keeps_order(before: [Road], after: [Road]) -> Bool {
+  before.size == after.size
+    and every at, road in after { road.lane.keeps_order_of(before[at].lane) }
+}
+
+// Whether the trucks that have left each lane have finished a leg, and those still on it haven't.
+spec fn leaves_by_finishing(
+  old_haulers: [Hauler],
+  old_roads: [Road],
+  haulers: [Hauler],
+  roads: [Road],
+) -> Bool {
+  old_haulers.size == haulers.size
+    and every number, hauler in haulers { hauler.legs_done >= old_haulers[number].legs_done }
+    and old_roads.size == roads.size
+    and every at, road in old_roads {
+      gone = roads[at].lane.departures - road.lane.departures
+      every place, vehicle in road.lane.vehicles {
+        if vehicle.id is :truck(number) and number < haulers.size {
+          finished = haulers[number].legs_done - old_haulers[number].legs_done
+          if place < gone { finished > 0 } else { finished == 0 }
+        }
+      }
+    }
+}
+
+// Whether a truck's account has changed by just how it spent its latest second on this lane.
+spec fn is_charged(number: Size, before: Hauler, after: Hauler, lane: Lane) -> Bool {
+  lane.vehicles.first_where(vehicle => vehicle.id == :truck(number))?.outcome is some(outcome)
+    and after.has_spent(outcome, before)
+}
+
+spec fn has_same_layout(before: [Road], after: [Road]) -> Bool {
+  before.size == after.size and every at in 0..after.size {
+    (was, now) = (before[at], after[at])
+    now.stretch == was.stretch
+      and now.surface.limit == was.surface.limit
+      and now.surface.area == was.surface.area
+      and now.lane.speed == was.lane.speed
+      and now.lane.length == was.lane.length
+      and now.lane.gap == was.lane.gap
+  }
+}
+
+spec fn has_same_carts(before: [Tanker], after: [Tanker]) -> Bool {
+  before.size == after.size
+    and every number in 0..after.size { after[number].cart == before[number].cart }
+}
+
+spec fn has_same_circuits(before: [Hauler], after: [Hauler]) -> Bool {
+  before.size == after.size and every number, hauler in after {
+    hauler.legs == before[number].legs and hauler.first_leg == before[number].first_leg
+  }
+}
