@@ -1,7 +1,7 @@
 // Dries and waters a mine's haul roads as driverless trucks pass, and counts the time that the
 // trucks lose.
 
-part src/rules, src/watering
+part src/rules, src/splitting, src/watering
 
 import ./src/activity { Activity, share_dust_risk }
 import ./src/air { Air, level_of }
@@ -122,9 +122,13 @@ export fn Mine.run(edit self, seconds: u32) {
   // **No more than it carries.** No cart takes on water faster than the plan says that it can.
   claim is_filled_within(old @tankers, @tankers, seconds)
 
+  // **Same answer.** Each second depends on nothing but the mine as the last one left it.
+  claim identical(self, (old self).after(seconds))
+
   for passed in 0..seconds {
     // Without this, the proof depends on a long search.
     invariant @seconds == old @seconds + passed
+    invariant identical(self, (old self).after(passed))
     invariant is_filled_within(old @tankers, @tankers, passed)
     invariant keeps_order(old @roads, @roads)
     invariant leaves_by_finishing(old @haulers, old @roads, @haulers, @roads)
