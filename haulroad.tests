@@ -301,3 +301,98 @@ test "a cart goes on watering a road after the wind turns, until it has forgotte
 
   expect hours_with_spray[0] and hours_with_spray[1] and not hours_with_spray[6]
 }
+
+// Returns the job of a cart at junction 0 that has this many millilitres left, when the stretch
+// ahead of it has this risk of dust.
+fn job_with(plan: Plan, millilitres: Size, dust_risk: F64) -> Job {
+  var mine = Mine.new(plan)
+  mine.roads[0].activity = Activity { traffic: 1.0, dust_risk }
+  var tanker = copy mine.tankers[0], elsewhere = copy mine.roads[1].surface
+  tanker.begin_pass(tanker.tank.level - millilitres)
+  tanker.spray_step(edit elsewhere, 0)
+  mine.next_job(tanker)
+}
+
+test "a cart sprays with a quarter of a tank, and with less goes to the nearest standpipe" {
+  var plan = Plan { ..with_cart(out_and_back()), standpipes: [1] }
+  expect job_with(plan, 7_500_000, 0.2) is :spray(_)
+  expect job_with(plan, 7_499_999, 0.2) == :fill([0])
+  plan.standpipes = [1, 0]
+  expect job_with(plan, 7_499_999, 0.2) == :fill([])
+}
+
+test "a cart refills for a trip that only pays with a full tank" {
+  // It takes 15 litres to lay a micron.
+  var plan = Plan { ..with_cart(out_and_back()), standpipes: [1] }
+  plan.carts[0].capacity = 20
+  expect job_with(plan, 10_000, 0.2) == :fill([0])
+  expect job_with(plan, 10_000, 0.0) == :wait
+}
+
+test "a cart that the rain kept parked sets off once the road dries" {
+  var plan = with_cart(dusty_haul())
+  plan.weather_changes = [WeatherChange { at: 600, weather: hot }]
+  shower = Weather { evaporation: 0, rain: 3000 }
+  expect report_after(plan, shower, 1200).carts[0].sprayed == 0
+  expect report_after(plan, shower, 2400).carts[0].sprayed > 0
+}
+
+test "a cart stays parked if the plan's trucks can see through the dust" {
+  var plan = with_cart(dusty_haul())
+  plan.driving = Driving { hazy_above: 10_000, blind_at: 20_000 }
+  expect report_after(plan, hot, 900).carts[0].sprayed == 0
+}
+
+test "a cart weighs a wet ramp by the plan's crawl speed" {
+  var plan = with_cart(dusty_haul())
+  plan.stretches[0].ramp = Ramp { slippery_above: 0, crawl_at: 1, water_limit: 800 }
+  expect report_after(plan, hot, 300).stretches[0].sprayed == 0
+  plan.driving.crawl_speed = 36
+  expect report_after(plan, hot, 300).stretches[0].sprayed == 12_000_000
+}
+
+test "a cart spreads its pass evenly along the stretch" {
+  var mine = Mine.new(with_cart(dusty_haul())), shares = List<Int>()
+  for _ in 0..300 {
+    before = mine.roads[0].surface.sprayed
+    mine.run(1)
+    share = mine.roads[0].surface.sprayed - before
+    if share > 0 { shares.push(share) }
+  }
+
+  // With nothing to dry the road, it lays 200 microns on each step of 150 square metres.
+  expect shares == List.filled(100, 200 * 150)
+}
+
+test "a cart doesn't count its own driving as traffic" {
+  var mine = Mine.new(with_cart(out_and_back()))
+  mine.tankers[0].assign(:fill([0, 1]))
+  mine.begin_pass(0, 0)
+  mine.run(60)
+  expect mine.report().carts[0].place == :driving(0) and mine.roads[0].activity.traffic == 0.0
+}
+
+// One truck is loading, with another waiting behind it.
+fn at_the_shovel() -> Mine {
+  var plan = with_cart(damp_haul(2))
+  plan.circuits[0].legs[0].stop_seconds = 500
+  var mine = Mine.new(plan)
+  mine.run(200)
+  mine
+}
+
+test "dust that only reaches a shovel's queue gives a cart no reason to spray" {
+  var mine = at_the_shovel(), latest = [Activity {}; 2]
+  for metres in [980.0, 1030.0] {
+    mine.air.raise(1, mine.roads[0].line.point_at(metres), 1e5, 1.0)
+  }
+
+  slowdowns = mine.slowdowns_on(mine.roads[0], edit latest)
+  expect slowdowns.map(slowdown => slowdown?.speed else 36) == [0, 0]
+  expect latest[1].dust_risk == 0.0
+}
+
+test "a cart expects to wait out the loading that's left on a stretch" {
+  mine = at_the_shovel()
+  expect mine.roads.map(road => road.seconds_for(mine.tankers[0].cart)) == [400 + 500, 120]
+}

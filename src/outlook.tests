@@ -19,6 +19,12 @@ fn Outlook.microns(self) -> Size? { @best_dose(800)?.microns }
 
 test "flat ground in the sun gets the heaviest spray" { expect dry_flat.microns() == 800 }
 
+test "a road gets no more than it can hold" {
+  var outlook = dry_flat
+  outlook.stretch.soaked_at = 320
+  expect outlook.microns() == 320
+}
+
 test "when nothing dries, a road gets just enough to lay its dust for the hour" {
   night = Outlook { ..dry_flat, forecast: [0; 12] }
   expect night.best_dose(800) == Dose { microns: 200, saving: 720.0 }

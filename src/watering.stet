@@ -75,10 +75,10 @@ fn Mine.booked_stretches(self) -> List<Bool> {
 // Puts a cart on the next stretch of its trip, if there is one. The dose is chosen afresh, since
 // the weather may have changed on the way.
 fn Mine.begin_pass(edit self, number: Size, creep: Size) {
-  // It sets aside no more than its heaviest spray over the stretch.
+  // It sets aside no more than it carries, and no more than its heaviest spray over the stretch.
   claim if @tankers[number].passes.first() is some(pass) {
-    @tankers[number].to_spray
-      <= @tankers[number].cart.heaviest_spray * @roads[pass.stretch].surface.area
+    now = @tankers[number]
+    now.to_spray <= min(now.tank.level, now.cart.heaviest_spray * @roads[pass.stretch].surface.area)
   }
 
   edit tanker = @tankers[number]
