@@ -18,6 +18,8 @@
 Roads and dust
 - Water is spread evenly over a stretch, so a ramp's limit is on its average depth. Split a long
   ramp for a finer answer.
+- A stretch's area is its width times its length along the slope, to the nearest metre.
+- Water that a stretch can't hold runs off in the next second, so one report may still show it.
 - Rain, or the water that a ramp starts with, can put it over its limit. Carts then add none.
 - Only ramps get slippery, and a stretch is a ramp only if the plan says so, whatever its grade.
 - The weather is the same over the whole mine, and the last change holds for ever.
@@ -28,22 +30,33 @@ Traffic
 - A stretch's driving time is rounded to whole seconds, and is at least one. That skews lap times
   if most stretches take only a few seconds.
 - Nothing overtakes, even a cart or a truck that's loading.
-- The gap is kept within a stretch. A queue that doesn't fit waits at the stretch's start, in order,
-  and doesn't block the junction.
+- The gap is rounded in the same way, to whole seconds at the stretch's speed, so it can be
+  shorter or longer than the plan's.
+- The gap is kept within a stretch. A queue that doesn't fit waits at the stretch's start, in
+  order, and doesn't block the junction.
+- A slowed vehicle moves a whole second's distance at a time, and takes what's left over to the next
+  stretch. A blinded truck doesn't move at all.
 - Vehicles that reach a junction in the same second go on in the order of the stretches they came by.
 
 Lost time
 - Loading and tipping are work, and not losses.
 - A truck that's held up by the vehicle ahead is charged to what last delayed that one on the
   stretch. If nothing did, it's following a cart or queueing.
-- Otherwise it's charged to whichever of dust and ground slows it more, and to dust on a tie.
+- A cart that's free to move passes on slippery ground if a wet ramp holds it below both its own
+  speed and the stretch's, and otherwise following a cart.
+- A truck that isn't held up is charged to whichever of dust and ground slows it more, and to dust
+  on a tie.
 - Trucks that dust or a cart has bunched up, and that later wait at a shovel, are queueing there.
 
 Carts
 - A cart starts full, ignores dust, and slows on a wet ramp.
-- Carts judge a stretch by about the last half hour of its traffic and dust, wherever that dust was
-  seen, and by the next hour of rain and evaporation. So none sets off before dust has been seen.
-- A stretch is only sprayed if it would be raising dust five minutes later, and by one cart at a time.
+- Carts judge a stretch by its traffic, by what its dust would have cost if it were dry, wherever
+  that drifts, and by the next hour of rain and evaporation. So none sets off before trucks
+  have run.
+- Their memory fades by a factor of e each half hour, so they may water a stretch for some hours
+  after its dust has stopped troubling anyone.
+- A stretch is only sprayed if it would be raising dust five minutes later, and by one cart at a
+  time.
 - A cart may make a ramp somewhat slippery, within its limit, if the dust would cost more.
 - A cart stays parked if it expects every trip to cost trucks more than it saves them. It never
   goes where it can't come back from.

@@ -63,24 +63,50 @@ model and the defaults are plausible, but aren't fitted to any mine. Tune `silt`
 
 ## What's proved
 
+These hold for every plan that's accepted, and for calls that return.
+
 - **A cart never sprays more than it carries.** What it has sprayed is what it loaded less what's
-  left, and what's left is never negative. All the spray on the roads came out of a tank. That it
-  only loads at a standpipe is tested.
-- **A cart never wets a ramp beyond the supplied limit.** Only the weather can add water that leaves
-  a ramp over the limit in the plan. The depth is the average over the stretch, whose area is only
-  tested.
-- **Trucks keep their order on a single lane.** Vehicles join at the back, leave from the front, and
-  never draw level or pass once they've set off. Handing them from one lane to the next is tested.
+  left, and what's left is between nothing and its capacity. All the spray on the roads came out of
+  a tank, and no tank fills faster than the plan says. That it only loads at a standpipe is tested.
+- **A cart sets aside no more than its heaviest spray** when it begins a pass, and sprays only what
+  it set aside. That it does so just once on each pass is tested.
+- **A cart never wets a ramp beyond the supplied limit.** A ramp only ends a call above both its
+  limit and its earlier depth by the rain that fell in that call, less evaporation, to within a
+  millilitre. With no rain, it ends within its limit or no wetter than it began. The depth is the
+  average over the plan's width and length, to the nearest metre, and a report rounds it up. That
+  roads dry as fast as they should, and get all of the rain, is tested.
+- **Trucks keep their order on a single lane.** Each truck is on exactly one lane, the one that its
+  circuit gives. Vehicles join at the back, and leave from the front once they've reached the end.
+  A truck only leaves by finishing its leg, so it can't drop out and join again. Once a vehicle has
+  set off, it stays the plan's gap behind those ahead, to the nearest second of driving. That each
+  cart is on the right lane is tested.
 - **Every lost truck second is charged to exactly one cause.** In every report, each truck's working
-  seconds and its four kinds of loss add up to the time that has run. A lane counts a second as lost
-  exactly when the vehicle had road ahead and didn't advance. Which cause is picked, and the totals
-  for stretches and the fleet, are tested.
+  seconds and its four kinds of loss add up to the time that has run, and for each cause the
+  stretches' losses come to the same as the trucks'. A lane counts a second as lost exactly when the
+  vehicle had road ahead and didn't advance, and the truck is charged with the lane's cause. That's
+  the one passed on by the vehicle ahead if it was held up, and otherwise what slowed it.
+- **The answer is the same however the time is split.** Two calls of `run` leave a mine exactly as
+  one call for their total does.
+
+The proof of causes stops at what each vehicle meets. Given a level of dust and a depth of water,
+it's proved that dust is only blamed above `hazy_above`, that ground is only blamed on a ramp above
+`slippery_above`, and that a blinded truck doesn't move. It's only tested that each vehicle is given
+the right dust, depth and speed, that the one which slows it more is picked, and that the fleet's
+minutes add up.
 
 ## What's only tested
 
-Drying, dust, speeds, the choice of trips and doses, refusing bad plans, and the Rust caller. So is
-getting the same answer however the time is split. Random pits are checked every second against all
-four rules, including that each truck is behind an unhindered one by just what it was charged.
+Drying, dust, speeds, the choice of trips and doses, accepting good plans and refusing bad ones, and
+the Rust caller.
 
-Dispatch is greedy, and isn't claimed to find the best schedule. Indexes and arithmetic are checked
-at run time, and a failed check reaches Rust as an error.
+Random pits, in which every kind of number in the plan varies, run for up to an hour. Each second is
+compared with a plain model in [tests/](tests/) that shares no code with the library. From the plan
+alone, and the carts' choices of road and spray, it works out each stretch's water, the dust, each
+lane's order and the cause of every lost second. Each truck also has to be behind an unhindered one by
+just what it was charged. The carts' choices are checked against their limits in the plan, and by
+examples. Dispatch is greedy, and isn't claimed to find the best schedule.
+
+## What's checked at run time
+
+The ranges of the plan's numbers, indexes and arithmetic, and that a cart is on the lane where it's
+expected. It isn't proved that these checks pass. One that fails reaches Rust as an error.
