@@ -396,3 +396,23 @@ test "a cart expects to wait out the loading that's left on a stretch" {
   mine = at_the_shovel()
   expect mine.roads.map(road => road.seconds_for(mine.tankers[0].cart)) == [400 + 500, 120]
 }
+
+test "a cart drives past a road with a little dust, to reach one where trucks are blinded" {
+  // Three kilometres of wide, nearly clean road lead from the standpipe to a short, silty one.
+  var plan = with_cart(dusty_haul())
+  plan.junctions = [0, 3000, 3500].map(east => Junction { east, north: 0 })
+  for edit stretch in plan.stretches {
+    stretch = Stretch { ..stretch, speed: 40, width: 30, silt: 4 }
+  }
+
+  plan.stretches += [(1, 2), (2, 1)].map(((from, to)) => Stretch { from, to, speed: 40, silt: 30 })
+  plan.circuits = [
+    Circuit { legs: [0, 2, 3, 1].map(stretch => Leg { stretch }) },
+    Circuit { legs: [2, 3].map(stretch => Leg { stretch }) },
+  ]
+  plan.trucks[1].first_leg = 3
+  plan.trucks += [0, 1, 0, 1].map(first_leg => Truck { circuit: 1, first_leg })
+
+  dry = report_after(Plan { ..plan, carts: [] }, hot, 4 * 3600).lost_minutes
+  expect report_after(plan, hot, 4 * 3600).lost_minutes.dust < dry.dust / 10.0
+}
