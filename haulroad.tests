@@ -416,3 +416,45 @@ test "a cart drives past a road with a little dust, to reach one where trucks ar
   dry = report_after(Plan { ..plan, carts: [] }, hot, 4 * 3600).lost_minutes
   expect report_after(plan, hot, 4 * 3600).lost_minutes.dust < dry.dust / 10.0
 }
+
+// Returns a cart's first trip along a line of stretches that differ only in their risk of dust, as
+// the millilitres that it lays on each one that it drives. Each takes 10 seconds and 300 litres.
+fn first_trip(risks: [Int], doses_carried: Int) -> List<Int> {
+  ends = List.filled_by(risks.size, at => (at, at + 1)) + [(risks.size, 0)]
+  var mine = Mine.new(Plan {
+    junctions: List.filled_by(risks.size + 1, at => Junction { east: 100 * at, north: 0 }),
+    stretches: ends.map(((from, to)) => Stretch { from, to, speed: 36 }),
+    weather: still,
+    carts: [Cart { start: 0, capacity: 300 * doses_carried, speed: 36, heaviest_spray: 200 }],
+    standpipes: [0],
+  })
+
+  // The cart's memory has to be long enough to hold the risks for the whole trip.
+  mine.run(1800)
+  for at, risk in risks { mine.roads[at].activity.dust_risk = F64(risk) }
+
+  var driven = 0
+  for _ in 0..100 {
+    mine.run(1)
+    if mine.report().carts[0].place is :driving(at) | :spraying(at) {
+      driven = at + 1
+    } else if driven > 0 {
+      break
+    }
+  }
+
+  mine.report().stretches[..driven].map(stretch => stretch.sprayed)
+}
+
+test "no other trip, and no other use of the water, would save more for each of a cart's seconds" (
+  drawn: [u8; 6],
+) {
+  set_time_limit(120s)
+  (risks, doses_carried) = (drawn.map(risk => Int(risk)), each(1, 2, 3, 6))
+  laid = first_trip(risks, doses_carried)
+  saved = List.filled_by(laid.size, at => risks[at] * laid[at]).sum()
+  for length in 1..=risks.size {
+    could_save = risks[..length].sorted().last_items(doses_carried).sum() * 300_000
+    expect could_save * (20 + 10 * laid.size) <= saved * (20 + 10 * length)
+  }
+}
