@@ -57,6 +57,8 @@ Carts
   after its dust has stopped troubling anyone.
 - A stretch is only sprayed if it would be raising dust five minutes later, and by one cart at a
   time.
+- A trip's water goes first to the stretches where it saves the most. A cart drives over one
+  without spraying if it would save too little for the time that the water takes to replace.
 - A cart may make a ramp somewhat slippery, within its limit, if the dust would cost more.
 - A cart stays parked if it expects every trip to cost trucks more than it saves them. It never
   goes where it can't come back from.

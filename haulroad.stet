@@ -5,7 +5,7 @@ part src/rules, src/splitting, src/watering
 
 import ./src/activity { Activity, share_dust_risk }
 import ./src/air { Air, level_of }
-import ./src/dispatch { best_trip, trip_to_water }
+import ./src/dispatch { Pass, Supply, best_trip, trip_to_water }
 import ./src/driving { cart_slowdown, share_lost_to_dust, truck_slowdown }
 import ./src/hauler { Hauler }
 import ./src/lane { Lane, Slowdown }
@@ -14,7 +14,7 @@ import ./src/plan { Driving, Leg, Plan }
 import ./src/report { LostMinutes, Report, TruckReport }
 import ./src/road { Road }
 import ./src/routes { Routes }
-import ./src/tanker { Job, Pass, Tanker }
+import ./src/tanker { Job, Tanker }
 import ./src/validation { BadPlan, validate }
 import ./src/weather { Sky, are_in_order }
 

@@ -418,14 +418,23 @@ test "a cart drives past a road with a little dust, to reach one where trucks ar
 }
 
 // Returns a cart's first trip along a line of stretches that differ only in their risk of dust, as
-// the millilitres that it lays on each one that it drives. Each takes 10 seconds and 300 litres.
+// the millilitres that it lays on each one that it drives. Each takes 10 seconds to drive, and 300
+// litres, which take 15 seconds to replace.
 fn first_trip(risks: [Int], doses_carried: Int) -> List<Int> {
   ends = List.filled_by(risks.size, at => (at, at + 1)) + [(risks.size, 0)]
   var mine = Mine.new(Plan {
     junctions: List.filled_by(risks.size + 1, at => Junction { east: 100 * at, north: 0 }),
     stretches: ends.map(((from, to)) => Stretch { from, to, speed: 36 }),
     weather: still,
-    carts: [Cart { start: 0, capacity: 300 * doses_carried, speed: 36, heaviest_spray: 200 }],
+    carts: [
+      Cart {
+        start: 0,
+        capacity: 300 * doses_carried,
+        speed: 36,
+        heaviest_spray: 200,
+        fill_per_second: 20,
+      },
+    ],
     standpipes: [0],
   })
 
@@ -453,8 +462,25 @@ test "no other trip, and no other use of the water, would save more for each of 
   (risks, doses_carried) = (drawn.map(risk => Int(risk)), each(1, 2, 3, 6))
   laid = first_trip(risks, doses_carried)
   saved = List.filled_by(laid.size, at => risks[at] * laid[at]).sum()
+  seconds = 20 + 10 * laid.size + laid.sum() / 20_000
   for length in 1..=risks.size {
-    could_save = risks[..length].sorted().last_items(doses_carried).sum() * 300_000
-    expect could_save * (20 + 10 * laid.size) <= saved * (20 + 10 * length)
+    for doses in 1..=min(length, doses_carried) {
+      could_save = risks[..length].sorted().last_items(doses).sum() * 300_000
+      expect could_save * seconds <= saved * (20 + 10 * length + 15 * doses)
+    }
   }
+}
+
+test "a cart keeps back the water that's meant for a later stretch" {
+  // It has just enough for either stretch, and the first would take it all.
+  var plan = with_cart(out_and_back())
+  plan.carts[0].capacity = 3000
+  var mine = Mine.new(plan)
+  mine.roads[0].activity.dust_risk = 1.0
+  mine.tankers[0].assign(:spray([
+    Pass { stretch: 0, millilitres: 600_000 },
+    Pass { stretch: 1, millilitres: 2_400_000 },
+  ]))
+  mine.begin_pass(0, 0)
+  expect mine.tankers[0].to_spray == 600_000
 }

@@ -1,6 +1,7 @@
 // Chooses the trip on which a cart saves the trucks the most time for each second of its own.
 
 import ./routes { Routes }
+import ./units { Litres }
 
 // A cart pulls off the road for this long after each trip, which lets the trucks behind it go by.
 pub const rest_seconds = 20
@@ -20,52 +21,101 @@ pub data Prospect {
   saving: F64 = 0.0,
 }
 
+fn Prospect.saving_per_millilitre(self) -> F64 {
+  if @millilitres == 0 { 0.0 } else { @saving / F64(@millilitres) }
+}
+
+// One stretch of a trip, and the water that's meant for it.
+pub data Pass { stretch: Size, millilitres: Size = 0 }
+
 // The running totals for a trip.
-data Tally { seconds: Int = rest_seconds, lag: F64 = 0.0, water_left: Size, saving: F64 = 0.0 }
+data Tally {
+  seconds: Int = rest_seconds,
+  lag: F64 = 0.0,
+  // The truck seconds that would be lost behind the cart.
+  delay: F64 = 0.0,
+  // What it would save if there were water for every stretch.
+  full_saving: F64 = 0.0,
+  best_per_millilitre: F64 = 0.0,
+}
 
 fn Tally.then(self, prospect: Prospect) -> Tally {
-  sprayed = min(prospect.millilitres, @water_left)
-  share = if sprayed == 0 { 0.0 } else { F64(sprayed) / F64(prospect.millilitres) }
-
   // Every truck that has caught up with the cart so far is delayed by all of its further lag.
   convoy = prospect.trucks_per_second * (@lag + prospect.lag / 2.0)
   Tally {
     seconds: @seconds + prospect.seconds,
     lag: @lag + prospect.lag,
-    water_left: @water_left - sprayed,
-    saving: @saving + prospect.saving * share - convoy * prospect.lag,
+    delay: @delay + convoy * prospect.lag,
+    full_saving: @full_saving + prospect.saving,
+    best_per_millilitre: max(@best_per_millilitre, prospect.saving_per_millilitre()),
   }
 }
 
-// Tries the quickest way to each stretch, spraying what's due along it, and returns the stretches
-// of the best. Returns none if every trip would cost the trucks at least as much as it saves them.
+// Returns what the trucks gain for each of the cart's seconds, including those that it will take
+// to replace the water.
+fn Tally.rate(self, saving: F64, filling_seconds: F64) -> F64 {
+  (saving - @delay) / (F64(@seconds) + filling_seconds)
+}
+
+// The water that a cart has for a trip, and how fast it takes on more.
+pub data Supply { millilitres: Size, fill_per_second: Litres }
+
+data Trip { passes: List<Pass> = [], rate: F64 = 0.0 }
+
+// Gives a trip's water first to the stretches where it saves the most, wherever they come, and
+// none to those where it saves too little for the time that it takes to replace.
+fn share_water(stretches: [Size], tally: Tally, prospects: [Prospect], supply: Supply) -> Trip {
+  var trip = Trip { passes: stretches.map(stretch => Pass { stretch }), rate: tally.rate(0.0, 0.0) }
+  var used = 0, saving = 0.0
+  places = List.filled_by(stretches.size, at => at)
+  for at in places.sorted_by(place => -prospects[stretches[place]].saving_per_millilitre()) {
+    prospect = prospects[stretches[at]]
+    millilitres = min(prospect.millilitres, supply.millilitres - used)
+    used += millilitres
+    saving += prospect.saving_per_millilitre() * F64(millilitres)
+    rate = tally.rate(saving, F64(used) / F64(supply.fill_per_second * 1000))
+    if rate <= trip.rate { break }
+    trip.passes[at].millilitres = millilitres
+    trip.rate = rate
+  }
+
+  trip
+}
+
+// Tries the quickest way to each stretch that's due for water, and returns the best of those trips.
+// Returns none if every one would cost the trucks at least as much as it saves them.
 pub fn best_trip(
   routes: Routes,
   prospects: [Prospect],
   start: Size,
-  millilitres: Size,
-) -> List<Size>? {
+  supply: Supply,
+) -> List<Pass>? {
   if prospects.all(prospect => prospect.millilitres == 0) { return none }
 
   ways = routes.quickest_from(start, prospects.map(prospect => prospect.seconds))
-  var tallies = List.filled(routes.junction_count(), Tally { water_left: millilitres })
+  var tallies = List.filled(routes.junction_count(), Tally {})
   for junction in ways.nearest_first() {
     prospect = prospects[ways.last_stretch(junction) else continue]
     tallies[junction] = tallies[prospect.from].then(prospect)
   }
 
-  var best: Size? = none, best_rate = 0.0
+  var best = Trip {}
   for stretch, prospect in prospects {
     // A cart that couldn't come back would be stranded.
     is_safe =
       routes.has_round_trip(start, prospect.from) and routes.has_round_trip(start, prospect.to)
+    if prospect.millilitres == 0 or not is_safe { continue }
+
+    // Sharing out the water is slow, so it's skipped for a trip that couldn't be the best.
     tally = tallies[prospect.from].then(prospect)
-    rate = tally.saving / F64(tally.seconds)
-    if is_safe and rate > best_rate { (best, best_rate) = (stretch, rate) }
+    most_saved = min(tally.full_saving, tally.best_per_millilitre * F64(supply.millilitres))
+    if tally.rate(most_saved, 0.0) <= best.rate { continue }
+
+    trip = share_water(ways.stretches_to(prospect.from) + [stretch], tally, prospects, supply)
+    if trip.rate > best.rate { best = trip }
   }
 
-  last = try best
-  ways.stretches_to(prospects[last].from) + [last]
+  if best.passes.is_empty() { none } else { best.passes }
 }
 
 // Returns the stretches to the nearest standpipe that the cart can come back from.

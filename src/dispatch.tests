@@ -24,8 +24,12 @@ fn offering(savings: [(Size, F64)]) -> List<Prospect> {
   prospects
 }
 
+fn passes(prospects: [Prospect], millilitres: Size) -> List<Pass> {
+  best_trip(pit(), prospects, 0, Supply { millilitres, fill_per_second: 1 }) else []
+}
+
 fn trip(prospects: [Prospect], millilitres: Size = 9000) -> List<Size> {
-  best_trip(pit(), prospects, 0, millilitres) else []
+  passes(prospects, millilitres).map(pass => pass.stretch)
 }
 
 test "a cart goes where it saves the most" {
@@ -43,6 +47,17 @@ test "what's sprayed on the way counts, as far as the water goes" {
   prospects = offering([(0, 58.0), (1, 58.0), (4, 60.0)])
   expect trip(prospects, 2000) == [0, 1]
   expect trip(prospects, 1500) == [4]
+}
+
+test "a stretch on the way gets only the water that a needier one can spare" {
+  expect passes(offering([(0, 10.0), (1, 500.0)]), 1300)
+    == [Pass { stretch: 0, millilitres: 300 }, Pass { stretch: 1, millilitres: 1000 }]
+}
+
+test "a stretch on the way has to save enough for the time that its water takes to replace" {
+  // The trip saves 2 truck seconds a second without it, and its litre takes a second to replace.
+  expect passes(offering([(0, 1.9), (1, 442.0)]), 9000)[0].millilitres == 0
+  expect passes(offering([(0, 2.1), (1, 442.0)]), 9000)[0].millilitres == 1000
 }
 
 test "a cart stays put if it would hold trucks up for longer than it saves them" {

@@ -1,13 +1,10 @@
 // A water cart while the mine runs, which carries out the trips that it's given.
 
-import ./dispatch { rest_seconds }
+import ./dispatch { Pass, rest_seconds }
 import ./plan { Cart }
 import ./report { CartPlace, CartReport }
 import ./surface { Surface }
 import ./tank { Tank }
-
-// One stretch of a trip.
-pub data Pass { stretch: Size, is_for_spraying: Bool }
 
 pub type Job = spray(List<Pass>) | fill(way: List<Size>) | wait
 
@@ -45,11 +42,16 @@ pub fn Tanker.is_low(self) -> Bool { @tank.level < @tank.capacity / 4 }
 pub fn Tanker.assign(edit self, job: Job) {
   @passes = match job {
     :spray(passes) => passes
-    :fill(way) => way.map(stretch => Pass { stretch, is_for_spraying: false })
+    :fill(way) => way.map(stretch => Pass { stretch })
     :wait => []
   }
 
   @chore = if job is :fill(_) { :fill } else { :rest(rest_seconds) }
+}
+
+// Returns the millilitres that aren't meant for the stretches after the one that it's on.
+pub fn Tanker.water_for_pass(self) -> Size {
+  @tank.level - @passes[1..].sum(pass => pass.millilitres)
 }
 
 pub fn Tanker.begin_pass(edit self, millilitres: Size) { @to_spray = millilitres }

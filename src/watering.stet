@@ -56,8 +56,8 @@ fn Mine.spraying_trip(self, tanker: Tanker, millilitres: Size) -> List<Pass>? {
     road.prospect(tanker.cart, dose)
   })
 
-  stretches = try best_trip(@routes, prospects, tanker.junction, millilitres)
-  stretches.map(stretch => Pass { stretch, is_for_spraying: prospects[stretch].millilitres > 0 })
+  supply = Supply { millilitres, fill_per_second: tanker.cart.fill_per_second }
+  best_trip(@routes, prospects, tanker.junction, supply)
 }
 
 // Marks the stretches that a cart is spraying, or is on its way to spray.
@@ -65,7 +65,7 @@ fn Mine.booked_stretches(self) -> List<Bool> {
   var is_booked = List.filled(@roads.size, false)
   for tanker in @tankers {
     for pass in tanker.passes {
-      if pass.is_for_spraying { is_booked[pass.stretch] = true }
+      if pass.millilitres > 0 { is_booked[pass.stretch] = true }
     }
   }
 
@@ -84,8 +84,8 @@ fn Mine.begin_pass(edit self, number: Size, creep: Size) {
   edit tanker = @tankers[number]
   pass = tanker.passes.first() else return
   edit road = @roads[pass.stretch]
-  dose = if pass.is_for_spraying {
-    road.best_dose(tanker.cart, tanker.tank.level, @driving, @sky.forecast(@seconds))
+  dose = if pass.millilitres > 0 {
+    road.best_dose(tanker.cart, tanker.water_for_pass(), @driving, @sky.forecast(@seconds))
   } else {
     none
   }
