@@ -484,3 +484,36 @@ test "a cart keeps back the water that's meant for a later stretch" {
   mine.begin_pass(0, 0)
   expect mine.tankers[0].to_spray == 600_000
 }
+
+// A square of road that trucks drive one way, so they only meet dust in the gale that blows for the
+// first ten minutes. Carts can drive it both ways.
+fn gusty_square(side: Int, silt: Int, cart_speed: Int) -> Plan {
+  corners = [(0, 0), (side, 0), (side, side), (0, side)]
+  ends = List.filled_by(4, at => (at, (at + 1) % 4)) + List.filled_by(4, at => ((at + 1) % 4, at))
+  Plan {
+    junctions: corners.map(((east, north)) => Junction { east, north }),
+    stretches: ends.map(((from, to)) => Stretch { from, to, speed: 40, silt }),
+    weather: Weather { ..hot, wind_east: 14.0 },
+    weather_changes: [WeatherChange { at: 600, weather: hot }],
+    circuits: [Circuit { legs: List.filled_by(4, stretch => Leg { stretch }) }],
+    trucks: [Truck { circuit: 0 }],
+    carts: [Cart { start: 0, capacity: 75_000, speed: cart_speed }],
+    standpipes: [0],
+  }
+}
+
+// Returns the millilitres that carts spray in the hour that follows this many.
+fn sprayed_in_hour(plan: Plan, hours: u32) -> Int {
+  var mine = Mine.new(plan)
+  mine.run(hours * 3600)
+  before = mine.report().carts.sum(cart => cart.sprayed)
+  mine.run(3600)
+  mine.report().carts.sum(cart => cart.sprayed) - before
+}
+
+test "ten minutes of wind don't keep a cart spraying a day later" {
+  var plan = gusty_square(1000, 16, 30)
+  plan.trucks = List.filled_by(4, first_leg => Truck { circuit: 0, first_leg })
+  expect sprayed_in_hour(plan, 0) > 0
+  expect sprayed_in_hour(plan, 24) == 0
+}
