@@ -517,3 +517,17 @@ test "ten minutes of wind don't keep a cart spraying a day later" {
   expect sprayed_in_hour(plan, 0) > 0
   expect sprayed_in_hour(plan, 24) == 0
 }
+
+test "carts never keep themselves or each other at work where a truck has no dust of its own" (
+  side: u8,
+  silt: u8,
+  speed: u8,
+  has_second_cart: Bool,
+) {
+  set_time_limit(120s)
+  var plan = gusty_square(250 + Int(side), 10 + Int(silt) % 91, 20 + Int(speed) % 30)
+  if has_second_cart { plan.carts.push(Cart { start: 2, capacity: 30_000 }) }
+
+  // By then, even a truck that was blinded throughout has faded to under a second an hour.
+  expect sprayed_in_hour(plan, 5) == 0
+}
