@@ -52,7 +52,7 @@ Carts
 - A cart starts full, ignores dust, and slows on a wet ramp.
 - Carts judge a stretch by its traffic, by what its dust would have cost if it were dry, wherever
   that drifts, and by the next hour of rain and evaporation. So none sets off before trucks
-  have run.
+  have run. A cart's own dust slows trucks, but is no reason to spray.
 - Their memory fades by a factor of e each half hour, so they may water a stretch for some hours
   after its dust has stopped troubling anyone.
 - A stretch is only sprayed if it would be raising dust five minutes later, and by one cart at a

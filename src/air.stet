@@ -13,14 +13,22 @@ const settling_seconds = 60
 const first_radius = 12.0
 const last_radius = 42.0
 
-data Puff { source: Size, centre: Point, raised_at: Int, dry_mass: F64, dryness: F64 }
+data Puff {
+  source: Size,
+  centre: Point,
+  raised_at: Int,
+  dry_mass: F64,
+  dryness: F64,
+  is_from_cart: Bool,
+}
 
 // What one puff adds to the dust at a point.
 pub data Wisp {
   // The stretch that it rose from.
   source: Size,
   level: F64,
-  // What the level would have been if that stretch had been dry.
+  // What the level would have been if that stretch had been left dry. That's 0 for a cart's dust,
+  // or each trip would be the reason for the next.
   dry_level: F64,
 }
 
@@ -43,11 +51,18 @@ fn square_of(metres: F64) -> Int {
 
 // Adds a puff. `dry_mass` is what a dry road would give, and `dryness` is the share that really
 // rose.
-pub fn Air.raise(edit self, source: Size, point: Point, dry_mass: F64, dryness: F64) {
+pub fn Air.raise(
+  edit self,
+  source: Size,
+  point: Point,
+  dry_mass: F64,
+  dryness: F64,
+  is_from_cart: Bool = false,
+) {
   centre = point - @drift
   square = (square_of(centre.x), square_of(centre.y))
   @squares.get_or_insert(square, [])
-    .push(Puff { source, centre, raised_at: @seconds, dry_mass, dryness })
+    .push(Puff { source, centre, raised_at: @seconds, dry_mass, dryness, is_from_cart })
 }
 
 // Passes one second.
@@ -90,5 +105,9 @@ fn Puff.wisp_at(self, point: Point, age: Int) -> Wisp? {
   if offset >= spread { return none }
 
   dry_level = @dry_mass / spread * (1.0 - offset / spread) * (1.0 - settled)
-  Wisp { source: @source, level: dry_level * @dryness, dry_level }
+  Wisp {
+    source: @source,
+    level: dry_level * @dryness,
+    dry_level: if @is_from_cart { 0.0 } else { dry_level },
+  }
 }

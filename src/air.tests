@@ -15,6 +15,12 @@ test "a puff remembers its source, and what a dry road would have given" {
     == [Wisp { source: 7, level: 5.0, dry_level: 10.0 }]
 }
 
+test "a cart's dust is seen, but isn't a risk of leaving the road dry" {
+  var air = Air.new()
+  air.raise(7, origin, 1440.0, 0.5, is_from_cart: true)
+  expect air.wisps_at(origin) == [Wisp { source: 7, level: 5.0, dry_level: 0.0 }]
+}
+
 test "a puff spreads and thins" {
   (fresh, older) = (one_puff_after(calm, 0), one_puff_after(calm, 30))
   beside = vec3(0.0, 20.0, 0.0)

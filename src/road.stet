@@ -75,7 +75,8 @@ pub fn Road.raise_dust(self, edit air: Air) {
     some(:drove(speed)) = vehicle.outcome else continue
     behind = @line.point_at(@metres(vehicle.position - 1))
     dry_mass = dust_per_metre * @metres(1) * F64(speed * @stretch.silt)
-    air.raise(@index, behind, dry_mass, dryness(@stretch, @surface.depth()))
+    is_from_cart = vehicle.id is :cart(_)
+    air.raise(@index, behind, dry_mass, dryness(@stretch, @surface.depth()), is_from_cart)
   }
 }
 
