@@ -1,0 +1,55 @@
+// Compares the time that a lone truck takes with what distance and speed give.
+
+import /haulroad { Mine }
+import /src/plan { Circuit, Driving, Junction, Leg, Plan, Ramp, Stretch, Truck }
+import /src/weather { Weather }
+
+// A stretch, and the km/h that its wet ground takes off a truck's speed.
+data Piece { metres: Int, speed: Int, slowed_by: Int = 0 }
+
+// A straight road with no dust. Its truck drives out along the pieces, and back the same way.
+fn road_of(pieces: [Piece]) -> Plan {
+  var plan = Plan {
+    junctions: [Junction { east: 0, north: 0 }],
+    stretches: [],
+    weather: Weather { evaporation: 0 },
+    circuits: [turning_after(pieces.size)],
+    trucks: [Truck { circuit: 0 }],
+    driving: Driving { crawl_speed: 1 },
+  }
+
+  for at, piece in pieces {
+    plan.junctions.push(Junction { east: plan.junctions[at].east + piece.metres, north: 0 })
+    ramp = Ramp { slippery_above: 0, crawl_at: piece.speed - 1, water_limit: 0 }
+    out = Stretch {
+      from: at,
+      to: at + 1,
+      speed: piece.speed,
+      silt: 0,
+      ramp,
+      water: piece.slowed_by,
+    }
+
+    plan.stretches += [out, Stretch { ..out, from: at + 1, to: at }]
+  }
+
+  plan
+}
+
+fn turning_after(pieces: Size) -> Circuit {
+  out = List.filled_by(pieces, at => Leg { stretch: 2 * at })
+  Circuit { legs: out + out.reversed().map(leg => Leg { stretch: leg.stretch + 1 }) }
+}
+
+fn seconds_to_far_end(pieces: [Piece]) -> Int {
+  var mine = Mine.new(road_of(pieces))
+  while mine.report().trucks[0].stretch % 2 == 0 { mine.run(1) }
+  mine.report().seconds
+}
+
+test "a truck that's slowed on its way to a wet ramp doesn't reach the top any sooner" {
+  (approach, ramp) =
+    (Piece { metres: 50, speed: 60 }, Piece { metres: 100, speed: 15, slowed_by: 10 })
+  expect seconds_to_far_end([approach, ramp]) == 3 + 72
+  expect seconds_to_far_end([Piece { ..approach, slowed_by: 1 }, ramp]) == 4 + 72
+}
