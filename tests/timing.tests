@@ -53,3 +53,25 @@ test "a truck that's slowed on its way to a wet ramp doesn't reach the top any s
   expect seconds_to_far_end([approach, ramp]) == 3 + 72
   expect seconds_to_far_end([Piece { ..approach, slowed_by: 1 }, ramp]) == 4 + 72
 }
+
+test "a slowed truck takes the time that each stretch's own speed gives" (
+  drawn: [(u8, u8, u8); 4],
+) {
+  set_time_limit(120s)
+
+  // Each piece takes whole seconds when it's dry.
+  pieces = drawn.map(((pace, seconds, slowing)) => {
+    speed = 18 * (1 + Int(pace) % 4)
+    Piece {
+      metres: speed * 5 / 18 * (1 + Int(seconds) % 5),
+      speed,
+      slowed_by: Int(slowing) % speed,
+    }
+  })
+
+  exact = pieces.sum(piece => 3.6 * F64(piece.metres) / F64(piece.speed - piece.slowed_by))
+
+  // Distance is counted in what 1 km/h covers in a second, and each junction may round one away.
+  rounding = pieces[1..].sum(piece => 1.0 / F64(piece.speed - piece.slowed_by))
+  expect exact - 1e-9 < F64(seconds_to_far_end(pieces)) < exact + 1.0 + rounding
+}
