@@ -34,8 +34,8 @@ Traffic
   shorter or longer than the plan's.
 - The gap is kept within a stretch. A queue that doesn't fit waits at the stretch's start, in
   order, and doesn't block the junction.
-- A slowed vehicle moves a whole second's distance at a time, and takes what's left over to the next
-  stretch. A blinded truck doesn't move at all.
+- A slowed vehicle moves a whole second's distance at a time, and takes what's left of its last
+  second to the next stretch, where it drives at that one's speed. A blinded truck doesn't move at all.
 - Vehicles that reach a junction in the same second go on in the order of the stretches they came by.
 
 Lost time

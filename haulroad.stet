@@ -8,7 +8,7 @@ import ./src/air { Air, level_of }
 import ./src/dispatch { Pass, Supply, best_trip, trip_to_water }
 import ./src/driving { cart_slowdown, share_lost_to_dust, truck_slowdown }
 import ./src/hauler { Hauler }
-import ./src/lane { Lane, Slowdown }
+import ./src/lane { HeadStart, Lane, Slowdown }
 import ./src/losses { Cause }
 import ./src/plan { Driving, Leg, Plan }
 import ./src/report { LostMinutes, Report, TruckReport }
@@ -237,18 +237,18 @@ fn Mine.hand_on(edit self, at: Size) {
   match vehicle.id {
     :truck(number) => {
       @haulers[number].finish_leg()
-      begin_leg(edit @roads, number, @haulers[number].leg(), vehicle.creep)
+      begin_leg(edit @roads, number, @haulers[number].leg(), vehicle.head_start)
     }
     :cart(number) => {
       @tankers[number].finish_pass(@roads[at].stretch.to)
-      @begin_pass(number, vehicle.creep)
+      @begin_pass(number, vehicle.head_start)
     }
   }
 }
 
 // This isn't a method, since a mine isn't whole while a truck is between two lanes.
-fn begin_leg(edit roads: [Road], number: Size, leg: Leg, creep: Size) {
-  roads[leg.stretch].lane.enter(:truck(number), leg.stop_seconds, creep)
+fn begin_leg(edit roads: [Road], number: Size, leg: Leg, head_start: HeadStart) {
+  roads[leg.stretch].lane.enter(:truck(number), leg.stop_seconds, head_start)
 }
 
 // Returns the totals so far, and how things stand now.

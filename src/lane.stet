@@ -5,11 +5,15 @@
 // That makes lost time a count of whole seconds, with no fractions to share among the causes.
 
 import ./losses { Cause }
-import ./units { KmPerHour }
+import ./units { KmPerHour, micros_per_second }
 
 pub type VehicleId = truck(Size) | cart(Size)
 
 pub type Steps = Int where it >= 1
+
+// The microseconds that were left of the second in which a vehicle reached a lane's end. It's a
+// time and not a distance, since the next lane may be much slower.
+pub type HeadStart = Int where 0 <= it < micros_per_second
 
 // The km/h that a vehicle is held to, which may be 0, and why.
 pub data Slowdown { speed: Size, cause: Cause }
@@ -24,7 +28,9 @@ pub data Vehicle {
   // The seconds that it still has to stand at the lane's end.
   stop_seconds: Size,
   // The distance that it has crept toward its next step, in km/h times seconds.
-  creep: Size,
+  creep: Size = 0,
+  // What it adds to the next second in which it's free to drive.
+  head_start: HeadStart,
   // What last delayed it on this lane, which is charged for any vehicle that it holds up.
   blame: Cause,
   // How it spent its latest second on this lane.
@@ -50,6 +56,10 @@ pub type Lane {
       @vehicles[behind].position == 0
         or @vehicles[behind].position + @gap <= @vehicles[ahead].position
     }
+  }
+  // No vehicle has a whole step saved up.
+  claim every vehicle in @vehicles {
+    vehicle.creep < @speed and (vehicle.creep == 0 or vehicle.head_start == 0)
   }
   claim every method except [enter, leave] { @order() == (old self).order() }
   claim every method except [leave] { @departures == old @departures }
@@ -78,13 +88,13 @@ pub fn Lane.vehicle(self, id: VehicleId) -> Vehicle {
   @vehicles.first_where(vehicle => vehicle.id == id) else panic("the vehicle is on this lane")
 }
 
-// Adds a vehicle at the back. It keeps its creep from the last lane, or it would lose part of a
-// step at every junction.
-pub fn Lane.enter(edit self, id: VehicleId, stop_seconds: Size = 0, creep: Size = 0) {
+// Adds a vehicle at the back. It keeps its head start from the last lane, or it would lose part of
+// a second at every junction.
+pub fn Lane.enter(edit self, id: VehicleId, stop_seconds: Size = 0, head_start: HeadStart = 0) {
   claim @order() == (old self).order() + [id]
 
   blame: Cause = if id is :cart(_) { :following_cart } else { :queueing }
-  @vehicles.push(Vehicle { id, stop_seconds, creep, blame })
+  @vehicles.push(Vehicle { id, stop_seconds, head_start, blame })
 }
 
 // Removes the front vehicle, if it has reached the end and finished its stop.
@@ -142,7 +152,7 @@ pub fn Lane.advance(edit self, slowdowns: [Slowdown?]) {
     } else if at > 0 and @vehicles[at - 1].position - vehicle.position <= @gap {
       vehicle.lose(@vehicles[at - 1].blame)
     } else {
-      vehicle.drive(@speed, slowdowns[at])
+      vehicle.drive(@speed, @length, slowdowns[at])
     }
 
     @vehicles[at] = vehicle
@@ -170,25 +180,25 @@ fn Vehicle.lose(edit self, cause: Cause) {
   @outcome = :lost(cause)
 }
 
-fn Vehicle.drive(edit self, full_speed: KmPerHour, slowdown: Slowdown?) {
+fn Vehicle.drive(edit self, full_speed: KmPerHour, length: Steps, slowdown: Slowdown?) {
   // Once a cart is free to move, it's the obstacle, and not whatever it was waiting for.
   if @id is :cart(_) { @blame = slowdown?.cause else :following_cart }
 
-  var speed: Size = full_speed
-  if slowdown is some(slow) and slow.speed < full_speed {
-    speed = slow.speed
-    @creep += speed
-
-    // Creep from a faster lane can be worth several steps here, but not to a truck that has
-    // stopped.
-    if speed == 0 or @creep < full_speed {
-      @lose(slow.cause)
-      return
-    }
-
-    @creep -= full_speed
+  speed = min(slowdown?.speed else full_speed, full_speed)
+  @creep += speed + speed * @head_start / micros_per_second
+  @head_start = 0
+  if slowdown is some(slow) and @creep < full_speed {
+    @lose(slow.cause)
+    return
   }
 
+  @creep -= full_speed
   @position += 1
   @outcome = :drove(speed)
+
+  // Rounding up means that none is lost if the speed stays the same.
+  if @position == length {
+    @head_start = (@creep * micros_per_second).ceil_div(speed)
+    @creep = 0
+  }
 }

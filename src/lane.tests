@@ -17,9 +17,9 @@ test "a vehicle at a quarter of the speed steps every fourth second" {
   expect lane.vehicles[0].outcome == :lost(:slippery_ground)
 }
 
-test "a blinded truck stops, even with creep that it has carried from a faster lane" {
+test "a blinded truck stops, even with a head start from the last lane" {
   var lane = Lane.new(14, 100, 5)
-  lane.enter(:truck(0), creep: 49)
+  lane.enter(:truck(0), head_start: 999_999)
   run(edit lane, 3, _ => Slowdown { speed: 0, cause: :dust })
   expect lane.positions() == [0] and lane.vehicles[0].outcome == :lost(:dust)
 }

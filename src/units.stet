@@ -23,6 +23,7 @@ pub type Percent = Int where 0 <= it <= 100
 pub type DustLevel = Int where 0 <= it <= 1_000_000
 
 pub const seconds_per_hour = 3600
+pub const micros_per_second = 1_000_000
 
 // Whether this is within half a second of the exact time, or is the one second that's the least.
 pub spec fn is_driving_time(seconds: Int, metres: Int, speed: Int) -> Bool {

@@ -74,7 +74,7 @@ fn Mine.booked_stretches(self) -> List<Bool> {
 
 // Puts a cart on the next stretch of its trip, if there is one. The dose is chosen afresh, since
 // the weather may have changed on the way.
-fn Mine.begin_pass(edit self, number: Size, creep: Size) {
+fn Mine.begin_pass(edit self, number: Size, head_start: HeadStart) {
   // It sets aside no more than it carries, and no more than its heaviest spray over the stretch.
   claim if @tankers[number].passes.first() is some(pass) {
     now = @tankers[number]
@@ -91,5 +91,5 @@ fn Mine.begin_pass(edit self, number: Size, creep: Size) {
   }
 
   tanker.begin_pass(road.millilitres_for(dose))
-  road.lane.enter(:cart(number), creep: creep)
+  road.lane.enter(:cart(number), head_start: head_start)
 }

@@ -10,11 +10,17 @@ import ./pits { metres_of, weather_in, whole }
 import ./plain_air { PlainAir, spot_along }
 import ./plain_water { PlainWater }
 
+// A part of a second, as the distance that a speed covers in it.
+data Spare { creep: Int = 0, speed: Int = 1 }
+
 data Mover {
   id: VehicleId,
   steps: Int = 0,
   stop_seconds: Int = 0,
   creep: Int = 0,
+  // The time that it brought from the last lane, and that was left after its latest step.
+  brought: Spare,
+  left_over: Spare = Spare {},
   // What a vehicle that it holds up is charged to.
   passes_on: Cause,
   // The km/h at which it took a step in this second, if it did.
@@ -42,7 +48,7 @@ pub fn PlainTraffic.new(plan: Plan) -> PlainTraffic {
     lost_by_stretch: plan.stretches.map(_ => Losses {}),
   }
 
-  for number in 0..plan.trucks.size { traffic.send_truck(number, 0) }
+  for number in 0..plan.trucks.size { traffic.send_truck(number, Spare {}) }
   traffic
 }
 
@@ -56,7 +62,7 @@ pub fn PlainTraffic.check(edit self, water: PlainWater, before: Report, after: R
   for at in 0..@lanes.size { @raise_dust(at, water.depth(at)) }
   for at in 0..@lanes.size { @hand_on(at, after) }
   for number, cart in before.carts {
-    if stretch_of(cart.place) is none { @send_cart(number, 0, after) }
+    if stretch_of(cart.place) is none { @send_cart(number, Spare {}, after) }
   }
 
   for at, stretch in after.stretches {
@@ -114,12 +120,13 @@ fn PlainTraffic.move(edit self, at: Size, place: Size, depth: Int) {
 
 // Returns whether a second at this speed completes a step.
 fn Mover.step(edit self, speed: Int, full_speed: Int) -> Bool {
-  if speed == 0 { return false }
-  @creep += speed
+  @creep += speed + speed * @brought.creep / @brought.speed
+  @brought = Spare {}
   if @creep < full_speed { return false }
   @creep -= full_speed
   @steps += 1
   @stepped_at = speed
+  @left_over = Spare { creep: @creep, speed }
   true
 }
 
@@ -177,25 +184,25 @@ fn PlainTraffic.hand_on(edit self, at: Size, after: Report) {
   match front.id {
     :truck(number) => {
       @legs_done[number] += 1
-      @send_truck(number, front.creep)
+      @send_truck(number, front.left_over)
     }
-    :cart(number) => @send_cart(number, front.creep, after)
+    :cart(number) => @send_cart(number, front.left_over, after)
   }
 }
 
-fn PlainTraffic.send_truck(edit self, number: Size, creep: Int) {
+fn PlainTraffic.send_truck(edit self, number: Size, brought: Spare) {
   truck = @plan.trucks[number]
   legs = @plan.circuits[truck.circuit].legs
   leg = legs[(truck.first_leg + @legs_done[number]) % legs.size]
   @lanes[leg.stretch].push(Mover {
     id: :truck(number),
     stop_seconds: leg.stop_seconds,
-    creep,
+    brought,
     passes_on: :queueing,
   })
 }
 
-fn PlainTraffic.send_cart(edit self, number: Size, creep: Int, after: Report) {
+fn PlainTraffic.send_cart(edit self, number: Size, brought: Spare, after: Report) {
   at = stretch_of(after.carts[number].place) else return
-  @lanes[at].push(Mover { id: :cart(number), creep, passes_on: :following_cart })
+  @lanes[at].push(Mover { id: :cart(number), brought, passes_on: :following_cart })
 }
