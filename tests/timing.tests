@@ -75,3 +75,8 @@ test "a slowed truck takes the time that each stretch's own speed gives" (
   rounding = pieces[1..].sum(piece => 1.0 / F64(piece.speed - piece.slowed_by))
   expect exact - 1e-9 < F64(seconds_to_far_end(pieces)) < exact + 1.0 + rounding
 }
+
+test "two kilometres at 50 km/h take 144 seconds, however the map divides them" {
+  metres = each(2000, 100, 50, 25, 20)
+  expect seconds_to_far_end(List.filled(2000 / metres, Piece { metres, speed: 50 })) == 144
+}
