@@ -3,6 +3,7 @@
 import /haulroad { Mine }
 import /src/plan { Circuit, Driving, Junction, Leg, Plan, Ramp, Stretch, Truck }
 import /src/weather { Weather }
+import ./pits { whole }
 
 // A stretch, and the km/h that its wet ground takes off a truck's speed.
 data Piece { metres: Int, speed: Int, slowed_by: Int = 0 }
@@ -79,4 +80,33 @@ test "a slowed truck takes the time that each stretch's own speed gives" (
 test "two kilometres at 50 km/h take 144 seconds, however the map divides them" {
   metres = each(2000, 100, 50, 25, 20)
   expect seconds_to_far_end(List.filled(2000 / metres, Piece { metres, speed: 50 })) == 144
+}
+
+fn Piece.dry_seconds(self) -> F64 { 3.6 * F64(@metres) / F64(@speed) }
+
+test "rounding doesn't build up over a lap, even where two circuits share a road" (
+  drawn: [(u8, u8); 20],
+  turn: u8,
+) {
+  set_time_limit(120s)
+  pieces =
+    drawn.map(((metres, speed)) => Piece { metres: 1 + Int(metres), speed: 15 + Int(speed) % 50 })
+  var reaches = [pieces.size, 1 + Int(turn) % pieces.size]
+  if each(false, true) { reaches.reverse() }
+
+  circuit = each(0, 1)
+  var mine = Mine.new(Plan {
+    ..road_of(pieces),
+    circuits: reaches.map(reach => turning_after(reach)),
+    trucks: [Truck { circuit }],
+  })
+
+  // A stretch takes at least a second, which the others can't always make up for.
+  too_short = 2.0 * pieces.sum(piece => max(0.0, 1.0 - piece.dry_seconds()))
+  exact = 2.0 * pieces[..reaches[circuit]].sum(piece => piece.dry_seconds())
+  too_soon = max(0, whole((exact - 1.5 - too_short).ceil()) - 1)
+  mine.run(u32(too_soon))
+  expect mine.report().trucks[0].laps == 0
+  mine.run(u32(whole((exact + 1.5 + too_short).floor()) - too_soon))
+  expect mine.report().trucks[0].laps > 0
 }
