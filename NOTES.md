@@ -27,11 +27,11 @@ Roads and dust
   minute. A truck senses it 30 metres ahead. Nothing is random.
 
 Traffic
-- A stretch's driving time is rounded to whole seconds, and is at least one. That skews lap times
-  if most stretches take only a few seconds.
+- A stretch's driving time is rounded up or down to whole seconds, whichever keeps the first circuit
+  that uses it closer to its true time. It's at least one.
 - Nothing overtakes, even a cart or a truck that's loading.
-- The gap is rounded in the same way, to whole seconds at the stretch's speed, so it can be
-  shorter or longer than the plan's.
+- The gap is rounded to the nearest second at the stretch's speed, so it can be shorter or longer
+  than the plan's.
 - The gap is kept within a stretch. A queue that doesn't fit waits at the stretch's start, in
   order, and doesn't block the junction.
 - A slowed vehicle moves a whole second's distance at a time, and takes what's left of its last

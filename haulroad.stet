@@ -15,6 +15,7 @@ import ./src/report { LostMinutes, Report, TruckReport }
 import ./src/road { Road }
 import ./src/routes { Routes }
 import ./src/tanker { Job, Tanker }
+import ./src/timetable { micros_owed }
 import ./src/validation { BadPlan, validate }
 import ./src/weather { Sky, are_in_order }
 
@@ -88,7 +89,8 @@ export fn Mine.new(plan: Plan) -> Mine fails BadPlan {
 
   validate(plan)
   haulers = plan.trucks.map(truck => Hauler.new(truck, plan.circuits))
-  var roads = List.filled_by(plan.stretches.size, index => Road.new(plan, index))
+  owed = micros_owed(plan)
+  var roads = List.filled_by(plan.stretches.size, index => Road.new(plan, index, owed[index]))
   for number, hauler in haulers {
     invariant are_on_their_lanes(haulers[..number], roads)
 

@@ -10,6 +10,7 @@ import ./outlook { Dose, Outlook }
 import ./plan { Cart, Driving, Plan, Stretch }
 import ./report { StretchReport }
 import ./surface { Surface, dryness }
+import ./timetable { is_near_driving_time, seconds_allowed }
 import ./units { is_driving_time, seconds_to_drive }
 import ./weather { Forecast }
 
@@ -40,17 +41,17 @@ pub spec fn Road.is_as_planned(self, plan: Plan, stretch: Stretch) -> Bool {
     and @surface.area == metres * stretch.width
     and @surface.limit == stretch.ramp?.water_limit
     and @lane.speed == stretch.speed
-    and is_driving_time(@lane.length, metres, stretch.speed)
+    and is_near_driving_time(@lane.length, metres, stretch.speed)
     and is_driving_time(@lane.gap, plan.driving.gap, stretch.speed)
 }
 
-pub fn Road.new(plan: Plan, index: Size) -> Road {
+pub fn Road.new(plan: Plan, index: Size, micros_owed: Int) -> Road {
   claim result.is_as_planned(plan, plan.stretches[index])
 
   stretch = plan.stretches[index]
   line = Line.of(stretch, plan.junctions)
   metres = line.whole_metres
-  length = seconds_to_drive(metres, stretch.speed)
+  length = seconds_allowed(metres, stretch.speed, micros_owed)
   gap = seconds_to_drive(plan.driving.gap, stretch.speed)
   Road {
     index,

@@ -128,6 +128,31 @@ pub fn area_of(plan: Plan, stretch: Stretch) -> Int {
   whole(metres_of(plan, stretch)) * stretch.width
 }
 
+// Returns the whole seconds for each stretch. It gets whichever of the two next to its exact time
+// keeps its first circuit closer to the clock.
+pub fn driving_seconds(plan: Plan) -> List<Int> {
+  micros =
+    plan.stretches.map(stretch => whole(metres_of(plan, stretch)) * 3_600_000 / stretch.speed)
+  var seconds = micros.map(exact => max(1, whole(F64(exact) / 1e6))), settled = Set<Size>()
+  for circuit in plan.circuits {
+    var clock = 0, counted = 0
+    for leg in circuit.legs {
+      at = leg.stretch
+      clock += micros[at]
+      if not settled.has(at) {
+        settled.add(at)
+        (fewer, more) = (micros[at] / 1_000_000, (micros[at] + 999_999) / 1_000_000)
+        seconds[at] =
+          max(1, if clock - (counted + fewer) * 1_000_000 < 500_000 { fewer } else { more })
+      }
+
+      counted += seconds[at]
+    }
+  }
+
+  seconds
+}
+
 pub fn weather_in(plan: Plan, second: Int) -> Weather {
   plan.weather_changes.last_where(change => change.at <= second)?.weather else plan.weather
 }

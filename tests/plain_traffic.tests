@@ -6,7 +6,7 @@ import /src/losses { Cause, Losses }
 import /src/plan { Plan, Stretch }
 import /src/report { Report }
 import ./cart_log { stretch_of }
-import ./pits { metres_of, weather_in, whole }
+import ./pits { driving_seconds, metres_of, weather_in, whole }
 import ./plain_air { PlainAir, spot_along }
 import ./plain_water { PlainWater }
 
@@ -33,6 +33,7 @@ data Limit { speed: Int, cause: Cause }
 pub type PlainTraffic {
   plan: Plan,
   air: PlainAir = PlainAir.new(),
+  lengths: List<Int>,
   lanes: List<List<Mover>>,
   legs_done: List<Int>,
   lost_by_truck: List<Losses>,
@@ -42,6 +43,7 @@ pub type PlainTraffic {
 pub fn PlainTraffic.new(plan: Plan) -> PlainTraffic {
   var traffic = PlainTraffic {
     plan,
+    lengths: driving_seconds(plan),
     lanes: plan.stretches.map(_ => List<Mover>()),
     legs_done: plan.trucks.map(_ => 0),
     lost_by_truck: plan.trucks.map(_ => Losses {}),
@@ -81,19 +83,15 @@ fn steps_in(metres: F64, stretch: Stretch) -> Int {
   max(1, whole(metres.round() * 18.0 / F64(stretch.speed * 5)))
 }
 
-fn PlainTraffic.length(self, at: Size) -> Int {
-  steps_in(metres_of(@plan, @plan.stretches[at]), @plan.stretches[at])
-}
-
 fn PlainTraffic.metres(self, at: Size, steps: Int) -> F64 {
-  metres_of(@plan, @plan.stretches[at]) * F64(steps) / F64(@length(at))
+  metres_of(@plan, @plan.stretches[at]) * F64(steps) / F64(@lengths[at])
 }
 
 fn PlainTraffic.move(edit self, at: Size, place: Size, depth: Int) {
   stretch = @plan.stretches[at]
   gap = steps_in(F64(@plan.driving.gap), stretch)
   var mover = Mover { ..@lanes[at][place], stepped_at: none }, delay: Cause? = none
-  if mover.steps == @length(at) {
+  if mover.steps == @lengths[at] {
     mover.stop_seconds -= 1
     mover.passes_on = :queueing
   } else if place > 0 and mover.steps + 1 + gap > @lanes[at][place - 1].steps {
@@ -179,7 +177,7 @@ fn PlainTraffic.raise_dust(edit self, at: Size, depth: Int) {
 
 fn PlainTraffic.hand_on(edit self, at: Size, after: Report) {
   front = @lanes[at].first() else return
-  if front.steps < @length(at) or front.stop_seconds > 0 { return }
+  if front.steps < @lengths[at] or front.stop_seconds > 0 { return }
   _ = @lanes[at].remove(0)
   match front.id {
     :truck(number) => {

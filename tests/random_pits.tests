@@ -6,7 +6,7 @@ import /src/plan { Cart, Circuit, Driving, Junction, Leg, Plan, Stretch, Truck }
 import /src/report { Report }
 import /src/weather { Weather, WeatherChange }
 import ./cart_log { CartLog }
-import ./pits { metres_of, random_pit, varied_pit }
+import ./pits { driving_seconds, metres_of, random_pit, varied_pit }
 import ./plain_traffic { PlainTraffic }
 import ./plain_water { PlainWater }
 
@@ -58,14 +58,14 @@ fn check_order(before: Report, after: Report) {
 }
 
 // Returns the stretch and the metres along it that a truck would reach in this time, unhindered.
-fn unhindered_place(plan: Plan, truck: Truck, seconds: Int) -> (Size, F64) {
+fn unhindered_place(plan: Plan, lengths: [Int], truck: Truck, seconds: Int) -> (Size, F64) {
   legs = plan.circuits[truck.circuit].legs
   var left = F64(seconds), at = truck.first_leg
   loop {
     leg = legs[at % legs.size]
     stretch = plan.stretches[leg.stretch]
     metres = metres_of(plan, stretch)
-    drive = (metres.round() * 18.0 / F64(stretch.speed * 5)).round()
+    drive = F64(lengths[leg.stretch])
     if left < drive + F64(leg.stop_seconds) {
       return (leg.stretch, metres * min(left, drive) / drive)
     }
@@ -76,9 +76,10 @@ fn unhindered_place(plan: Plan, truck: Truck, seconds: Int) -> (Size, F64) {
 }
 
 // A truck is behind an unhindered one by exactly the seconds that it's been charged.
-fn check_losses(plan: Plan, report: Report) {
+fn check_losses(plan: Plan, lengths: [Int], report: Report) {
   for number, truck in report.trucks {
-    place = unhindered_place(plan, plan.trucks[number], report.seconds - truck.lost.total())
+    place =
+      unhindered_place(plan, lengths, plan.trucks[number], report.seconds - truck.lost.total())
     expect (truck.stretch, truck.metres_along) == place
   }
 
@@ -94,6 +95,7 @@ fn run_checked(plan: Plan, seconds: u32 = 600) -> Report {
   var mine = Mine.new(plan)
   var before = mine.report(), water = PlainWater.new(plan), traffic = PlainTraffic.new(plan)
   var logs = List.filled_by(plan.carts.size, number => CartLog.new(plan, number, before))
+  lengths = driving_seconds(plan)
   for _ in 0..seconds {
     mine.run(1)
     after = mine.report()
@@ -104,7 +106,7 @@ fn run_checked(plan: Plan, seconds: u32 = 600) -> Report {
     check_tanks(plan, before, after)
     check_ramps(plan, before, after)
     check_order(before, after)
-    check_losses(plan, after)
+    check_losses(plan, lengths, after)
     before = after
   }
 
