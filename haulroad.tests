@@ -531,3 +531,14 @@ test "carts never keep themselves or each other at work where a truck has no dus
   // By then, even a truck that was blinded throughout has faded to under a second an hour.
   expect sprayed_in_hour(plan, 5) == 0
 }
+
+test "a cart with a heavy spray still waters a ramp that can only take a light one" {
+  var plan = with_cart(dusty_haul())
+  plan.carts[0].heaviest_spray = each(800, 3000)
+  for edit stretch in plan.stretches {
+    stretch.damp_at = 100
+    stretch.ramp = Ramp { slippery_above: 100, crawl_at: 180, water_limit: 3000 }
+  }
+
+  expect report_after(plan, still, 900).stretches.all(stretch => stretch.water == 100)
+}
