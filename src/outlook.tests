@@ -58,3 +58,22 @@ test "a ramp isn't watered just before a shower" {
   outlook.forecast[1] = 600
   expect outlook.microns() is none
 }
+
+test "in dry weather, no spray that leaves a ramp its grip beats the one that's chosen" (
+  grip: u8,
+  depth: u8,
+  drying: u8,
+  limit: u16,
+  most: u16,
+) {
+  set_time_limit(120s)
+  var outlook = Outlook { ..dry_flat, depth, forecast: [-Int(drying); 12] }
+  outlook.stretch.damp_at = 300
+  outlook.stretch.ramp = Ramp { slippery_above: grip, crawl_at: Int(grip) + 50, water_limit: limit }
+
+  // No spray is chosen if none saves a second.
+  chosen = outlook.best_dose(most)?.saving else 1.0
+  for microns in 1..=min(Int(most), Int(min(u16(grip), limit)) - Int(depth)) {
+    expect outlook.loss_with(0) - outlook.loss_with(microns) <= chosen
+  }
+}
