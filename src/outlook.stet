@@ -6,7 +6,7 @@ import ./plan { Driving, Stretch }
 import ./surface { dryness }
 import ./weather { Forecast, period_seconds }
 
-const doses_tried = 16
+const dose_steps = 16
 
 // All that a forecast for one stretch depends on. It takes the wind and traffic to be steady.
 pub data Outlook {
@@ -26,17 +26,28 @@ pub fn Outlook.best_dose(self, most: Size) -> Dose? {
 
   if not @is_due() { return none }
 
-  heaviest = min(most, @room())
   unsprayed = @loss_with(0)
   var best = Dose { microns: 0, saving: 0.0 }
-  for step in 1..=doses_tried {
-    microns = heaviest * step / doses_tried
+  for microns in @doses_to_try(min(most, @room())) {
     saving = unsprayed - @loss_with(microns)
     if saving > best.saving { best = Dose { microns, saving } }
   }
 
   // Less than a second isn't worth the water.
   if best.saving >= 1.0 { best } else { none }
+}
+
+// Returns them lightest first, so that a tie saves water.
+fn Outlook.doses_to_try(self, heaviest: Size) -> List<Size> {
+  var doses = List.filled_by(dose_steps, step => Size(heaviest * (step + 1) / dose_steps))
+
+  // Even steps can skip over every dose that leaves a ramp its grip.
+  if @stretch.ramp is some(ramp) {
+    doses.push((ramp.slippery_above - @depth).clamp(0, heaviest))
+  }
+
+  doses.sort()
+  doses
 }
 
 // A stretch isn't due for water until it's within a period of raising dust. Topping it up sooner
