@@ -34,6 +34,8 @@ pub type Mine {
   claim are_in_order(@sky.changes)
   // **One cause.** Each second of each truck is counted once, as work or as one kind of loss.
   claim every hauler in @haulers { hauler.seconds_counted() == @seconds }
+  // Standing at a lane's end counts as work, so it has to be a stop that the plan gives.
+  claim has_only_planned_stops(@haulers, @roads)
   // For each cause, the stretches' losses come to the same as the trucks'.
   claim every cause: Cause {
     @roads.sum(road => road.lost.charged_to(cause))
@@ -159,6 +161,9 @@ fn Mine.work(edit self) {
   claim @seconds == old @seconds + 1
   claim is_filled_within(old @tankers, @tankers, 1)
 
+  // **One cause.** No truck is left standing after its stop, where the wait would count as work.
+  claim has_none_ready(@roads)
+
   @drive()
   for road in @roads { road.raise_dust(edit @air) }
   @work_carts()
@@ -225,7 +230,10 @@ fn Mine.count_second(edit self) {
 }
 
 fn Mine.cross_junctions(edit self) {
+  claim has_none_ready(@roads)
+
   for at in 0..@roads.size {
+    invariant every done in 0..at { not @roads[done].lane.has_one_ready() }
     invariant keeps_order(old @roads, @roads)
     invariant leaves_by_finishing(old @haulers, old @roads, @haulers, @roads)
 

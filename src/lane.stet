@@ -57,6 +57,7 @@ pub type Lane {
         or @vehicles[behind].position + @gap <= @vehicles[ahead].position
     }
   }
+  claim every vehicle in @vehicles { vehicle.position <= @length }
   // No vehicle has a whole step saved up.
   claim every vehicle in @vehicles {
     vehicle.creep < @speed and (vehicle.creep == 0 or vehicle.head_start == 0)
@@ -82,6 +83,11 @@ pub spec fn Lane.order(self) -> [VehicleId] { @vehicles.map(vehicle => vehicle.i
 
 pub spec fn Lane.times_listed(self, id: VehicleId) -> Int { @order().count_of(id) }
 
+// Whether its front vehicle has reached the end and finished its stop.
+pub spec fn Lane.has_one_ready(self) -> Bool {
+  @vehicles.first() is some(first) and first.position >= @length and first.stop_seconds == 0
+}
+
 pub fn Lane.new(speed: KmPerHour, length: Steps, gap: Steps) -> Lane { Lane { speed, length, gap } }
 
 pub fn Lane.vehicle(self, id: VehicleId) -> Vehicle {
@@ -92,6 +98,7 @@ pub fn Lane.vehicle(self, id: VehicleId) -> Vehicle {
 // a second at every junction.
 pub fn Lane.enter(edit self, id: VehicleId, stop_seconds: Size = 0, head_start: HeadStart = 0) {
   claim @order() == (old self).order() + [id]
+  claim @has_one_ready() == (old self).has_one_ready()
 
   blame: Cause = if id is :cart(_) { :following_cart } else { :queueing }
   @vehicles.push(Vehicle { id, stop_seconds, head_start, blame })
@@ -103,10 +110,8 @@ pub fn Lane.leave(edit self) -> Vehicle? {
   claim @departures == old @departures + if result is none { 0 } else { 1 }
 
   // No vehicle leaves early, and none is kept back.
-  claim (result is not none)
-    == ((old @vehicles).first() is some(first)
-      and first.position >= @length
-      and first.stop_seconds == 0)
+  claim (result is not none) == (old self).has_one_ready()
+  claim not @has_one_ready()
 
   front = try @vehicles.first()
   if front.position < @length or front.stop_seconds > 0 { return none }
@@ -119,6 +124,13 @@ pub fn Lane.advance(edit self, slowdowns: [Slowdown?]) {
   require slowdowns.size == @vehicles.size
   claim every at in 0..@vehicles.size {
     is_true_outcome((old @vehicles)[at], @vehicles[at], @length)
+  }
+
+  // Each second at the end, and no other, uses up a second of the vehicle's stop.
+  claim every at in 0..@vehicles.size {
+    was = (old @vehicles)[at]
+    @vehicles[at].stop_seconds
+      == if was.position >= @length { max(0, was.stop_seconds - 1) } else { was.stop_seconds }
   }
 
   // **One cause.** A vehicle that's held up takes the blame of the one ahead. Any other only loses

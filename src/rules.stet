@@ -38,6 +38,24 @@ spec fn are_on_their_lanes(haulers: [Hauler], roads: [Road]) -> Bool {
   }
 }
 
+// Whether no truck has longer left to stand than its leg's stop, and no cart has any time at all.
+spec fn has_only_planned_stops(haulers: [Hauler], roads: [Road]) -> Bool {
+  every road in roads {
+    every vehicle in road.lane.vehicles {
+      match vehicle.id {
+        :truck(number) => number < haulers.size
+          and vehicle.stop_seconds
+            <= haulers[number].leg_after(haulers[number].legs_done).stop_seconds
+        :cart(_) => vehicle.stop_seconds == 0
+      }
+    }
+  }
+}
+
+spec fn has_none_ready(roads: [Road]) -> Bool {
+  every road in roads { not road.lane.has_one_ready() }
+}
+
 spec fn keeps_order(before: [Road], after: [Road]) -> Bool {
   before.size == after.size
     and every at, road in after { road.lane.keeps_order_of(before[at].lane) }

@@ -20,7 +20,12 @@ fn Mine.work_carts(edit self) {
 }
 
 fn Mine.dispatch_carts(edit self) {
+  claim if has_none_ready(old @roads) { has_none_ready(@roads) }
+
   for number in 0..@tankers.size {
+    // Without this, the proof depends on a long search.
+    invariant if has_none_ready(old @roads) { has_none_ready(@roads) }
+
     if not @tankers[number].is_free() { continue }
     job = @next_job(@tankers[number])
     @tankers[number].assign(job)
