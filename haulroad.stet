@@ -288,6 +288,13 @@ export fn Mine.report(self) -> Report {
     truck.working_seconds + truck.lost.charged_in_all() == result.seconds
   }
 
+  claim every cause: Cause {
+    identical(
+      result.lost_minutes.charged_to(cause),
+      F64(@haulers.sum(hauler => hauler.lost.charged_to(cause))) / 60.0,
+    )
+  }
+
   // **No more than it carries.**
   claim every cart in result.carts {
     cart.carrying >= 0 and cart.sprayed == cart.loaded - cart.carrying

@@ -17,6 +17,11 @@ pub fn truck_slowdown(driving: Driving, stretch: Stretch, depth: Int, dust: F64)
       or (slow.cause == :slippery_ground and is_slippery(stretch, depth))
   }
 
+  claim (result?.speed else stretch.speed)
+    == min(speed_in_dust(driving, stretch, dust), speed_on_ground(driving, stretch, depth))
+  claim (result?.cause == :slippery_ground)
+    == (speed_on_ground(driving, stretch, depth) < speed_in_dust(driving, stretch, dust))
+
   in_dust = speed_in_dust(driving, stretch, dust)
   on_ground = speed_on_ground(driving, stretch, depth)
   if on_ground < in_dust {

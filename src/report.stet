@@ -1,7 +1,7 @@
 // What the planner gets back. Lists are in the plan's order, and totals run from the start.
 
 import ./lane { VehicleId }
-import ./losses { Losses }
+import ./losses { Cause, Losses }
 
 pub data Report {
   // How long the mine has run.
@@ -14,6 +14,15 @@ pub data Report {
 
 // The truck minutes that the whole fleet has lost to each cause.
 pub data LostMinutes { dust: F64, slippery_ground: F64, following_cart: F64, queueing: F64 }
+
+pub spec fn LostMinutes.charged_to(self, cause: Cause) -> F64 {
+  match cause {
+    :dust => @dust
+    :slippery_ground => @slippery_ground
+    :following_cart => @following_cart
+    :queueing => @queueing
+  }
+}
 
 pub fn LostMinutes.of(losses: [Losses]) -> LostMinutes {
   LostMinutes {
