@@ -14,10 +14,10 @@ It asks how many carts a small pit needs on a summer's day, and then charts each
 
     Truck minutes lost in the shift
     carts   dust  slippery   cart  queueing  water (kL)  tonnes
-        0  183.4      75.7    0.0      53.4           0   69600
-        1   16.6      83.3    5.1      37.7         708   72000
-        2    6.0      88.8    6.7      39.4         752   72000
-        3    4.7      90.4   13.3      55.0         764   72000
+        0  187.7      76.1    0.0      50.7           0   69600
+        1   17.2      81.1   11.1      46.9         665   72000
+        2    6.3      83.5   10.2      46.4         721   72000
+        3    4.7      85.5   15.2      52.8         721   72000
 
 ## Use it in your program
 
@@ -57,9 +57,10 @@ the losses of each truck and stretch, where each vehicle is, and the water used.
 that's out of range is rejected, and a plan that doesn't fit together fails with a `BadPlan` that
 says where.
 
-Twelve hours of 120 trucks, 10 carts and 1,000 stretches take about 3 seconds and 14 MB. The dust
+Twelve hours of 120 trucks, 10 carts and 1,000 stretches take about 4 seconds and 14 MB. The dust
 model and the defaults are plausible, but aren't fitted to any mine. Tune `silt`, `damp_at`,
-`hazy_above` and `blind_at` against your own records before you rely on the minutes.
+`hazy_above` and `blind_at` against your own records before you rely on the minutes. Draw
+stretches long enough to take a second or more, since a shorter one still takes a whole second.
 
 ## What's proved
 
@@ -78,21 +79,23 @@ These hold for every plan that's accepted, and for calls that return.
 - **Trucks keep their order on a single lane.** Each truck is on exactly one lane, the one that its
   circuit gives. Vehicles join at the back, and leave from the front once they've reached the end.
   A truck only leaves by finishing its leg, so it can't drop out and join again. Once a vehicle has
-  set off, it stays the plan's gap behind those ahead, to the nearest second of driving. That each
-  cart is on the right lane is tested.
+  set off, it stays the plan's gap behind those ahead on its stretch, to the nearest second of
+  driving. That each cart is on the right lane is tested.
 - **Every lost truck second is charged to exactly one cause.** In every report, each truck's working
   seconds and its four kinds of loss add up to the time that has run, and for each cause the
-  stretches' losses come to the same as the trucks'. A lane counts a second as lost exactly when the
-  vehicle had road ahead and didn't advance, and the truck is charged with the lane's cause. That's
-  the one passed on by the vehicle ahead if it was held up, and otherwise what slowed it.
+  stretches' losses and the fleet's minutes come to the same as the trucks'. A lane counts a second
+  as lost exactly when the vehicle had road ahead and didn't advance, and the truck is charged with
+  the lane's cause. That's the one passed on by the vehicle ahead if it was held up, and otherwise
+  what slowed it. Standing at a lane's end counts as work. A truck is given no longer to stand than
+  the plan says, the lane counts that down, and the truck moves on in the second that it runs out.
 - **The answer is the same however the time is split.** Two calls of `run` leave a mine exactly as
   one call for their total does.
 
 The proof of causes stops at what each vehicle meets. Given a level of dust and a depth of water,
 it's proved that dust is only blamed above `hazy_above`, that ground is only blamed on a ramp above
-`slippery_above`, and that a blinded truck doesn't move. It's only tested that each vehicle is given
-the right dust, depth and speed, that the one which slows it more is picked, and that the fleet's
-minutes add up.
+`slippery_above`, that the one which slows a truck more is picked, and that a blinded truck doesn't
+move. It's only tested that each vehicle is given the right dust, depth and speed, that each lane is
+moved once a second, and that no stop is cut short.
 
 ## What's only tested
 
@@ -103,8 +106,11 @@ Random pits, in which every kind of number in the plan varies, run for up to an 
 compared with a plain model in [tests/](tests/) that shares no code with the library. From the plan
 alone, and the carts' choices of road and spray, it works out each stretch's water, the dust, each
 lane's order and the cause of every lost second. Each truck also has to be behind an unhindered one by
-just what it was charged. The carts' choices are checked against their limits in the plan, and by
-examples. Dispatch is greedy, and isn't claimed to find the best schedule.
+just what it was charged. On random roads, a lone truck's time is compared with distance over speed.
+
+The carts' choices are checked against their limits in the plan, against every other trip along a
+line of stretches, and by examples. Dispatch is greedy, and a cart can cost more time than it saves.
+[NOTES.md](NOTES.md) says when.
 
 ## What's checked at run time
 
