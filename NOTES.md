@@ -1,30 +1,9 @@
 # Notes
 
 ## Open questions
-- **Which cause gets a wait at the shovel?** The spec names three causes, and says that every lost
-  second has exactly one. A truck that waits for another to load, or to merge, fits none of them.
-  Those seconds go to a fourth cause, `queueing`, so that they don't inflate the other three. It can
-  hide their cost, though: in the example pit, a 20 km/h cart bunches the trucks and adds 58 minutes
-  of queueing, beside the 36 charged to it. The wait could go to whatever bunched them.
-- **Can a single lane carry traffic both ways?** Here each stretch is one lane, one way, and a
-  two-way road is two stretches. Opposing trucks never take turns on a lane.
-- **Is a ramp's limit on its average depth, or on every spot?** Here it's the average. In rain, the
-  spot behind a cart can be wetter: 458 microns in one trial, with a limit of 400. Carts could leave
-  room for the rain that will fall during a pass.
 - **Will maps have many stretches that take under a second?** That's 14 metres at 50 km/h. Each
   takes a whole second, so a haul drawn every 10 metres gave 232 loads in place of 320. Such plans
   are accepted. They could be refused, or trucks could cross several junctions in a second.
-- **Should a queue reach back past a junction?** Here it piles up at the start of its stretch, so it
-  never holds up trucks that only share the road before it. If it did, a pit could lock solid.
-- **Is it enough for each cart to go where it expects to help most?** Its guess can be poor in the
-  ways below. Trying each choice on a copy of the mine would be better, and many times slower.
-  - It assumes that trucks which run close together would stay so on a dry road, where they'd soon
-    spread out. Two carts watered a one-way loop without end, and cost 22 minutes a shift to save
-    under one. The same guess can make a ramp wetter than pays.
-  - It doesn't weigh the drive to a standpipe, or bunching. A 10 km/h cart that was 5 km from water
-    took a shift's losses from 45 minutes to 139.
-  - Free carts choose in the plan's order, so a far one can take a near one's job. Swapping two took
-    a shift's losses from 24 minutes to 58.
 
 ## Rules that must always hold
 1. A cart never sprays more than it carries.
@@ -35,8 +14,8 @@
 
 ## Other rules
 Roads and dust
-- Water is spread evenly over a stretch, so a ramp's limit is on its average depth. Split a long
-  ramp for a finer answer.
+- Water is spread evenly over a stretch, and a ramp's limit is on its average depth. In rain, the
+  spot behind a cart can be wetter. Split a long ramp for a finer answer.
 - A stretch's area is its width times its length along the slope, to the nearest metre.
 - Water that a stretch can't hold runs off in the next second, so one report may still show it.
 - Rain, or the water that a ramp starts with, can put it over its limit. Carts then add none.
@@ -46,19 +25,21 @@ Roads and dust
   minute. A truck senses it 30 metres ahead. Nothing is random.
 
 Traffic
+- A lane is one-way, and a two-way road is two stretches. Opposing trucks never share a lane.
 - A stretch's driving time is rounded up or down to whole seconds, whichever keeps the first circuit
   that uses it closer to its true time. It's at least one.
 - Nothing overtakes, even a cart or a truck that's loading.
 - The gap is rounded to the nearest second at the stretch's speed, so it can be shorter or longer
   than the plan's.
 - The gap is kept within a stretch. A queue that doesn't fit waits at the stretch's start, in
-  order, and doesn't block the junction.
+  order, and never blocks a junction.
 - A slowed vehicle moves a whole second's distance at a time, and takes what's left of its last
   second to the next stretch, where it drives at that one's speed. A blinded truck doesn't move.
 - Vehicles that reach a junction in the same second go on in the order of the stretches they came by.
 
 Lost time
 - Loading and tipping are work, and not losses.
+- Queueing is a fourth cause, for a truck that waits for another to load, tip or merge.
 - A truck that's held up by the vehicle ahead is charged to what last delayed that one on the
   stretch. If nothing did, it's following a cart or queueing.
 - A cart that's free to move passes on slippery ground if a wet ramp holds it below both its own
@@ -69,6 +50,8 @@ Lost time
 
 Carts
 - A cart starts full, ignores dust, and slows on a wet ramp.
+- Carts choose by what they expect, and never try a choice on a copy of the mine. They needn't
+  foresee bunching, or trucks spreading out on a dry road.
 - Carts judge a stretch by its traffic, by what its dust would have cost if it were dry, wherever
   that drifts, and by the next hour of rain and evaporation. So none sets off before trucks
   have run. A cart's own dust slows trucks, but is no reason to spray.

@@ -62,6 +62,20 @@ model and the defaults are plausible, but aren't fitted to any mine. Tune `silt`
 `hazy_above` and `blind_at` against your own records before you rely on the minutes. Draw
 stretches long enough to take a second or more, since a shorter one still takes a whole second.
 
+## Limits
+
+**To judge your carts, compare the total minutes lost, queueing included, with a run that has no
+carts.** A cart can cost more time than it saves, and the minutes lost following it aren't all of
+its cost.
+
+- Queueing is a fourth cause, even for trucks that dust or a cart bunched up.
+- Carts choose by what they expect, without trying their choices on a copy of the mine. They don't
+  foresee that they'll bunch the trucks, or that trucks would spread out on a dry road. So they may
+  go on watering a road where it doesn't pay.
+- A lane is one-way. A queue that doesn't fit piles up at the start of its stretch, and never blocks
+  a junction.
+- A ramp's limit is on its average depth. In rain, the spot behind a cart can be wetter.
+
 ## What's proved
 
 These hold for every plan that's accepted, and for calls that return.
@@ -109,8 +123,7 @@ lane's order and the cause of every lost second. Each truck also has to be behin
 just what it was charged. On random roads, a lone truck's time is compared with distance over speed.
 
 The carts' choices are checked against their limits in the plan, against every other trip along a
-line of stretches, and by examples. Dispatch is greedy, and a cart can cost more time than it saves.
-[NOTES.md](NOTES.md) says when.
+line of stretches, and by examples.
 
 ## What's checked at run time
 
