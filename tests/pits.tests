@@ -1,8 +1,40 @@
-// Makes random pits, and reads facts from a plan without the library's help.
+// Makes pits to test with, and reads facts from a plan without the library's help.
 
 import random { Rng }
 import /src/plan { Cart, Circuit, Driving, Junction, Leg, Plan, Ramp, Stretch, Truck }
 import /src/weather { Weather, WeatherChange }
+
+// A level road with no silt and no trucks. It has a stretch each way between neighbours, numbered in
+// the order that its circuit drives them, from the first junction to the last and back.
+pub fn level_road(metres_east: [Int], speed: Int) -> Plan {
+  out = List.filled_by(metres_east.size - 1, at => Stretch { from: at, to: at + 1, speed, silt: 0 })
+  back = out.reversed().map(stretch => Stretch { ..stretch, from: stretch.to, to: stretch.from })
+  Plan {
+    junctions: metres_east.map(east => Junction { east, north: 0 }),
+    stretches: out + back,
+    weather: Weather { evaporation: 0 },
+    circuits: [Circuit { legs: List.filled_by(2 * out.size, stretch => Leg { stretch }) }],
+  }
+}
+
+// Half a kilometre of dusty road from junction 0, and then five of clean road to junction 2. The
+// long stretches are 1 and 2.
+pub fn long_pit(trucks: Size, carts: [Cart], standpipes: [Size]) -> Plan {
+  var plan = Plan {
+    ..level_road([0, 500, 5500], 40),
+    weather: Weather { evaporation: 1000 },
+    trucks: List.filled_by(trucks, number => Truck { circuit: 0, first_leg: number % 4 }),
+    carts,
+    standpipes,
+  }
+
+  for short in [0, 3] { plan.stretches[short].silt = 12 }
+  plan.circuits[0].legs[1].stop_seconds = 45
+  plan.circuits[0].legs[3].stop_seconds = 60
+  plan
+}
+
+pub const shift_seconds: u32 = 12 * 3600
 
 fn random_weather(edit rng: Rng) -> Weather {
   Weather {
