@@ -1,3 +1,4 @@
+import random
 import ./src/losses { Losses }
 import ./src/plan { Cart, Circuit, Junction, Ramp, Stretch, Truck }
 import ./src/weather { Weather, WeatherChange }
@@ -302,15 +303,20 @@ test "a cart goes on watering a road after the wind turns, until it has forgotte
   expect hours_with_spray[0] and hours_with_spray[1] and not hours_with_spray[6]
 }
 
+// Leaves the first cart with this many millilitres, by spraying the rest on the last stretch.
+fn Mine.drain_cart_to(edit self, millilitres: Size) {
+  edit tanker = @tankers[0]
+  tanker.begin_pass(tanker.tank.level - millilitres)
+  tanker.spray_step(edit @roads[@roads.size - 1].surface, 0)
+}
+
 // Returns the job of a cart at junction 0 that has this many millilitres left, when the stretch
 // ahead of it has this risk of dust.
 fn job_with(plan: Plan, millilitres: Size, dust_risk: F64) -> Job {
   var mine = Mine.new(plan)
   mine.roads[0].activity = Activity { traffic: 1.0, dust_risk }
-  var tanker = copy mine.tankers[0], elsewhere = copy mine.roads[1].surface
-  tanker.begin_pass(tanker.tank.level - millilitres)
-  tanker.spray_step(edit elsewhere, 0)
-  mine.next_job(tanker)
+  mine.drain_cart_to(millilitres)
+  mine.next_job(mine.tankers[0])
 }
 
 test "a cart sprays with a quarter of a tank, and with less goes to the nearest standpipe" {
@@ -327,6 +333,55 @@ test "a cart refills for a trip that only pays with a full tank" {
   plan.carts[0].capacity = 20
   expect job_with(plan, 10_000, 0.2) == :fill([0])
   expect job_with(plan, 10_000, 0.0) == :wait
+}
+
+// A one-way loop. Stretch 0 is the only dusty one, 1 goes on to the standpipe, and 2 comes back.
+const loop_metres = [100, 200, 300]
+
+// Returns the truck seconds lost behind a cart that drives two stretches. Each is given as the
+// cart's lag behind a truck's time, and the trucks that come each second.
+fn held_up(first: (F64, F64), second: (F64, F64)) -> F64 {
+  first.1 * first.0 * first.0 / 2.0 + second.1 * (first.0 + second.0 / 2.0) * second.0
+}
+
+test "a low cart takes to the road just when it expects that to pay, or to hold up no truck" (
+  seed: u64,
+) {
+  set_time_limit(120s)
+  var rng = random.new(seed)
+  speeds = List.filled_by(4, _ => 9 << rng.below(4))
+  cart = Cart { start: 0, capacity: 2000, speed: speeds[3] }
+  var mine = Mine.new(Plan {
+    junctions: [0, 100, 300].map(east => Junction { east, north: 0 }),
+    stretches: List.filled_by(3, at => Stretch { from: at, to: (at + 1) % 3, speed: speeds[at] }),
+    weather: still,
+    carts: [cart],
+    standpipes: [2],
+  })
+
+  // A spray of 300 litres lays the dust for the hour. Its saving never ties with a cost.
+  (saving, left) = (F64(rng.below(1 << rng.below(9))) * 1.0001, each(0, 300_000))
+  mine.roads[0].activity.dust_risk = saving / 3600.0
+  mine.drain_cart_to(left)
+  roads = List.filled_by(3, at => {
+    (truck_seconds, cart_seconds) =
+      (loop_metres[at] * 18 / (5 * speeds[at]), loop_metres[at] * 18 / (5 * cart.speed))
+    trucks_per_second = F64(rng.below(3)) / 64.0
+    mine.roads[at].activity.traffic = trucks_per_second * F64(truck_seconds)
+    (F64(max(0, cart_seconds - truck_seconds)), trucks_per_second)
+  })
+
+  holds_up_nobody = roads.all(((lag, trucks)) => lag == 0.0 or trucks == 0.0)
+  there_and_back = held_up(roads[0], roads[1]) + held_up(roads[2], roads[0])
+  mine.dispatch_carts()
+  place = mine.report().carts[0].place
+  if holds_up_nobody or saving > there_and_back {
+    expect place == :driving(0)
+  } else if left > 0 and saving > held_up(roads[0], (0.0, 0.0)) {
+    expect place == :spraying(0)
+  } else {
+    expect place == :parked(0)
+  }
 }
 
 test "a cart that the rain kept parked sets off once the road dries" {
