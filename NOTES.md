@@ -11,6 +11,8 @@
 3. Trucks keep their order on a single lane.
 4. Every lost truck second is charged to exactly one cause.
 5. The same plan and weather give the same answer, however the time is split into calls.
+6. No cart takes to the road, for water or to spray, expecting to cost the trucks more than it saves
+   them.
 
 ## Other rules
 Roads and dust
@@ -66,5 +68,10 @@ Carts
   goes where it can't come back from.
 - It rests for 20 seconds after each trip. Parking and filling are off the road, and any number of
   carts can fill at once.
-- It refills at the nearest standpipe when it's under a quarter full, when a trip ends at one, or
-  when a trip would only pay with a full tank.
+- It fills whenever a trip ends at a standpipe. Elsewhere it wants water when it's under a quarter
+  full, or when a trip would only pay with a full tank.
+- It then drives to the nearest standpipe if it expects to hold up no truck there and back, or
+  expects the tankful to save more than the drive there and back to its work costs. Otherwise it
+  sprays what it has left, if that pays, or stays parked and looks again in 20 seconds.
+- A tankful is worth what the trips that the cart would choose from the standpipe would save. Each
+  stretch counts once, as it will be when it's next due after the tank is full, up to an hour ahead.

@@ -5,12 +5,13 @@ part src/rules, src/splitting, src/watering
 
 import ./src/activity { Activity, share_dust_risk }
 import ./src/air { Air, level_of }
-import ./src/dispatch { Pass, Supply, best_trip, trip_to_water }
+import ./src/dispatch { Prospect, Supply, best_trip, is_worth_fetching, trip_to_water }
 import ./src/driving { cart_slowdown, share_lost_to_dust, truck_slowdown }
 import ./src/hauler { Hauler }
 import ./src/lane { HeadStart, Lane, Slowdown }
 import ./src/losses { Cause }
-import ./src/plan { Driving, Leg, Plan }
+import ./src/outlook { Outlook }
+import ./src/plan { Cart, Driving, Leg, Plan }
 import ./src/report { LostMinutes, Report, TruckReport }
 import ./src/road { Road }
 import ./src/routes { Routes }

@@ -1,6 +1,7 @@
 import random
+import ./src/dispatch { Pass }
 import ./src/losses { Losses }
-import ./src/plan { Cart, Circuit, Junction, Ramp, Stretch, Truck }
+import ./src/plan { Circuit, Junction, Ramp, Stretch, Truck }
 import ./src/weather { Weather, WeatherChange }
 
 const still = Weather { evaporation: 0 }
@@ -331,8 +332,27 @@ test "a cart refills for a trip that only pays with a full tank" {
   // It takes 15 litres to lay a micron.
   var plan = Plan { ..with_cart(out_and_back()), standpipes: [1] }
   plan.carts[0].capacity = 20
-  expect job_with(plan, 10_000, 0.2) == :fill([0])
+  expect job_with(plan, 10_000, 0.25) == :fill([0])
   expect job_with(plan, 10_000, 0.0) == :wait
+
+  // This would save 7 seconds, and the drive there and back costs 8.
+  expect job_with(plan, 10_000, 0.2) == :wait
+}
+
+test "a cart fetches water for a road that will dry within the hour, and not for one that won't" {
+  var plan = Plan { ..with_cart(out_and_back()), standpipes: [1], weather: hot }
+  plan.stretches[0].water = 1000
+  expect job_with(plan, 0, 0.2) == :fill([0])
+  plan.stretches[0].water = 2000
+  expect job_with(plan, 0, 0.2) == :wait
+}
+
+test "a cart doesn't fetch water if rain will have laid the dust by the time that it's full" {
+  var plan = Plan { ..with_cart(out_and_back()), standpipes: [1], weather: hot }
+  plan.weather_changes = [WeatherChange { at: 1200, weather: Weather { ..still, rain: 5000 } }]
+  expect job_with(plan, 0, 0.2) == :fill([0])
+  plan.carts[0].fill_per_second = 20
+  expect job_with(plan, 0, 0.2) == :wait
 }
 
 // A one-way loop. Stretch 0 is the only dusty one, 1 goes on to the standpipe, and 2 comes back.

@@ -1,4 +1,5 @@
-// Chooses the trip on which a cart saves the trucks the most time for each second of its own.
+// Chooses the trip on which a cart saves the trucks the most time for each second of its own, and
+// weighs a drive for water by the trips that the water is for.
 
 import ./routes { Routes }
 import ./units { Litres }
@@ -51,21 +52,33 @@ fn Tally.then(self, prospect: Prospect) -> Tally {
   }
 }
 
-// Returns what the trucks gain for each of the cart's seconds, including those that it will take
-// to replace the water.
-fn Tally.rate(self, saving: F64, filling_seconds: F64) -> F64 {
-  (saving - @delay) / (F64(@seconds) + filling_seconds)
+fn Tally.benefit(self, saving: F64, filling_seconds: F64) -> Benefit {
+  Benefit { gain: saving - @delay, seconds: F64(@seconds) + filling_seconds }
 }
+
+// What some work of a cart's is expected to do for the trucks.
+pub data Benefit {
+  // The truck seconds that it saves, less those that are lost behind the cart.
+  gain: F64 = 0.0,
+  // The cart's own seconds, including those that it takes to replace the water.
+  seconds: F64 = F64(rest_seconds),
+}
+
+pub fn Benefit.rate(self) -> F64 { @gain / @seconds }
 
 // The water that a cart has for a trip, and how fast it takes on more.
 pub data Supply { millilitres: Size, fill_per_second: Litres }
 
-data Trip { passes: List<Pass> = [], rate: F64 = 0.0 }
+pub data Trip { passes: List<Pass> = [], benefit: Benefit = Benefit {} }
 
 // Gives a trip's water first to the stretches where it saves the most, wherever they come, and
 // none to those where it saves too little for the time that it takes to replace.
 fn share_water(stretches: [Size], tally: Tally, prospects: [Prospect], supply: Supply) -> Trip {
-  var trip = Trip { passes: stretches.map(stretch => Pass { stretch }), rate: tally.rate(0.0, 0.0) }
+  var trip = Trip {
+    passes: stretches.map(stretch => Pass { stretch }),
+    benefit: tally.benefit(0.0, 0.0),
+  }
+
   var used = 0, saving = 0.0
   places = List.filled_by(stretches.size, at => at)
   for at in places.sorted_by(place => -prospects[stretches[place]].saving_per_millilitre()) {
@@ -73,10 +86,10 @@ fn share_water(stretches: [Size], tally: Tally, prospects: [Prospect], supply: S
     millilitres = min(prospect.millilitres, supply.millilitres - used)
     used += millilitres
     saving += prospect.saving_per_millilitre() * F64(millilitres)
-    rate = tally.rate(saving, F64(used) / F64(supply.fill_per_second * 1000))
-    if rate <= trip.rate { break }
+    benefit = tally.benefit(saving, F64(used) / F64(supply.fill_per_second * 1000))
+    if benefit.rate() <= trip.benefit.rate() { break }
     trip.passes[at].millilitres = millilitres
-    trip.rate = rate
+    trip.benefit = benefit
   }
 
   trip
@@ -84,12 +97,9 @@ fn share_water(stretches: [Size], tally: Tally, prospects: [Prospect], supply: S
 
 // Tries the quickest way to each stretch that's due for water, and returns the best of those trips.
 // Returns none if every one would cost the trucks at least as much as it saves them.
-pub fn best_trip(
-  routes: Routes,
-  prospects: [Prospect],
-  start: Size,
-  supply: Supply,
-) -> List<Pass>? {
+pub fn best_trip(routes: Routes, prospects: [Prospect], start: Size, supply: Supply) -> Trip? {
+  claim if result is some(trip) { trip.benefit.gain > 0.0 }
+
   if prospects.all(prospect => prospect.millilitres == 0) { return none }
 
   ways = routes.quickest_from(start, prospects.map(prospect => prospect.seconds))
@@ -109,13 +119,13 @@ pub fn best_trip(
     // Sharing out the water is slow, so it's skipped for a trip that couldn't be the best.
     tally = tallies[prospect.from].then(prospect)
     most_saved = min(tally.full_saving, tally.best_per_millilitre * F64(supply.millilitres))
-    if tally.rate(most_saved, 0.0) <= best.rate { continue }
+    if tally.benefit(most_saved, 0.0).rate() <= best.benefit.rate() { continue }
 
     trip = share_water(ways.stretches_to(prospect.from) + [stretch], tally, prospects, supply)
-    if trip.rate > best.rate { best = trip }
+    if trip.benefit.rate() > best.benefit.rate() { best = trip }
   }
 
-  if best.passes.is_empty() { none } else { best.passes }
+  if best.benefit.gain > 0.0 { best } else { none }
 }
 
 // Returns the stretches to the nearest standpipe that the cart can come back from.
@@ -131,4 +141,46 @@ pub fn trip_to_water(
     junction => standpipes.has(junction) and routes.has_round_trip(start, junction)
   )
   ways.stretches_to(nearest else panic("every cart was validated to have a standpipe"))
+}
+
+// Whether a cart should drive this way to a standpipe. The prospects are those of a full tank.
+pub fn is_worth_fetching(
+  routes: Routes,
+  prospects: [Prospect],
+  way: [Size],
+  tankful: Supply,
+) -> Bool {
+  require way.size > 0
+
+  (start, standpipe) = (prospects[way[0]].from, prospects[way[way.size - 1]].to)
+  ways_back = routes.quickest_from(standpipe, prospects.map(prospect => prospect.seconds))
+  (out, back) = (tally_of(way, prospects), tally_of(ways_back.stretches_to(start), prospects))
+  if out.delay + back.delay == 0.0 { return true }
+
+  // The first of these trips is charged for the drive back to its work.
+  trips_with(routes, prospects, standpipe, tankful).sum(trip => trip.benefit.gain) > out.delay
+}
+
+fn tally_of(way: [Size], prospects: [Prospect]) -> Tally {
+  var tally = Tally {}
+  for stretch in way { tally = tally.then(prospects[stretch]) }
+  tally
+}
+
+// Returns the trips that a cart would choose, one after another, until its water ran out or none
+// paid. Each stretch is sprayed at most once.
+fn trips_with(routes: Routes, prospects: [Prospect], start: Size, supply: Supply) -> List<Trip> {
+  var trips = List<Trip>(), unsprayed = copy prospects, junction = start, left = supply
+  while best_trip(routes, unsprayed, junction, left) is some(trip) {
+    for pass in trip.passes {
+      edit prospect = unsprayed[pass.stretch]
+      if pass.millilitres > 0 { (prospect.millilitres, prospect.saving) = (0, 0.0) }
+      left.millilitres -= pass.millilitres
+      junction = prospect.to
+    }
+
+    trips.push(trip)
+  }
+
+  trips
 }

@@ -25,7 +25,7 @@ fn offering(savings: [(Size, F64)]) -> List<Prospect> {
 }
 
 fn passes(prospects: [Prospect], millilitres: Size) -> List<Pass> {
-  best_trip(pit(), prospects, 0, Supply { millilitres, fill_per_second: 1 }) else []
+  best_trip(pit(), prospects, 0, Supply { millilitres, fill_per_second: 1 })?.passes else []
 }
 
 fn trip(prospects: [Prospect], millilitres: Size = 9000) -> List<Size> {
@@ -78,4 +78,13 @@ test "a cart fills at the nearest standpipe that it can come back from" {
   expect trip_to_water(pit(), [100; 8], 0, [2, 3]) == [4]
   expect trip_to_water(pit(), [100; 8], 0, [4, 2]) == [0, 1]
   expect trip_to_water(pit(), [100; 8], 2, [3, 2]).is_empty()
+}
+
+test "a drive for water is weighed against all the trips that the tankful would last for" {
+  // The drive out on stretch 4 costs 100 truck seconds. Stretches 0 and 3 take a trip each.
+  var prospects = offering([(0, 90.0), (3, 20.0)])
+  (prospects[4].lag, prospects[4].trucks_per_second) = (100.0, 0.02)
+  (millilitres, is_worth_it) = each((1000, false), (1400, false), (1600, true), (9000, true))
+  tankful = Supply { millilitres, fill_per_second: 1 }
+  expect is_worth_fetching(pit(), prospects, [4], tankful) == is_worth_it
 }

@@ -57,6 +57,24 @@ fn Outlook.is_due(self) -> Bool {
   @activity.dust_risk > 0.0 and @depth + @forecast[0] < @stretch.damp_at
 }
 
+// Returns the outlook for when the stretch is next due for water, if it gets none for this many
+// seconds. It looks no further than the forecast does.
+pub fn Outlook.when_due_after(self, seconds: Int) -> Outlook {
+  var later = self
+  for period in 0..@forecast.size {
+    if period >= seconds / period_seconds and later.is_due() { break }
+    later.pass_period()
+  }
+
+  later
+}
+
+// The forecast's last period is taken to go on.
+fn Outlook.pass_period(edit self) {
+  @depth = (@depth + @forecast[0]).clamp(0, @stretch.soaked_at)
+  for period in 1..@forecast.size { @forecast[period - 1] = @forecast[period] }
+}
+
 // Returns how many more microns the stretch can hold, and may be given.
 fn Outlook.room(self) -> Size {
   deepest = min(@stretch.soaked_at, @stretch.ramp?.water_limit else @stretch.soaked_at)

@@ -81,24 +81,14 @@ pub fn Road.raise_dust(self, edit air: Air) {
   }
 }
 
+pub fn Road.outlook(self, driving: Driving, forecast: Forecast) -> Outlook {
+  Outlook { stretch: @stretch, driving, forecast, activity: @activity, depth: @surface.depth() }
+}
+
 // Returns the best spray that a cart with this much water can give, if any would help.
-pub fn Road.best_dose(
-  self,
-  cart: Cart,
-  millilitres: Size,
-  driving: Driving,
-  forecast: Forecast,
-) -> Dose? {
+pub fn Road.best_dose(self, cart: Cart, millilitres: Size, outlook: Outlook) -> Dose? {
   claim if result is some(dose) {
     dose.microns <= cart.heaviest_spray and dose.microns * @surface.area <= millilitres
-  }
-
-  outlook = Outlook {
-    stretch: @stretch,
-    driving,
-    forecast,
-    activity: @activity,
-    depth: @surface.depth(),
   }
 
   outlook.best_dose(min(cart.heaviest_spray, millilitres / @surface.area))

@@ -35,34 +35,63 @@ fn Mine.dispatch_carts(edit self) {
 
 fn Mine.next_job(self, tanker: Tanker) -> Job {
   tank = tanker.tank
-  can_top_up = @standpipes.has(tanker.junction) and not tank.is_full()
-  if not (tanker.is_low() or can_top_up) {
-    if @spraying_trip(tanker, tank.level) is some(passes) { return :spray(passes) }
-
-    // It may be that a trip only pays with more water.
-    if tank.is_full() or @spraying_trip(tanker, tank.capacity) is none { return :wait }
+  if @standpipes.has(tanker.junction) and not tank.is_full() { return :fill([]) }
+  if tanker.is_low() {
+    return @fetching_job(tanker) else @spraying_job(tanker, tank.level) else :wait
   }
 
-  seconds = @roads.map(road => road.seconds_for(tanker.cart))
-  :fill(trip_to_water(@routes, seconds, tanker.junction, @standpipes))
+  if @spraying_job(tanker, tank.level) is some(job) { return job }
+
+  // It may be that a trip only pays with more water.
+  if tank.is_full() or @spraying_job(tanker, tank.capacity) is none { return :wait }
+  @fetching_job(tanker) else :wait
 }
 
 // Returns the cart's best trip if it had this much water.
-fn Mine.spraying_trip(self, tanker: Tanker, millilitres: Size) -> List<Pass>? {
+fn Mine.spraying_job(self, tanker: Tanker, millilitres: Size) -> Job? {
+  prospects = @prospects(tanker.cart, millilitres, outlook => outlook)
+  supply = Supply { millilitres, fill_per_second: tanker.cart.fill_per_second }
+  trip = try best_trip(@routes, prospects, tanker.junction, supply)
+  :spray(trip.passes)
+}
+
+// Returns the drive to the nearest standpipe, if it's worth making.
+fn Mine.fetching_job(self, tanker: Tanker) -> Job? {
+  seconds = @roads.map(road => road.seconds_for(tanker.cart))
+  way = trip_to_water(@routes, seconds, tanker.junction, @standpipes)
+
+  // A cart runs low just when it has wetted the roads, so it has to look ahead to see any use for
+  // more water. If it waited for dust, the trucks would be in it all the time that it was away.
+  full_in = way.sum(stretch => Int(seconds[stretch])) + tanker.seconds_to_fill()
+  tankful = Supply {
+    millilitres: tanker.tank.capacity,
+    fill_per_second: tanker.cart.fill_per_second,
+  }
+
+  prospects =
+    @prospects(tanker.cart, tankful.millilitres, outlook => outlook.when_due_after(full_in))
+  if is_worth_fetching(@routes, prospects, way, tankful) { :fill(way) } else { none }
+}
+
+// Returns what each road offers a cart with this much water. `when_sprayed` turns a road's present
+// outlook into the one to judge it by.
+fn Mine.prospects(
+  self,
+  cart: Cart,
+  millilitres: Size,
+  when_sprayed: fn(Outlook) -> Outlook,
+) -> List<Prospect> {
   is_booked = @booked_stretches()
   forecast = @sky.forecast(@seconds)
-  prospects = @roads.map(road => {
+  @roads.map(road => {
     dose = if is_booked[road.index] {
       none
     } else {
-      road.best_dose(tanker.cart, millilitres, @driving, forecast)
+      road.best_dose(cart, millilitres, when_sprayed(road.outlook(@driving, forecast)))
     }
 
-    road.prospect(tanker.cart, dose)
+    road.prospect(cart, dose)
   })
-
-  supply = Supply { millilitres, fill_per_second: tanker.cart.fill_per_second }
-  best_trip(@routes, prospects, tanker.junction, supply)
 }
 
 // Marks the stretches that a cart is spraying, or is on its way to spray.
@@ -90,7 +119,8 @@ fn Mine.begin_pass(edit self, number: Size, head_start: HeadStart) {
   pass = tanker.passes.first() else return
   edit road = @roads[pass.stretch]
   dose = if pass.millilitres > 0 {
-    road.best_dose(tanker.cart, tanker.water_for_pass(), @driving, @sky.forecast(@seconds))
+    outlook = road.outlook(@driving, @sky.forecast(@seconds))
+    road.best_dose(tanker.cart, tanker.water_for_pass(), outlook)
   } else {
     none
   }

@@ -56,7 +56,15 @@ fn check_filling(cart: Cart, was: CartReport, now: CartReport) {
   expect (now.place == was.place) == (now.carrying < full)
 }
 
-// It rests after a trip, and then goes for water if it's low or is already at a standpipe.
+// Whether there's a stretch where some truck drives faster than the cart can.
+fn can_hold_up_trucks(plan: Plan, cart: Cart) -> Bool {
+  plan.trucks.any(truck => {
+    plan.circuits[truck.circuit].legs.any(leg => plan.stretches[leg.stretch].speed > cart.speed)
+  })
+}
+
+// It rests after a trip. Then it fills if it's at a standpipe, and goes to one if it's low and the
+// drive is sure to cost nothing.
 fn CartLog.check_parking(edit self, plan: Plan, was: CartReport, now: CartReport) {
   full = plan.carts[@number].capacity * 1000
   if now.carrying == full { @needs_water = false }
@@ -66,7 +74,8 @@ fn CartLog.check_parking(edit self, plan: Plan, was: CartReport, now: CartReport
   }
 
   @seconds_parked += 1
-  @needs_water = now.carrying * 4 < full or (plan.standpipes.has(junction) and now.carrying < full)
+  must_fetch = now.carrying * 4 < full and not can_hold_up_trucks(plan, plan.carts[@number])
+  @needs_water = must_fetch or (plan.standpipes.has(junction) and now.carrying < full)
   if @seconds_parked < rest_seconds {
     expect now.place == was.place
   } else if @needs_water {

@@ -4,8 +4,8 @@ import random { Rng }
 import /src/plan { Cart, Circuit, Driving, Junction, Leg, Plan, Ramp, Stretch, Truck }
 import /src/weather { Weather, WeatherChange }
 
-// A level road with no silt and no trucks. It has a stretch each way between neighbours, numbered in
-// the order that its circuit drives them, from the first junction to the last and back.
+// A level road with no silt and no trucks. It has a stretch each way between neighbours, numbered
+// in the order that its circuit drives them, from the first junction to the last and back.
 pub fn level_road(metres_east: [Int], speed: Int) -> Plan {
   out = List.filled_by(metres_east.size - 1, at => Stretch { from: at, to: at + 1, speed, silt: 0 })
   back = out.reversed().map(stretch => Stretch { ..stretch, from: stretch.to, to: stretch.from })
