@@ -1,0 +1,49 @@
+// Runs the same pit with its carts listed in different orders.
+
+import /haulroad { Mine }
+import /src/plan { Cart, Plan }
+import /src/report { Report }
+import ./pits { long_pit, shift_seconds }
+
+// `order` gives the first plan's number for each cart of the second.
+fn relisted(plan: Plan, order: [Size]) -> Plan {
+  Plan { ..plan, carts: order.map(number => plan.carts[number]) }
+}
+
+// Gives the carts in a relisted plan's report the numbers that they had in the first plan.
+fn numbered_as_before(take report: Report, order: [Size]) -> Report {
+  for at, cart in copy report.carts { report.carts[order[at]] = cart }
+  for edit stretch in report.stretches {
+    for edit id in stretch.traffic {
+      if id is :cart(at) { id = :cart(order[at]) }
+    }
+  }
+
+  report
+}
+
+fn expect_same_reports(plan: Plan, order: [Size], reports: Int, seconds_apart: u32) {
+  var first = Mine.new(plan), second = Mine.new(relisted(plan, order))
+  for _ in 0..reports {
+    first.run(seconds_apart)
+    second.run(seconds_apart)
+    expect numbered_as_before(second.report(), order) == first.report()
+  }
+}
+
+fn cart_at_each_end(speed: Int) -> Plan {
+  long_pit(12, [0, 2].map(start => Cart { start, capacity: 20_000, speed }), [0, 2])
+}
+
+test "a cart that's far away doesn't take the job of one beside the dust" {
+  // At 40 km/h the far cart holds nobody up, so its trip would save as much in all.
+  (near, speed) = (each(0, 1), each(30, 40))
+  var mine = Mine.new(relisted(cart_at_each_end(speed), [near, 1 - near]))
+  mine.run(120)
+  carts = mine.report().carts
+  expect carts[near].sprayed > 0 and carts[1 - near].sprayed == 0
+}
+
+test "a shift is the same whichever of a near cart and a far one is listed first" {
+  expect_same_reports(cart_at_each_end(30), [1, 0], shift_seconds / 60, 60)
+}
