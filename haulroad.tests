@@ -195,6 +195,37 @@ test "two carts that are free together don't both water the same stretch" {
   expect report.stretches.map(stretch => stretch.sprayed) == [12_000_000, 12_000_000]
 }
 
+test "of the carts that are free together, the nearest gets the worst dust, and so on" (seed: u64) {
+  set_time_limit(120s)
+  var nearness = [0, 1, 2, 3], rng = random.new(seed)
+  rng.shuffle(edit nearness)
+
+  // Each cart is at the end of its own road to junction 0, and four dusty ones lead on from there.
+  var plan = Plan {
+    junctions: [Junction { east: 0, north: 0 }],
+    stretches: [],
+    weather: still,
+    standpipes: [0],
+  }
+
+  for east in List.filled(4, 100) + nearness.map(rank => -100 * (rank + 1)) {
+    end = plan.junctions.size
+    plan.junctions.push(Junction { east, north: 0 })
+    plan.stretches += [(0, end), (end, 0)].map(((from, to)) => Stretch { from, to, speed: 30 })
+    if east < 0 {
+      plan.carts.push(Cart { start: end, capacity: rng.between(2000, 9000) })
+    }
+  }
+
+  rng.shuffle(edit plan.carts)
+  var mine = Mine.new(plan)
+  for rank in 0..4 { mine.roads[2 * rank].activity.dust_risk = F64(4 - rank) }
+  mine.dispatch_carts()
+  for tanker in mine.tankers {
+    expect tanker.passes.last()?.stretch == 2 * nearness[tanker.junction - 5]
+  }
+}
+
 test "a mine with nothing in it runs, and loses nothing" {
   report = report_after(Plan { junctions: [], stretches: [], weather: still }, hot, 60)
   expect report.seconds == 60 and report.lost_minutes == LostMinutes.of([Losses {}])

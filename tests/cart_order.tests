@@ -1,9 +1,10 @@
 // Runs the same pit with its carts listed in different orders.
 
+import random
 import /haulroad { Mine }
 import /src/plan { Cart, Plan }
 import /src/report { Report }
-import ./pits { long_pit, shift_seconds }
+import ./pits { long_pit, shift_seconds, varied_pit }
 
 // `order` gives the first plan's number for each cart of the second.
 fn relisted(plan: Plan, order: [Size]) -> Plan {
@@ -46,4 +47,31 @@ test "a cart that's far away doesn't take the job of one beside the dust" {
 
 test "a shift is the same whichever of a near cart and a far one is listed first" {
   expect_same_reports(cart_at_each_end(30), [1, 0], shift_seconds / 60, 60)
+}
+
+// Carts that are described alike keep their order, since the list is the same if they swap.
+fn shuffled_order(carts: [Cart], edit rng: random.Rng) -> List<Size> {
+  var shuffled = copy carts, unused = List.filled_by(carts.size, number => number)
+  rng.shuffle(edit shuffled)
+  shuffled.map(cart => {
+    at = unused.find_where(number => carts[number] == cart) else panic("a shuffle keeps each cart")
+    unused.remove(at)
+  })
+}
+
+test "listing any pit's carts in any order changes nothing but their numbers" (seed: u64) {
+  set_time_limit(120s)
+  var plan = varied_pit(seed), rng = random.new(seed)
+
+  // Each number has two values, so that many carts are alike or nearly so, and their trips tie.
+  (capacity, speed) = (rng.between(1, 3000), rng.between(10, 80))
+  plan.carts = List.filled_by(rng.between(2, 7), _ => Cart {
+    start: rng.below(2),
+    capacity: capacity + rng.below(2),
+    speed: speed + rng.below(2),
+    heaviest_spray: 300 + rng.below(2),
+    fill_per_second: 100 + rng.below(2),
+  })
+
+  expect_same_reports(plan, shuffled_order(plan.carts, edit rng), 900, 1)
 }
