@@ -13,6 +13,7 @@
 5. The same plan and weather give the same answer, however the time is split into calls.
 6. No cart takes to the road, for water or to spray, expecting to cost the trucks more than it saves
    them.
+7. The order in which carts are listed changes nothing but their numbers.
 
 ## Other rules
 Roads and dust
@@ -61,6 +62,11 @@ Carts
   after trucks have stopped meeting the dust that it would raise.
 - A stretch is only sprayed if it would be raising dust five minutes later, and by one cart at a
   time.
+- Of the carts that are free in the same second, the one whose trip is expected to help most
+  chooses and sets off first, and so on among the rest. Help is the truck time gained for each
+  second of the cart's own. A drive for water counts the trips that it's for, but books none of them.
+- A tie goes to the cart with the lower `start`, and then by `capacity`, `speed`, `heaviest_spray`
+  and `fill_per_second`. Only carts that are alike in all five go by the plan's order.
 - A trip's water goes first to the stretches where it saves the most. A cart drives over one
   without spraying if it would save too little for the time that the water takes to replace.
 - A cart may make a ramp somewhat slippery, within its limit, if the dust would cost more.

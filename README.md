@@ -17,7 +17,7 @@ It asks how many carts a small pit needs on a summer's day, and then charts each
         0  187.7      76.1    0.0      50.7           0   69600
         1   17.2      81.1   11.1      46.9         665   72000
         2    6.3      83.5   10.2      46.4         721   72000
-        3    4.7      85.5   15.2      52.8         721   72000
+        3    4.6      84.8   12.4      52.1         745   72000
 
 ## Use it in your program
 

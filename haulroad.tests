@@ -348,7 +348,7 @@ fn job_with(plan: Plan, millilitres: Size, dust_risk: F64) -> Job {
   var mine = Mine.new(plan)
   mine.roads[0].activity = Activity { traffic: 1.0, dust_risk }
   mine.drain_cart_to(millilitres)
-  mine.next_job(mine.tankers[0])
+  mine.jobs_in_turn()[0].1
 }
 
 test "a cart sprays with a quarter of a tank, and with less goes to the nearest standpipe" {
@@ -384,6 +384,17 @@ test "a cart doesn't fetch water if rain will have laid the dust by the time tha
   expect job_with(plan, 0, 0.2) == :fill([0])
   plan.carts[0].fill_per_second = 20
   expect job_with(plan, 0, 0.2) == :wait
+}
+
+test "a drive for water takes its turn by what it's expected to gain, as a trip to spray does" {
+  // The empty cart's tankful would lay all of the dust, and the other's only if its tank is large.
+  var plan = Plan { ..with_cart(with_cart(out_and_back())), standpipes: [1] }
+  (capacity, first) = each((100, 0), (40_000, 1))
+  plan.carts[1].capacity = capacity
+  var mine = Mine.new(plan)
+  mine.roads[0].activity = Activity { traffic: 1.0, dust_risk: 0.2 }
+  mine.drain_cart_to(0)
+  expect mine.jobs_in_turn()[0].0 == first
 }
 
 // A one-way loop. Stretch 0 is the only dusty one, 1 goes on to the standpipe, and 2 comes back.

@@ -29,6 +29,13 @@ fn Prospect.saving_per_millilitre(self) -> F64 {
 // One stretch of a trip, and the water that's meant for it.
 pub data Pass { stretch: Size, millilitres: Size = 0 }
 
+// Marks the stretches that these passes spray, so that no other cart sets out to.
+pub fn book(edit is_booked: [Bool], passes: [Pass]) {
+  for pass in passes {
+    if pass.millilitres > 0 { is_booked[pass.stretch] = true }
+  }
+}
+
 // The running totals for a trip.
 data Tally {
   seconds: Int = rest_seconds,
@@ -143,22 +150,29 @@ pub fn trip_to_water(
   ways.stretches_to(nearest else panic("every cart was validated to have a standpipe"))
 }
 
-// Whether a cart should drive this way to a standpipe. The prospects are those of a full tank.
-pub fn is_worth_fetching(
+// Returns the benefit of driving this way to a standpipe and using the tankful, or none if the cart
+// shouldn't go. The prospects are those of a full tank.
+pub fn benefit_of_fetching(
   routes: Routes,
   prospects: [Prospect],
   way: [Size],
   tankful: Supply,
-) -> Bool {
+) -> Benefit? {
   require way.size > 0
 
   (start, standpipe) = (prospects[way[0]].from, prospects[way[way.size - 1]].to)
   ways_back = routes.quickest_from(standpipe, prospects.map(prospect => prospect.seconds))
   (out, back) = (tally_of(way, prospects), tally_of(ways_back.stretches_to(start), prospects))
-  if out.delay + back.delay == 0.0 { return true }
 
   // The first of these trips is charged for the drive back to its work.
-  trips_with(routes, prospects, standpipe, tankful).sum(trip => trip.benefit.gain) > out.delay
+  var benefit = out.benefit(0.0, 0.0)
+  for trip in trips_with(routes, prospects, standpipe, tankful) {
+    benefit.gain += trip.benefit.gain
+    benefit.seconds += trip.benefit.seconds
+  }
+
+  holds_up_nobody = out.delay + back.delay == 0.0
+  if benefit.gain > 0.0 or holds_up_nobody { benefit } else { none }
 }
 
 fn tally_of(way: [Size], prospects: [Prospect]) -> Tally {

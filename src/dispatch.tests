@@ -86,5 +86,5 @@ test "a drive for water is weighed against all the trips that the tankful would 
   (prospects[4].lag, prospects[4].trucks_per_second) = (100.0, 0.02)
   (millilitres, is_worth_it) = each((1000, false), (1400, false), (1600, true), (9000, true))
   tankful = Supply { millilitres, fill_per_second: 1 }
-  expect is_worth_fetching(pit(), prospects, [4], tankful) == is_worth_it
+  expect (benefit_of_fetching(pit(), prospects, [4], tankful) is not none) == is_worth_it
 }

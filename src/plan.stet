@@ -64,6 +64,9 @@ pub data Cart {
   fill_per_second: Litres = 200,
 }
 
+// Ties between carts go by their fields, so that the order of the plan's list doesn't matter.
+Cart is Ordered
+
 // How the trucks are set to drive.
 pub data Driving {
   // The distance that each keeps from the vehicle ahead.

@@ -22,41 +22,71 @@ fn Mine.work_carts(edit self) {
 fn Mine.dispatch_carts(edit self) {
   claim if has_none_ready(old @roads) { has_none_ready(@roads) }
 
-  for number in 0..@tankers.size {
+  for (number, job) in @jobs_in_turn() {
     // Without this, the proof depends on a long search.
     invariant if has_none_ready(old @roads) { has_none_ready(@roads) }
 
-    if not @tankers[number].is_free() { continue }
-    job = @next_job(@tankers[number])
     @tankers[number].assign(job)
     @begin_pass(number, 0)
   }
 }
 
-fn Mine.next_job(self, tanker: Tanker) -> Job {
-  tank = tanker.tank
-  if @standpipes.has(tanker.junction) and not tank.is_full() { return :fill([]) }
-  if tanker.is_low() {
-    return @fetching_job(tanker) else @spraying_job(tanker, tank.level) else :wait
+// A job, and the truck seconds that it's expected to gain for each of the cart's own.
+data Bid { job: Job, rate: F64 = 0.0 }
+
+// Returns each free cart's number and job, in the order that they choose and set off.
+fn Mine.jobs_in_turn(self) -> List<(Size, Job)> {
+  var jobs = List<(Size, Job)>(), is_booked = List.filled(@roads.size, false), free = List<Size>()
+  for number, tanker in @tankers {
+    if tanker.is_free() { free.push(number) } else { book(edit is_booked, tanker.passes) }
   }
 
-  if @spraying_job(tanker, tank.level) is some(job) { return job }
+  while not free.is_empty() {
+    var bids = free.map(number => (number, @best_bid(@tankers[number], is_booked)))
+    bids.sort_by(((number, bid)) => (-bid.rate, @tankers[number].cart))
+
+    // Once a cart takes some of the work, the rest bid again, unless they saw none worth doing.
+    var is_work_taken = false
+    for (number, bid) in bids {
+      if is_work_taken and bid.job is not :wait { continue }
+      jobs.push((number, bid.job))
+      free.retain(other => other != number)
+      if bid.job is :spray(passes) {
+        book(edit is_booked, passes)
+        is_work_taken = true
+      }
+    }
+  }
+
+  jobs
+}
+
+fn Mine.best_bid(self, tanker: Tanker, is_booked: [Bool]) -> Bid {
+  (tank, wait) = (tanker.tank, Bid { job: :wait })
+  if @standpipes.has(tanker.junction) and not tank.is_full() { return Bid { job: :fill([]) } }
+  if tanker.is_low() {
+    return @fetching_bid(tanker, is_booked)
+      else @spraying_bid(tanker, tank.level, is_booked)
+      else wait
+  }
+
+  if @spraying_bid(tanker, tank.level, is_booked) is some(bid) { return bid }
 
   // It may be that a trip only pays with more water.
-  if tank.is_full() or @spraying_job(tanker, tank.capacity) is none { return :wait }
-  @fetching_job(tanker) else :wait
+  if tank.is_full() or @spraying_bid(tanker, tank.capacity, is_booked) is none { return wait }
+  @fetching_bid(tanker, is_booked) else wait
 }
 
 // Returns the cart's best trip if it had this much water.
-fn Mine.spraying_job(self, tanker: Tanker, millilitres: Size) -> Job? {
-  prospects = @prospects(tanker.cart, millilitres, outlook => outlook)
+fn Mine.spraying_bid(self, tanker: Tanker, millilitres: Size, is_booked: [Bool]) -> Bid? {
+  prospects = @prospects(tanker.cart, millilitres, is_booked, outlook => outlook)
   supply = Supply { millilitres, fill_per_second: tanker.cart.fill_per_second }
   trip = try best_trip(@routes, prospects, tanker.junction, supply)
-  :spray(trip.passes)
+  Bid { job: :spray(trip.passes), rate: trip.benefit.rate() }
 }
 
 // Returns the drive to the nearest standpipe, if it's worth making.
-fn Mine.fetching_job(self, tanker: Tanker) -> Job? {
+fn Mine.fetching_bid(self, tanker: Tanker, is_booked: [Bool]) -> Bid? {
   seconds = @roads.map(road => road.seconds_for(tanker.cart))
   way = trip_to_water(@routes, seconds, tanker.junction, @standpipes)
 
@@ -68,9 +98,14 @@ fn Mine.fetching_job(self, tanker: Tanker) -> Job? {
     fill_per_second: tanker.cart.fill_per_second,
   }
 
-  prospects =
-    @prospects(tanker.cart, tankful.millilitres, outlook => outlook.when_due_after(full_in))
-  if is_worth_fetching(@routes, prospects, way, tankful) { :fill(way) } else { none }
+  prospects = @prospects(
+    tanker.cart,
+    tankful.millilitres,
+    is_booked,
+    outlook => outlook.when_due_after(full_in),
+  )
+  benefit = try benefit_of_fetching(@routes, prospects, way, tankful)
+  Bid { job: :fill(way), rate: benefit.rate() }
 }
 
 // Returns what each road offers a cart with this much water. `when_sprayed` turns a road's present
@@ -79,9 +114,9 @@ fn Mine.prospects(
   self,
   cart: Cart,
   millilitres: Size,
+  is_booked: [Bool],
   when_sprayed: fn(Outlook) -> Outlook,
 ) -> List<Prospect> {
-  is_booked = @booked_stretches()
   forecast = @sky.forecast(@seconds)
   @roads.map(road => {
     dose = if is_booked[road.index] {
@@ -92,18 +127,6 @@ fn Mine.prospects(
 
     road.prospect(cart, dose)
   })
-}
-
-// Marks the stretches that a cart is spraying, or is on its way to spray.
-fn Mine.booked_stretches(self) -> List<Bool> {
-  var is_booked = List.filled(@roads.size, false)
-  for tanker in @tankers {
-    for pass in tanker.passes {
-      if pass.millilitres > 0 { is_booked[pass.stretch] = true }
-    }
-  }
-
-  is_booked
 }
 
 // Puts a cart on the next stretch of its trip, if there is one. The dose is chosen afresh, since

@@ -144,6 +144,8 @@ pub fn varied_pit(seed: u64) -> Plan {
     })
   }
 
+  // A ramp that dries while it's sprayed never quite reaches its limit.
+  if rng.below(4) == 0 { plan.weather.evaporation = 0 }
   plan
 }
 

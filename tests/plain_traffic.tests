@@ -1,5 +1,6 @@
 // Drives every vehicle by the rules in NOTES.md, and says which cause each lost second goes to. It
-// shares no code with the library, and takes only the carts' choice of road from the reports.
+// shares no code with the library. From the reports it takes only the carts' choice of road, and
+// the order of those that set off together.
 
 import /src/lane { VehicleId }
 import /src/losses { Cause, Losses }
@@ -63,8 +64,16 @@ pub fn PlainTraffic.check(edit self, water: PlainWater, before: Report, after: R
 
   for at in 0..@lanes.size { @raise_dust(at, water.depth(at)) }
   for at in 0..@lanes.size { @hand_on(at, after) }
-  for number, cart in before.carts {
-    if stretch_of(cart.place) is none { @send_cart(number, Spare {}, after) }
+  for id in after.stretches.flat_map(stretch => stretch.traffic) {
+    if id is :cart(number) and stretch_of(before.carts[number].place) is none {
+      @send_cart(number, Spare {}, after)
+    }
+  }
+
+  for number, cart in after.carts {
+    if stretch_of(cart.place) is some(at) {
+      expect @lanes[at].count(mover => mover.id == :cart(number)) == 1
+    }
   }
 
   for at, stretch in after.stretches {
