@@ -187,6 +187,31 @@ pub fn driving_seconds(plan: Plan) -> List<Int> {
   seconds
 }
 
+// Returns the first circuit that's drawn too finely to accept, and its first leg under a second.
+pub fn too_fine_at(plan: Plan) -> (Size, Size)? {
+  // Every leg takes a whole number of ticks.
+  var second: i128 = 1
+  for stretch in plan.stretches {
+    divisor = 5 * stretch.speed
+    second *= divisor / Int(second % divisor).gcd(divisor)
+  }
+
+  for index, circuit in plan.circuits {
+    var lap: i128 = 0, counted: i128 = 0, first: Size? = none
+    for at, leg in reverse circuit.legs {
+      stretch = plan.stretches[leg.stretch]
+      ticks = second / (5 * stretch.speed) * 18 * whole(metres_of(plan, stretch))
+      lap += ticks
+      counted += max(ticks, second)
+      if ticks < second { first = at }
+    }
+
+    if counted > lap + 2 * second and counted * 100 > lap * 101 { return (index, try first) }
+  }
+
+  none
+}
+
 pub fn weather_in(plan: Plan, second: Int) -> Weather {
   plan.weather_changes.last_where(change => change.at <= second)?.weather else plan.weather
 }
