@@ -1,9 +1,7 @@
 # Notes
 
 ## Open questions
-- **Will maps have many stretches that take under a second?** That's 14 metres at 50 km/h. Each
-  takes a whole second, so a haul drawn every 10 metres gave 232 loads in place of 320. Such plans
-  are accepted. They could be refused, or trucks could cross several junctions in a second.
+None.
 
 ## Rules that must always hold
 1. A cart never sprays more than it carries.
@@ -31,6 +29,11 @@ Traffic
 - A lane is one-way, and a two-way road is two stretches. Opposing trucks never share a lane.
 - A stretch's driving time is rounded up or down to whole seconds, whichever keeps the first circuit
   that uses it closer to its true time. It's at least one.
+- A plan is refused if a circuit's legs under a second fall short of one, in all, by more than two
+  seconds and by more than 1% of its true time without stops. A leg's true time is its length, to the
+  nearest metre, over its speed. Exactly two seconds or 1% is accepted, and a circuit counts even if
+  it has no trucks. The refusal names the first such circuit and its first leg under a second. Any
+  other fault in the plan is given instead.
 - Nothing overtakes, even a cart or a truck that's loading.
 - The gap is rounded to the nearest second at the stretch's speed, so it can be shorter or longer
   than the plan's.

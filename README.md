@@ -59,8 +59,11 @@ says where.
 
 Twelve hours of 120 trucks, 10 carts and 1,000 stretches take about 4 seconds and 14 MB. The dust
 model and the defaults are plausible, but aren't fitted to any mine. Tune `silt`, `damp_at`,
-`hazy_above` and `blind_at` against your own records before you rely on the minutes. Draw
-stretches long enough to take a second or more, since a shorter one still takes a whole second.
+`hazy_above` and `blind_at` against your own records before you rely on the minutes.
+
+Draw stretches long enough to take a second or more, which is 14 metres at 50 km/h. A shorter one
+still takes a whole second, and a plan is refused if that adds more than two seconds and more than 1%
+to any circuit's driving.
 
 ## Limits
 

@@ -2,6 +2,7 @@
 
 import ./plan { Leg, Plan, Stretch }
 import ./routes { Routes }
+import ./short_legs
 import ./weather { are_in_order }
 
 // Why a plan was refused. Each number is an index into one of its lists.
@@ -16,6 +17,7 @@ pub type BadPlan =
   | unknown_cart_start(cart: Size)
   | no_standpipe(cart: Size)
   | weather_out_of_order(change: Size)
+  | drawn_too_finely(circuit: Size, leg: Size)
 
 pub BadPlan is Shown {
   fn text(self) -> Text {
@@ -33,6 +35,9 @@ pub BadPlan is Shown {
       :unknown_cart_start(cart) => "cart {cart} starts at a junction that isn't in the plan"
       :no_standpipe(cart) => "cart {cart} can't drive to any standpipe and back"
       :weather_out_of_order(change) => "weather change {change} isn't later than the one before it"
+      :drawn_too_finely(circuit, leg) =>
+        "circuit {circuit} has too many legs under a second, starting with leg {leg}: "
+          + "draw longer stretches"
     }
   }
 }
@@ -43,6 +48,9 @@ pub fn validate(plan: Plan) fails BadPlan {
   validate_trucks(plan)
   validate_carts(plan)
   validate_weather(plan)
+
+  // This comes last, so that a plan with any other fault is refused for that.
+  validate_leg_times(plan)
 }
 
 fn validate_stretches(plan: Plan) fails BadPlan {
@@ -92,5 +100,13 @@ fn validate_weather(plan: Plan) fails BadPlan {
   changes = plan.weather_changes
   for index in 1..changes.size {
     if changes[index].at <= changes[index - 1].at { fail :weather_out_of_order(index) }
+  }
+}
+
+fn validate_leg_times(plan: Plan) fails BadPlan {
+  for index, circuit in plan.circuits {
+    if short_legs.first_of_too_many(circuit.legs, plan) is some(leg) {
+      fail :drawn_too_finely(index, leg)
+    }
   }
 }

@@ -2,7 +2,8 @@
 
 import random
 import /haulroad { Mine }
-import /src/plan { Plan, Truck }
+import /src/plan { Cart, Circuit, Leg, Plan, Truck }
+import /src/weather { WeatherChange }
 import ./pits { level_road, metres_of, shift_seconds, too_fine_at, whole }
 
 // Returns the laps that a lone truck makes, or none if the plan is refused.
@@ -18,7 +19,64 @@ fn two_kilometres(spacing: Int) -> Plan {
 
 test "a road that's drawn every 10 metres is refused, and one drawn every 14 makes its laps" {
   expect laps_in(shift_seconds, two_kilometres(14)) == 150
-  expect laps_in(shift_seconds, two_kilometres(10)) == none
+  expect Mine.new(two_kilometres(10)) fails :drawn_too_finely(0, 0)
+}
+
+fn is_accepted(plan: Plan) -> Bool { laps_in(0, plan) is not none }
+
+test "legs may fall short by exactly 1% of their circuit, with its stops left out" {
+  expect is_accepted(level_road([0, 1980, 1985, 1990, 1995, 2000], 36))
+  var plan = level_road([0, 1975, 1980, 1985, 1990, 1995, 2000], 36)
+  plan.circuits[0].legs[0].stop_seconds = each(0, 600)
+  expect Mine.new(plan) fails :drawn_too_finely(0, 1)
+}
+
+test "legs may fall short by exactly two seconds" {
+  expect is_accepted(level_road([0, 90, 95, 100], 36))
+  expect Mine.new(level_road([0, 85, 90, 95, 100], 36)) fails :drawn_too_finely(0, 1)
+}
+
+test "both limits are exact where a leg's time isn't a round number" {
+  // Five metres at 27 km/h fall short by a third of a second.
+  expect is_accepted(level_road([0, 5, 10, 15], 27))
+  expect is_accepted(level_road([0, 5, 10, 15, 20, 1000], 27))
+  expect not is_accepted(level_road([0, 5, 10, 15, 20, 999], 27))
+}
+
+test "a leg's length is rounded to the metre, and one of exactly a second isn't short" {
+  // The first two stretches are 9.8 metres along the slope.
+  var plan = level_road([0, 9, 18, 19, 20], 36)
+  plan.junctions[1].height = 4
+  expect Mine.new(plan) fails :drawn_too_finely(0, 2)
+}
+
+test "a circuit may have every speed there is" {
+  // Fifty metres take under a second from 181 km/h, and forty from 145.
+  metres = each(40, 50)
+  var plan = level_road(List.filled_by(101, at => at * metres), 1)
+  for at, edit stretch in plan.stretches { stretch.speed = at + 1 }
+  if metres == 50 {
+    expect is_accepted(plan)
+  } else {
+    expect Mine.new(plan) fails :drawn_too_finely(0, 144)
+  }
+}
+
+test "each circuit is judged alone, and the first that's too fine is named" {
+  var plan = level_road([0, 5000, 5001, 5002], 36)
+  expect is_accepted(plan)
+  plan.circuits += List.filled(2, Circuit { legs: [1, 2, 3, 4].map(stretch => Leg { stretch }) })
+  expect Mine.new(plan) fails :drawn_too_finely(1, 0)
+}
+
+test "a plan that's too fine and has another fault is refused for that one" {
+  var plan = two_kilometres(10)
+  plan.weather_changes = List.filled(2, WeatherChange { at: 60, weather: plan.weather })
+  expect Mine.new(plan) fails :weather_out_of_order(1)
+  plan.carts = [Cart { start: 0, capacity: 1 }]
+  expect Mine.new(plan) fails :no_standpipe(0)
+  plan.circuits.push(Circuit { legs: [] })
+  expect Mine.new(plan) fails :empty_circuit(1)
 }
 
 // Short links at mixed speeds, among long ones that may or may not make up for them.

@@ -3,7 +3,7 @@
 import /haulroad { Mine }
 import /src/plan { Circuit, Driving, Junction, Leg, Plan, Ramp, Stretch, Truck }
 import /src/weather { Weather }
-import ./pits { whole }
+import ./pits { too_fine_at, whole }
 
 // A stretch, and the km/h that its wet ground takes off a truck's speed.
 data Piece { metres: Int, speed: Int, slowed_by: Int = 0 }
@@ -89,17 +89,20 @@ test "rounding doesn't build up over a lap, even where two circuits share a road
   turn: u8,
 ) {
   set_time_limit(120s)
-  pieces =
+  var pieces =
     drawn.map(((metres, speed)) => Piece { metres: 1 + Int(metres), speed: 15 + Int(speed) % 50 })
   var reaches = [pieces.size, 1 + Int(turn) % pieces.size]
   if each(false, true) { reaches.reverse() }
 
+  // A road that's refused is mended as a planner would, by lengthening the leg that's named.
+  circuits = reaches.map(reach => turning_after(reach))
+  while too_fine_at(Plan { ..road_of(pieces), circuits }) is some((circuit, leg)) {
+    expect Mine.new(Plan { ..road_of(pieces), circuits }) fails :drawn_too_finely(circuit, leg)
+    pieces[leg].metres *= 2
+  }
+
   circuit = each(0, 1)
-  var mine = Mine.new(Plan {
-    ..road_of(pieces),
-    circuits: reaches.map(reach => turning_after(reach)),
-    trucks: [Truck { circuit }],
-  })
+  var mine = Mine.new(Plan { ..road_of(pieces), circuits, trucks: [Truck { circuit }] })
 
   // A stretch takes at least a second, which the others can't always make up for.
   too_short = 2.0 * pieces.sum(piece => max(0.0, 1.0 - piece.dry_seconds()))

@@ -25,6 +25,24 @@ fn a_broken_plan_says_what_is_wrong() {
 }
 
 #[test]
+fn a_road_that_is_drawn_too_finely_is_refused() {
+    let mut plan = pit::plan(0);
+    for junction in &mut plan.junctions {
+        junction.east /= 200;
+        junction.north /= 200;
+        junction.height /= 20;
+    }
+    let Err(stet::Error::Failed(problem)) = Mine::new(&plan) else {
+        panic!("the plan wasn't refused");
+    };
+    assert_eq!(problem, BadPlan::DrawnTooFinely { circuit: 0, leg: 0 });
+    assert_eq!(
+        problem.to_string(),
+        "circuit 0 has too many legs under a second, starting with leg 0: draw longer stretches"
+    );
+}
+
+#[test]
 fn a_number_out_of_range_is_rejected() {
     let mut plan = pit::plan(0);
     plan.stretches[0].speed = 0;
