@@ -1,7 +1,12 @@
 # Notes
 
 ## Open questions
-None.
+- **Does the cart that helps most gain the most in all, or for each second of its own?** Here it's for
+  each second. By the total, a far cart that's as quick as the trucks could take a near one's job.
+- **Should a cart that's resting have a say?** Here only those that are free in the same second
+  compete, so a far one can take a job during a near one's 20 seconds of rest.
+- **Should a cart try a further standpipe?** Here it only weighs the nearest, so it may stay parked
+  though a longer way, with no trucks on it, would cost nothing.
 
 ## Rules that must always hold
 1. A cart never sprays more than it carries.

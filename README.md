@@ -75,6 +75,8 @@ its cost.
 - Carts choose by what they expect, without trying their choices on a copy of the mine. They don't
   foresee that they'll bunch the trucks, or that trucks would spread out on a dry road. So they may
   go on watering a road where it doesn't pay.
+- A cart only fetches water if it expects the tankful to repay the drive, or to hold up no truck. So
+  a slow one that's far from a standpipe may spray its first load and then stay parked.
 - A lane is one-way. A queue that doesn't fit piles up at the start of its stretch, and never blocks
   a junction.
 - A ramp's limit is on its average depth. In rain, the spot behind a cart can be wetter.
@@ -126,7 +128,13 @@ lane's order and the cause of every lost second. Each truck also has to be behin
 just what it was charged. On random roads, a lone truck's time is compared with distance over speed.
 
 The carts' choices are checked against their limits in the plan, against every other trip along a
-line of stretches, and by examples.
+line of stretches, and by examples. These rules are tested on random cases too:
+
+- The order in which carts are listed changes nothing but their numbers, and of those that are free
+  together, the one that would help most chooses first.
+- No cart takes to the road, for water or to spray, expecting to cost the trucks more than it saves
+  them.
+- A road is refused just when it's drawn too finely.
 
 ## What's checked at run time
 
