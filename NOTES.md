@@ -1,12 +1,16 @@
 # Notes
 
 ## Open questions
-- **Does the cart that helps most gain the most in all, or for each second of its own?** Here it's for
-  each second. By the total, a far cart that's as quick as the trucks could take a near one's job.
+- **Does the cart that helps most gain the most in all, or for each second of its own?** Here it's
+  for each second. By the total, a far cart that's as quick as the trucks could take a near one's
+  job.
 - **Should a cart that's resting have a say?** Here only those that are free in the same second
   compete, so a far one can take a job during a near one's 20 seconds of rest.
 - **Should a cart try a further standpipe?** Here it only weighs the nearest, so it may stay parked
   though a longer way, with no trucks on it, would cost nothing.
+- **Should a road with no trucks add to a trip's cost?** Here a cart expects trucks to gather behind
+  it all the way, which overstates the delay once it joins their road. A slow cart that fills at the
+  end of a long service road may never come back.
 
 ## Rules that must always hold
 1. A cart never sprays more than it carries.
@@ -35,10 +39,10 @@ Traffic
 - A stretch's driving time is rounded up or down to whole seconds, whichever keeps the first circuit
   that uses it closer to its true time. It's at least one.
 - A plan is refused if a circuit's legs under a second fall short of one, in all, by more than two
-  seconds and by more than 1% of its true time without stops. A leg's true time is its length, to the
-  nearest metre, over its speed. Exactly two seconds or 1% is accepted, and a circuit counts even if
-  it has no trucks. The refusal names the first such circuit and its first leg under a second. Any
-  other fault in the plan is given instead.
+  seconds and by more than 1% of its true time without stops. A leg's true time is its length, to
+  the nearest metre, over its speed. Exactly two seconds or 1% is accepted, and a circuit counts
+  even if it has no trucks. The refusal names the first such circuit and its first leg under a
+  second. Any other fault in the plan is given instead.
 - Nothing overtakes, even a cart or a truck that's loading.
 - The gap is rounded to the nearest second at the stretch's speed, so it can be shorter or longer
   than the plan's.
@@ -46,7 +50,8 @@ Traffic
   order, and never blocks a junction.
 - A slowed vehicle moves a whole second's distance at a time, and takes what's left of its last
   second to the next stretch, where it drives at that one's speed. A blinded truck doesn't move.
-- Vehicles that reach a junction in the same second go on in the order of the stretches they came by.
+- Vehicles that reach a junction in the same second go on in the order of the stretches they came
+  by.
 
 Lost time
 - Loading and tipping are work, and not losses.
@@ -72,7 +77,8 @@ Carts
   time.
 - Of the carts that are free in the same second, the one whose trip is expected to help most
   chooses and sets off first, and so on among the rest. Help is the truck time gained for each
-  second of the cart's own. A drive for water counts the trips that it's for, but books none of them.
+  second of the cart's own. A drive for water counts the trips that it's for, but books none of
+  them.
 - A tie goes to the cart with the lower `start`, and then by `capacity`, `speed`, `heaviest_spray`
   and `fill_per_second`. Only carts that are alike in all five go by the plan's order.
 - A trip's water goes first to the stretches where it saves the most. A cart drives over one

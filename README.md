@@ -62,8 +62,8 @@ model and the defaults are plausible, but aren't fitted to any mine. Tune `silt`
 `hazy_above` and `blind_at` against your own records before you rely on the minutes.
 
 Draw stretches long enough to take a second or more, which is 14 metres at 50 km/h. A shorter one
-still takes a whole second, and a plan is refused if that adds more than two seconds and more than 1%
-to any circuit's driving.
+still takes a whole second, and a plan is refused if that adds more than two seconds and more than
+1% to any circuit's driving.
 
 ## Limits
 
