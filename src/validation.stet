@@ -43,6 +43,8 @@ pub BadPlan is Shown {
 }
 
 pub fn validate(plan: Plan) fails BadPlan {
+  claim if succeeds { are_in_order(plan.weather_changes) }
+
   validate_stretches(plan)
   for index, circuit in plan.circuits { validate_circuit(index, circuit.legs, plan.stretches) }
   validate_trucks(plan)
