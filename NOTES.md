@@ -1,16 +1,15 @@
 # Notes
 
 ## Open questions
-- **Does the cart that helps most gain the most in all, or for each second of its own?** Here it's
-  for each second. By the total, a far cart that's as quick as the trucks could take a near one's
-  job.
-- **Should a cart that's resting have a say?** Here only those that are free in the same second
-  compete, so a far one can take a job during a near one's 20 seconds of rest.
-- **Should a cart try a further standpipe?** Here it only weighs the nearest, so it may stay parked
-  though a longer way, with no trucks on it, would cost nothing.
-- **Should a road with no trucks add to a trip's cost?** Here a cart expects trucks to gather behind
-  it all the way, which overstates the delay once it joins their road. A slow cart that fills at the
-  end of a long service road may never come back.
+- **Should a low cart go on taking turns at a trickle?** A low cart seeks water before it sprays, so
+  at a very small bore it would never use what it has. Here it sprays first once it carries more
+  than it expects from its turn and an hour's inflow.
+- **Should a cart race one that's already on its way?** Here one that would have to drive leaves the
+  other's water out of what it expects, even if it would arrive first. One that's standing at the
+  supply doesn't, so the other may arrive to find none.
+- **Should an idle cart that was left short top up later?** Here it chooses like one away from a
+  standpipe until it next drives or fills. So with over a quarter of a tank and no work, it stays
+  parked while the store spills.
 
 ## Rules that must always hold
 1. A cart never sprays more than it carries.
@@ -21,6 +20,10 @@
 6. No cart takes to the road, for water or to spray, expecting to cost the trucks more than it saves
    them.
 7. The order in which carts are listed changes nothing but their numbers.
+8. No water comes from nowhere. A store's start and inflow equal its level, spill and draw, and it's
+   never below empty or above capacity. All that carts load after starting was drawn at a standpipe.
+9. A supply fills one cart at a time, in turn, no faster than its rate.
+10. Supplies, starting loads and a price change nothing for a plan that uses none of them.
 
 ## Other rules
 Roads and dust
@@ -42,7 +45,7 @@ Traffic
   seconds and by more than 1% of its true time without stops. A leg's true time is its length, to
   the nearest metre, over its speed. Exactly two seconds or 1% is accepted, and a circuit counts
   even if it has no trucks. The refusal names the first such circuit and its first leg under a
-  second. Any other fault in the plan is given instead.
+  second. Any other fault in the plan is given instead, unless it's in a supply or a starting load.
 - Nothing overtakes, even a cart or a truck that's loading.
 - The gap is rounded to the nearest second at the stretch's speed, so it can be shorter or longer
   than the plan's.
@@ -65,7 +68,7 @@ Lost time
 - Trucks that dust or a cart has bunched up, and that later wait at a shovel, are queueing there.
 
 Carts
-- A cart starts full, ignores dust, and slows on a wet ramp.
+- A cart starts with the plan's load, or else full. It ignores dust, and slows on a wet ramp.
 - Carts choose by what they expect, and never try a choice on a copy of the mine. They needn't
   foresee bunching, or trucks spreading out on a dry road.
 - Carts judge a stretch by its traffic, by what its dust would have cost if it were dry, wherever
@@ -78,20 +81,54 @@ Carts
 - Of the carts that are free in the same second, the one whose trip is expected to help most
   chooses and sets off first, and so on among the rest. Help is the truck time gained for each
   second of the cart's own. A drive for water counts the trips that it's for, but books none of
-  them.
-- A tie goes to the cart with the lower `start`, and then by `capacity`, `speed`, `heaviest_spray`
-  and `fill_per_second`. Only carts that are alike in all five go by the plan's order.
+  them. Carts that fill where they stand choose before all of those.
+- A resting cart has no say, so a far one can take a job during a near one's rest.
+- A tie goes to the cart with the lower `start`, and then by `capacity`, `speed`, `heaviest_spray`,
+  `fill_per_second` and starting load. Only carts that are alike in all six go by the plan's order.
+- A road with no trucks still adds to a trip's cost, since a cart expects trucks to gather behind it
+  all the way.
+- The price of water is taken off what each dose is expected to save, and so off each trip and each
+  drive for water. It's never reported as lost time, and filling a tank costs nothing.
 - A trip's water goes first to the stretches where it saves the most. A cart drives over one
   without spraying if it would save too little for the time that the water takes to replace.
 - A cart may make a ramp somewhat slippery, within its limit, if the dust would cost more.
 - A cart stays parked if it expects every trip to cost trucks more than it saves them. It never
   goes where it can't come back from.
-- It rests for 20 seconds after each trip. Parking and filling are off the road, and any number of
-  carts can fill at once.
-- It fills whenever a trip ends at a standpipe. Elsewhere it wants water when it's under a quarter
-  full, or when a trip would only pay with a full tank.
-- It then drives to the nearest standpipe if it expects to hold up no truck there and back, or
-  expects the tankful to save more than the drive there and back to its work costs. Otherwise it
-  sprays what it has left, if that pays, or stays parked and looks again in 20 seconds.
-- A tankful is worth what the trips that the cart would choose from the standpipe would save. Each
-  stretch counts once, as it will be when it's next due after the tank is full, up to an hour ahead.
+- It rests for 20 seconds after each trip. Parking, waiting and filling are off the road.
+
+Supplies
+- A standpipe with no supply never runs dry, and fills any number of carts at once.
+- Each second, a store's inflow arrives first, and what doesn't fit spills. The inflow so far is
+  exact, rounded down to a millilitre. Weather doesn't touch a store.
+- A supply fills at the lesser of its rate and the cart's. Carts wait in the order that they became
+  ready, and by the tie rule within a second. The next turn begins the second after one ends.
+- A turn ends when the cart is full, or in a second when the store can't keep up that rate. The cart
+  gets what's left in that second.
+- A report shows a cart as filling if the next second is its turn, and as waiting if it's another's.
+- What's drawn at a standpipe that's listed twice is reported under its first entry.
+- A plan is refused for a supply where there's no standpipe, a second supply at one junction, or a
+  store or cart that starts above its capacity. Those come after every other fault: each supply in
+  turn, and then each cart.
+
+Going for water
+- A cart that isn't full wants water when it starts or ends a trip at a standpipe. Elsewhere it
+  wants water when it's under a quarter full, or when a trip would only pay with a full tank.
+- A cart that's left short rests 20 seconds. Until it next drives or fills, it chooses like one away
+  from a standpipe.
+- Of the standpipes that it can come back from, it picks the one that it expects to give the most
+  for each second of driving there, waiting, filling and, if it would be left short, resting. Ties
+  go to the nearest.
+- It allows for inflow, for the carts in the queue, and for those that are driving there for water.
+  It expects to wait for those that arrive no later than it does. If it has to drive, it doesn't
+  count water that it would take from the rest.
+- It never drives to, or queues at, a standpipe where it expects none. If it arrives and then expects
+  none, it's left short without queueing.
+- It makes the drive if it expects to hold up no truck there and back, or expects the water to save
+  more than the drive there and back to its work costs. That water is all that it would then carry,
+  or just what it would get if it's only topping up, with a quarter of a tank or more.
+- Otherwise it fills where it stands if it can, or sprays what it has left if that pays, or stays
+  parked and looks again in 20 seconds.
+- If it carries more than it could add from its turn and an hour's inflow, it first sprays what it
+  has, if that pays. That doesn't stop it from topping up where a trip ends.
+- Water is worth what the trips that the cart would choose from the standpipe would save. Each
+  stretch counts once, as it will be when it's next due after the turn, up to an hour ahead.
