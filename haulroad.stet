@@ -5,7 +5,7 @@ part src/rules, src/splitting, src/watering
 
 import ./src/activity { Activity, share_dust_risk }
 import ./src/air { Air, level_of }
-import ./src/dispatch { Prospect, Supply, benefit_of_fetching, best_trip, book, trip_to_water }
+import ./src/dispatch { Prospect, Payload, benefit_of_fetching, best_trip, book, trip_to_water }
 import ./src/driving { cart_slowdown, share_lost_to_dust, truck_slowdown }
 import ./src/hauler { Hauler }
 import ./src/lane { HeadStart, Lane, Slowdown }

@@ -74,13 +74,13 @@ pub data Benefit {
 pub fn Benefit.rate(self) -> F64 { @gain / @seconds }
 
 // The water that a cart has for a trip, and how fast it takes on more.
-pub data Supply { millilitres: Size, fill_per_second: Litres }
+pub data Payload { millilitres: Size, fill_per_second: Litres }
 
 pub data Trip { passes: List<Pass> = [], benefit: Benefit = Benefit {} }
 
 // Gives a trip's water first to the stretches where it saves the most, wherever they come, and
 // none to those where it saves too little for the time that it takes to replace.
-fn share_water(stretches: [Size], tally: Tally, prospects: [Prospect], supply: Supply) -> Trip {
+fn share_water(stretches: [Size], tally: Tally, prospects: [Prospect], payload: Payload) -> Trip {
   var trip = Trip {
     passes: stretches.map(stretch => Pass { stretch }),
     benefit: tally.benefit(0.0, 0.0),
@@ -90,10 +90,10 @@ fn share_water(stretches: [Size], tally: Tally, prospects: [Prospect], supply: S
   places = List.filled_by(stretches.size, at => at)
   for at in places.sorted_by(place => -prospects[stretches[place]].saving_per_millilitre()) {
     prospect = prospects[stretches[at]]
-    millilitres = min(prospect.millilitres, supply.millilitres - used)
+    millilitres = min(prospect.millilitres, payload.millilitres - used)
     used += millilitres
     saving += prospect.saving_per_millilitre() * F64(millilitres)
-    benefit = tally.benefit(saving, F64(used) / F64(supply.fill_per_second * 1000))
+    benefit = tally.benefit(saving, F64(used) / F64(payload.fill_per_second * 1000))
     if benefit.rate() <= trip.benefit.rate() { break }
     trip.passes[at].millilitres = millilitres
     trip.benefit = benefit
@@ -104,7 +104,7 @@ fn share_water(stretches: [Size], tally: Tally, prospects: [Prospect], supply: S
 
 // Tries the quickest way to each stretch that's due for water, and returns the best of those trips.
 // Returns none if every one would cost the trucks at least as much as it saves them.
-pub fn best_trip(routes: Routes, prospects: [Prospect], start: Size, supply: Supply) -> Trip? {
+pub fn best_trip(routes: Routes, prospects: [Prospect], start: Size, payload: Payload) -> Trip? {
   claim if result is some(trip) { trip.benefit.gain > 0.0 }
 
   if prospects.all(prospect => prospect.millilitres == 0) { return none }
@@ -125,10 +125,10 @@ pub fn best_trip(routes: Routes, prospects: [Prospect], start: Size, supply: Sup
 
     // Sharing out the water is slow, so it's skipped for a trip that couldn't be the best.
     tally = tallies[prospect.from].then(prospect)
-    most_saved = min(tally.full_saving, tally.best_per_millilitre * F64(supply.millilitres))
+    most_saved = min(tally.full_saving, tally.best_per_millilitre * F64(payload.millilitres))
     if tally.benefit(most_saved, 0.0).rate() <= best.benefit.rate() { continue }
 
-    trip = share_water(ways.stretches_to(prospect.from) + [stretch], tally, prospects, supply)
+    trip = share_water(ways.stretches_to(prospect.from) + [stretch], tally, prospects, payload)
     if trip.benefit.rate() > best.benefit.rate() { best = trip }
   }
 
@@ -156,7 +156,7 @@ pub fn benefit_of_fetching(
   routes: Routes,
   prospects: [Prospect],
   way: [Size],
-  tankful: Supply,
+  tankful: Payload,
 ) -> Benefit? {
   require way.size > 0
 
@@ -183,8 +183,8 @@ fn tally_of(way: [Size], prospects: [Prospect]) -> Tally {
 
 // Returns the trips that a cart would choose, one after another, until its water ran out or none
 // paid. Each stretch is sprayed at most once.
-fn trips_with(routes: Routes, prospects: [Prospect], start: Size, supply: Supply) -> List<Trip> {
-  var trips = List<Trip>(), unsprayed = copy prospects, junction = start, left = supply
+fn trips_with(routes: Routes, prospects: [Prospect], start: Size, payload: Payload) -> List<Trip> {
+  var trips = List<Trip>(), unsprayed = copy prospects, junction = start, left = payload
   while best_trip(routes, unsprayed, junction, left) is some(trip) {
     for pass in trip.passes {
       edit prospect = unsprayed[pass.stretch]

@@ -25,7 +25,7 @@ fn offering(savings: [(Size, F64)]) -> List<Prospect> {
 }
 
 fn passes(prospects: [Prospect], millilitres: Size) -> List<Pass> {
-  best_trip(pit(), prospects, 0, Supply { millilitres, fill_per_second: 1 })?.passes else []
+  best_trip(pit(), prospects, 0, Payload { millilitres, fill_per_second: 1 })?.passes else []
 }
 
 fn trip(prospects: [Prospect], millilitres: Size = 9000) -> List<Size> {
@@ -85,6 +85,6 @@ test "a drive for water is weighed against all the trips that the tankful would 
   var prospects = offering([(0, 90.0), (3, 20.0)])
   (prospects[4].lag, prospects[4].trucks_per_second) = (100.0, 0.02)
   (millilitres, is_worth_it) = each((1000, false), (1400, false), (1600, true), (9000, true))
-  tankful = Supply { millilitres, fill_per_second: 1 }
+  tankful = Payload { millilitres, fill_per_second: 1 }
   expect (benefit_of_fetching(pit(), prospects, [4], tankful) is not none) == is_worth_it
 }

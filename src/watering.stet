@@ -80,8 +80,8 @@ fn Mine.best_bid(self, tanker: Tanker, is_booked: [Bool]) -> Bid {
 // Returns the cart's best trip if it had this much water.
 fn Mine.spraying_bid(self, tanker: Tanker, millilitres: Size, is_booked: [Bool]) -> Bid? {
   prospects = @prospects(tanker.cart, millilitres, is_booked, outlook => outlook)
-  supply = Supply { millilitres, fill_per_second: tanker.cart.fill_per_second }
-  trip = try best_trip(@routes, prospects, tanker.junction, supply)
+  payload = Payload { millilitres, fill_per_second: tanker.cart.fill_per_second }
+  trip = try best_trip(@routes, prospects, tanker.junction, payload)
   Bid { job: :spray(trip.passes), rate: trip.benefit.rate() }
 }
 
@@ -93,7 +93,7 @@ fn Mine.fetching_bid(self, tanker: Tanker, is_booked: [Bool]) -> Bid? {
   // A cart runs low just when it has wetted the roads, so it has to look ahead to see any use for
   // more water. If it waited for dust, the trucks would be in it all the time that it was away.
   full_in = way.sum(stretch => Int(seconds[stretch])) + tanker.seconds_to_fill()
-  tankful = Supply {
+  tankful = Payload {
     millilitres: tanker.tank.capacity,
     fill_per_second: tanker.cart.fill_per_second,
   }
