@@ -170,6 +170,17 @@ test "a cart needs a place to start, and a standpipe that it can come back from"
   expect Mine.new(plan) fails :unknown_cart_start(0)
 }
 
+test "a cart starts with any load from empty to full, and no more" {
+  var plan = with_cart(with_cart(out_and_back()))
+  load = each(0, 1, 30_000)
+  plan.carts[1].load = load
+  carts = Mine.new(plan).report().carts
+  expect carts.map(cart => cart.carrying) == [30_000_000, load * 1000]
+  expect carts.all(cart => cart.loaded == cart.carrying)
+  plan.carts[1].load = 30_001
+  expect Mine.new(plan) fails :overfull_cart(1)
+}
+
 test "a cart keeps refilling, and saves more time than trucks lose behind it" {
   dry = report_after(dusty_haul(), hot, 7200).lost_minutes
   report = report_after(with_cart(dusty_haul()), hot, 7200)

@@ -1,6 +1,6 @@
 // What the planner supplies. Its parts refer to each other by their indexes in the plan's lists.
 
-import ./units { Coordinate, DustLevel, KmPerHour, Litres, Metres, Microns, Percent }
+import ./units { Coordinate, DustLevel, KmPerHour, Litres, LitresHeld, Metres, Microns, Percent }
 import ./weather { Weather, WeatherChange }
 
 // A place where stretches begin or end.
@@ -54,7 +54,7 @@ pub data Truck {
 
 // A water cart.
 pub data Cart {
-  // The junction where it starts, with a full tank.
+  // The junction where it starts.
   start: Size,
   capacity: Litres,
   speed: KmPerHour = 30,
@@ -62,10 +62,16 @@ pub data Cart {
   heaviest_spray: Microns = 800,
   // How fast it fills at a standpipe.
   fill_per_second: Litres = 200,
+  // The water that it starts with. If this is left out, it starts full.
+  load: LitresHeld? = none,
 }
 
+pub fn Cart.starting_litres(self) -> LitresHeld { @load else @capacity }
+
 // Ties between carts go by their fields, so that the order of the plan's list doesn't matter.
-Cart is Ordered
+pub fn Cart.tie_breaker(self) -> [Int; 6] {
+  [@start, @capacity, @speed, @heaviest_spray, @fill_per_second, @starting_litres()]
+}
 
 // How the trucks are set to drive.
 pub data Driving {

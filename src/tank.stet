@@ -1,7 +1,7 @@
 // A cart's water.
 
 import ./surface { Surface }
-import ./units { Litres }
+import ./units { Litres, LitresHeld }
 
 // All the amounts are in millilitres.
 pub type Tank {
@@ -15,9 +15,10 @@ pub type Tank {
   claim @sprayed + @level == @loaded and @level <= @capacity
   claim every method except [fill] { @loaded == old @loaded }
 
-pub fn Tank.full(litres: Litres) -> Tank {
-  capacity = litres * 1000
-  Tank { capacity, level: capacity, loaded: capacity }
+pub fn Tank.new(capacity: Litres, load: LitresHeld) -> Tank {
+  require load <= capacity
+
+  Tank { capacity: capacity * 1000, level: load * 1000, loaded: load * 1000 }
 }
 
 pub fn Tank.is_full(self) -> Bool { @level == @capacity }

@@ -8,25 +8,25 @@ fn ramp_with(water: Microns) -> Surface {
 }
 
 test "a tank sprays what it has, and then nothing" {
-  var tank = Tank.full(150), surface = ramp_with(0)
+  var tank = Tank.new(150, 150), surface = ramp_with(0)
   for _ in 0..3 { tank.spray(edit surface, 100_000) }
   expect tank.level == 0 and tank.sprayed == 150_000 and surface.depth() == 150
 }
 
 test "spray stops at a ramp's limit, and the rest stays in the tank" {
-  var tank = Tank.full(150), surface = ramp_with(290)
+  var tank = Tank.new(150, 150), surface = ramp_with(290)
   tank.spray(edit surface, 100_000)
   expect tank.level == 140_000 and surface.millilitres == 300_000
 }
 
 test "a ramp that's already over its limit gets no spray" {
-  var tank = Tank.full(150), surface = ramp_with(301)
+  var tank = Tank.new(150, 150), surface = ramp_with(301)
   tank.spray(edit surface, 100_000)
   expect tank.is_full() and surface.depth() == 301
 }
 
 test "a tank fills to the top and no further" {
-  var tank = Tank.full(150), surface = ramp_with(0)
+  var tank = Tank.new(150, 150), surface = ramp_with(0)
   tank.spray(edit surface, 100_000)
   for _ in 0..2 { tank.fill(60_000) }
   expect tank.level == 150_000 and tank.loaded == 250_000

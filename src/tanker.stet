@@ -31,7 +31,7 @@ pub type Tanker {
   }
 
 pub fn Tanker.new(cart: Cart) -> Tanker {
-  Tanker { cart, tank: Tank.full(cart.capacity), junction: cart.start }
+  Tanker { cart, tank: Tank.new(cart.capacity, cart.starting_litres()), junction: cart.start }
 }
 
 pub fn Tanker.is_free(self) -> Bool { @passes.is_empty() and @chore == :rest(0) }

@@ -17,6 +17,9 @@ pub type MicronsPerHour = Int where 0 <= it <= 1_000_000
 
 pub type Litres = Int where 1 <= it <= 10_000_000
 
+// The water that a tank or a store holds, which may be none.
+pub type LitresHeld = Int where 0 <= it <= 1_000_000_000_000
+
 pub type Percent = Int where 0 <= it <= 100
 
 // How thick dust is. It's about 100 right behind a truck at 50 km/h, on a dry road with 8% silt.

@@ -18,6 +18,7 @@ pub type BadPlan =
   | no_standpipe(cart: Size)
   | weather_out_of_order(change: Size)
   | drawn_too_finely(circuit: Size, leg: Size)
+  | overfull_cart(cart: Size)
 
 pub BadPlan is Shown {
   fn text(self) -> Text {
@@ -38,6 +39,7 @@ pub BadPlan is Shown {
       :drawn_too_finely(circuit, leg) =>
         "circuit {circuit} has too many legs under a second, starting with leg {leg}: "
           + "draw longer stretches"
+      :overfull_cart(cart) => "cart {cart} starts with more than its capacity"
     }
   }
 }
@@ -51,8 +53,9 @@ pub fn validate(plan: Plan) fails BadPlan {
   validate_carts(plan)
   validate_weather(plan)
 
-  // This comes last, so that a plan with any other fault is refused for that.
+  // Callers rely on which of several faults is given, so each new check goes last.
   validate_leg_times(plan)
+  validate_loads(plan)
 }
 
 fn validate_stretches(plan: Plan) fails BadPlan {
@@ -110,5 +113,11 @@ fn validate_leg_times(plan: Plan) fails BadPlan {
     if short_legs.first_of_too_many(circuit.legs, plan) is some(leg) {
       fail :drawn_too_finely(index, leg)
     }
+  }
+}
+
+fn validate_loads(plan: Plan) fails BadPlan {
+  for index, cart in plan.carts {
+    if cart.starting_litres() > cart.capacity { fail :overfull_cart(index) }
   }
 }

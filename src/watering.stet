@@ -43,7 +43,7 @@ fn Mine.jobs_in_turn(self) -> List<(Size, Job)> {
 
   while not free.is_empty() {
     var bids = free.map(number => (number, @best_bid(@tankers[number], is_booked)))
-    bids.sort_by(((number, bid)) => (-bid.rate, @tankers[number].cart))
+    bids.sort_by(((number, bid)) => (-bid.rate, @tankers[number].cart.tie_breaker()))
 
     // Once a cart takes some of the work, the rest bid again, unless they saw none worth doing.
     var is_work_taken = false

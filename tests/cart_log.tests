@@ -19,9 +19,9 @@ pub type CartLog {
 
 pub fn CartLog.new(plan: Plan, number: Size, start: Report) -> CartLog {
   cart = plan.carts[number]
-  full = cart.capacity * 1000
+  load = (cart.load else cart.capacity) * 1000
   expect start.carts[number]
-    == CartReport { place: :parked(cart.start), loaded: full, sprayed: 0, carrying: full }
+    == CartReport { place: :parked(cart.start), loaded: load, sprayed: 0, carrying: load }
   CartLog { number }
 }
 

@@ -71,7 +71,25 @@ test "listing any pit's carts in any order changes nothing but their numbers" (s
     speed: speed + rng.below(2),
     heaviest_spray: 300 + rng.below(2),
     fill_per_second: 100 + rng.below(2),
+    load: if rng.below(2) == 0 { none } else { rng.below(2) * (capacity - 1) },
   })
 
   expect_same_reports(plan, shuffled_order(plan.carts, edit rng), 900, 1)
+}
+
+test "of two carts that differ only in their loads, the lighter wins a tie, and none means full" {
+  // Either load is ample for the one job.
+  (loads, first) = each(
+    ([some(19_000), some(18_000)], 1),
+    ([none, some(19_000)], 1),
+    ([some(19_000), none], 0),
+    ([none, some(20_000)], 0),
+    ([some(20_000), none], 0),
+  )
+  var plan = long_pit(12, loads.map(load => Cart { start: 0, capacity: 20_000, load }), [2])
+  plan.stretches[3].silt = 0
+  var mine = Mine.new(plan)
+  mine.run(120)
+  carts = mine.report().carts
+  expect carts[first].sprayed > 0 and carts[1 - first].sprayed == 0
 }

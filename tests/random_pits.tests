@@ -209,7 +209,7 @@ test "any numbers that the types allow can be run" (
   stop_seconds: u32,
 ) {
   set_time_limit(120s)
-  plan = Plan {
+  var plan = Plan {
     junctions: [ends.0, ends.1],
     stretches: [Stretch { ..lanes.0, from: 0, to: 1 }, Stretch { ..lanes.1, from: 1, to: 0 }],
     weather,
@@ -223,9 +223,15 @@ test "any numbers that the types allow can be run" (
 
   if ends.0 == ends.1 {
     expect Mine.new(plan) fails :no_length(0)
-  } else {
-    expect run_whole(plan).trucks.all(truck => truck.working_seconds + truck.lost.total() == 600)
+    return
   }
+
+  if cart.load is some(load) and load > cart.capacity {
+    expect Mine.new(plan) fails :overfull_cart(0)
+    plan.carts[0].load = load % cart.capacity
+  }
+
+  expect run_whole(plan).trucks.all(truck => truck.working_seconds + truck.lost.total() == 600)
 }
 
 type Reference = junction | stretch | circuit | leg | cart_start | standpipe
