@@ -397,6 +397,20 @@ test "a cart doesn't fetch water if rain will have laid the dust by the time tha
   expect job_with(plan, 0, 0.2) == :wait
 }
 
+test "a cart neither sprays nor fetches water whose price leaves too little to repay the drive" {
+  // The stretch would cost 720 seconds in the hour, which no more than 3 kilolitres would save.
+  var plan = Plan { ..with_cart(out_and_back()), standpipes: [1], water_price: 100.0 }
+  expect job_with(plan, 30_000_000, 0.2) == :spray([Pass { stretch: 0, millilitres: 2_250_000 }])
+  expect job_with(plan, 0, 0.2) == :fill([0])
+
+  // Now the best dose gains 3.75 seconds, a pass costs 2, and the drive there and back costs 4.
+  plan.water_price = 415.0
+  expect job_with(plan, 30_000_000, 0.2) == :spray([Pass { stretch: 0, millilitres: 750_000 }])
+  expect job_with(plan, 0, 0.2) == :wait
+  plan.water_price = 418.0
+  expect job_with(plan, 30_000_000, 0.2) == :wait
+}
+
 test "a drive for water takes its turn by what it's expected to gain, as a trip to spray does" {
   // The empty cart's tankful would lay all of the dust, and the other's only if its tank is large.
   var plan = Plan { ..with_cart(with_cart(out_and_back())), standpipes: [1] }

@@ -18,7 +18,7 @@ pub data Prospect {
   trucks_per_second: F64 = 0.0,
   // The water that it should get, which is 0 if it should be left alone.
   millilitres: Size = 0,
-  // The truck seconds that this water would save.
+  // The truck seconds that this water would save, less its price.
   saving: F64 = 0.0,
 }
 

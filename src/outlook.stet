@@ -15,9 +15,11 @@ pub data Outlook {
   forecast: Forecast,
   activity: Activity,
   depth: Int,
+  // The truck seconds that the water for each micron of spray is worth.
+  price_per_micron: F64 = 0.0,
 }
 
-// A depth of spray, and the truck seconds that it's expected to save.
+// A depth of spray, and the truck seconds that it's expected to save beyond its water's price.
 pub data Dose { microns: Size, saving: F64 }
 
 // Returns the spray of up to `most` microns that saves the most time, or none if none would help.
@@ -29,7 +31,7 @@ pub fn Outlook.best_dose(self, most: Size) -> Dose? {
   unsprayed = @loss_with(0)
   var best = Dose { microns: 0, saving: 0.0 }
   for microns in @doses_to_try(min(most, @room())) {
-    saving = unsprayed - @loss_with(microns)
+    saving = unsprayed - @loss_with(microns) - @price_per_micron * F64(microns)
     if saving > best.saving { best = Dose { microns, saving } }
   }
 

@@ -30,6 +30,18 @@ test "when nothing dries, a road gets just enough to lay its dust for the hour" 
   expect night.best_dose(800) == Dose { microns: 200, saving: 720.0 }
 }
 
+test "a price lightens a dose, and comes off what it saves" {
+  // A dose of 200 saves 720 seconds, 150 saves 675, 100 saves 540 and 50 saves 315.
+  (price_per_micron, microns, saving) = each((0.5, 200, 620.0), (2.0, 150, 375.0), (6.0, 50, 15.0))
+  night = Outlook { ..dry_flat, forecast: [0; 12], price_per_micron }
+  expect night.best_dose(800) == Dose { microns, saving }
+}
+
+test "a road gets no water that costs as much as it saves" {
+  price_per_micron = each(6.3, F64.max_value(), F64.infinity())
+  expect Outlook { ..dry_flat, forecast: [0; 12], price_per_micron }.best_dose(800) is none
+}
+
 test "a ramp is only made slippery as far as its dust makes that worthwhile" {
   expect dry_ramp(0.01, 2000).microns() == 200
   expect dry_ramp(0.2, 2000).microns() is some(microns) and 200 < microns < 800

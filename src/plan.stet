@@ -1,6 +1,9 @@
 // What the planner supplies. Its parts refer to each other by their indexes in the plan's lists.
 
-import ./units { Coordinate, DustLevel, KmPerHour, Litres, LitresHeld, Metres, Microns, Percent }
+import ./units {
+  Coordinate, DustLevel, KmPerHour, Litres, LitresHeld, Metres, Microns, Percent,
+  SecondsPerKilolitre,
+}
 import ./weather { Weather, WeatherChange }
 
 // A place where stretches begin or end.
@@ -97,4 +100,6 @@ pub data Plan {
   // The junctions where carts can fill.
   standpipes: List<Size> = [],
   driving: Driving = Driving {},
+  // Carts only spray water that they expect to save more than this. It isn't counted as lost time.
+  water_price: SecondsPerKilolitre = 0.0,
 }

@@ -11,7 +11,7 @@ import ./plan { Cart, Driving, Plan, Stretch }
 import ./report { StretchReport }
 import ./surface { Surface, dryness }
 import ./timetable { is_near_driving_time, seconds_allowed }
-import ./units { is_driving_time, seconds_to_drive }
+import ./units { is_driving_time, millilitres_per_kilolitre, seconds_to_drive }
 import ./weather { Forecast }
 
 // How far ahead of a truck its sensor looks. In still air, that's beyond the reach of its own dust.
@@ -27,6 +27,8 @@ pub data Road {
   line: Line,
   surface: Surface,
   lane: Lane,
+  // The truck seconds that the water for each micron of spray is worth.
+  price_per_micron: F64,
   lost: Losses = Losses {},
   activity: Activity = Activity {},
 }
@@ -53,12 +55,14 @@ pub fn Road.new(plan: Plan, index: Size, micros_owed: Int) -> Road {
   metres = line.whole_metres
   length = seconds_allowed(metres, stretch.speed, micros_owed)
   gap = seconds_to_drive(plan.driving.gap, stretch.speed)
+  surface = Surface.new(stretch, metres)
   Road {
     index,
     stretch,
     line,
-    surface: Surface.new(stretch, metres),
+    surface,
     lane: Lane.new(stretch.speed, length, gap),
+    price_per_micron: plan.water_price * F64(surface.area) / F64(millilitres_per_kilolitre),
   }
 }
 
@@ -82,7 +86,14 @@ pub fn Road.raise_dust(self, edit air: Air) {
 }
 
 pub fn Road.outlook(self, driving: Driving, forecast: Forecast) -> Outlook {
-  Outlook { stretch: @stretch, driving, forecast, activity: @activity, depth: @surface.depth() }
+  Outlook {
+    stretch: @stretch,
+    driving,
+    forecast,
+    activity: @activity,
+    depth: @surface.depth(),
+    price_per_micron: @price_per_micron,
+  }
 }
 
 // Returns the best spray that a cart with this much water can give, if any would help.

@@ -20,12 +20,16 @@ pub type Litres = Int where 1 <= it <= 10_000_000
 // The water that a tank or a store holds, which may be none.
 pub type LitresHeld = Int where 0 <= it <= 1_000_000_000_000
 
+// How many seconds of a truck's time a kilolitre of water is worth.
+pub type SecondsPerKilolitre = F64 where it >= 0.0
+
 pub type Percent = Int where 0 <= it <= 100
 
 // How thick dust is. It's about 100 right behind a truck at 50 km/h, on a dry road with 8% silt.
 pub type DustLevel = Int where 0 <= it <= 1_000_000
 
 pub const seconds_per_hour = 3600
+pub const millilitres_per_kilolitre = 1_000_000
 pub const micros_per_second = 1_000_000
 
 // Whether this is within half a second of the exact time, or is the one second that's the least.

@@ -34,6 +34,11 @@ pub fn long_pit(trucks: Size, carts: [Cart], standpipes: [Size]) -> Plan {
   plan
 }
 
+// The long pit with twelve trucks, and a standpipe and a quick cart beside its dust.
+pub fn busy_long_pit() -> Plan {
+  long_pit(12, [Cart { start: 0, capacity: 20_000, speed: 40 }], [0])
+}
+
 pub const shift_seconds: u32 = 12 * 3600
 
 fn random_weather(edit rng: Rng) -> Weather {

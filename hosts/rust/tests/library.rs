@@ -51,3 +51,17 @@ fn a_number_out_of_range_is_rejected() {
     };
     assert_eq!(error.kind, stet::ErrorKind::InvalidArgument);
 }
+
+#[test]
+fn a_price_may_be_a_fraction_but_never_negative() {
+    let mut plan = pit::plan(1);
+    plan.water_price = 0.25;
+    assert!(Mine::new(&plan).is_ok());
+    for price in [-1.0, f64::NAN] {
+        plan.water_price = price;
+        let Err(stet::Error::Call(error)) = Mine::new(&plan) else {
+            panic!("the call wasn't rejected");
+        };
+        assert_eq!(error.kind, stet::ErrorKind::InvalidArgument);
+    }
+}
