@@ -15,6 +15,7 @@ import ./src/plan { Cart, Driving, Leg, Plan }
 import ./src/report { LostMinutes, Report, TruckReport }
 import ./src/road { Road }
 import ./src/routes { Routes }
+import ./src/standpipe { Standpipe, find_standpipe }
 import ./src/tanker { Job, Tanker }
 import ./src/timetable { micros_owed }
 import ./src/validation { BadPlan, validate }
@@ -25,7 +26,7 @@ pub type Mine {
   driving: Driving,
   sky: Sky,
   routes: Routes,
-  standpipes: List<Size>,
+  standpipes: List<Standpipe>,
   seconds: Int = 0,
   roads: List<Road>,
   haulers: List<Hauler>,
@@ -104,7 +105,7 @@ export fn Mine.new(plan: Plan) -> Mine fails BadPlan {
     driving: plan.driving,
     sky: Sky { first: plan.weather, changes: plan.weather_changes },
     routes: Routes.new(plan),
-    standpipes: plan.standpipes,
+    standpipes: plan.standpipes.map(junction => Standpipe.new(junction)),
     roads,
     haulers,
     tankers: plan.carts.map(cart => Tanker.new(cart)),
@@ -312,6 +313,7 @@ export fn Mine.report(self) -> Report {
     trucks: List.filled_by(@haulers.size, number => @truck_report(number)),
     stretches: @roads.map(road => road.report()),
     carts: @tankers.map(tanker => tanker.report()),
+    standpipes: @standpipes.map(standpipe => standpipe.report()),
   }
 }
 

@@ -10,6 +10,7 @@ pub data Report {
   trucks: List<TruckReport>,
   stretches: List<StretchReport>,
   carts: List<CartReport>,
+  standpipes: List<StandpipeReport>,
 }
 
 // The truck minutes that the whole fleet has lost to each cause.
@@ -73,4 +74,10 @@ pub data CartReport {
   sprayed: Int,
   // The millilitres that are in its tank now.
   carrying: Int,
+}
+
+pub data StandpipeReport {
+  // The millilitres that carts have taken from it. If it's listed twice, its first entry has them
+  // all.
+  drawn: Int,
 }

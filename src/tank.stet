@@ -23,11 +23,14 @@ pub fn Tank.new(capacity: Litres, load: LitresHeld) -> Tank {
 
 pub fn Tank.is_full(self) -> Bool { @level == @capacity }
 
-// Takes in as much of the offered water as fits.
-pub fn Tank.fill(edit self, offered: Size) {
-  amount = min(offered, @capacity - @level)
+pub fn Tank.room(self) -> Size { @capacity - @level }
+
+// Takes in as much of the offered water as fits, and returns how much that was.
+pub fn Tank.fill(edit self, offered: Size) -> Size {
+  amount = min(offered, @room())
   @level += amount
   @loaded += amount
+  amount
 }
 
 // Sprays as much of the wanted water as the tank has and the surface may take.

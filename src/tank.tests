@@ -28,6 +28,6 @@ test "a ramp that's already over its limit gets no spray" {
 test "a tank fills to the top and no further" {
   var tank = Tank.new(150, 150), surface = ramp_with(0)
   tank.spray(edit surface, 100_000)
-  for _ in 0..2 { tank.fill(60_000) }
+  for taken in [60_000, 40_000] { expect tank.fill(60_000) == taken }
   expect tank.level == 150_000 and tank.loaded == 250_000
 }

@@ -24,8 +24,8 @@ pub type Tanker {
 }
   claim @tank.capacity == @cart.capacity * 1000
   claim every method { @cart == old @cart }
-  // It only takes on water in a chore, and only sprays what was set aside for the pass.
-  claim every method except [do_chore] { @tank.loaded == old @tank.loaded }
+  // It only takes on water by filling, and only sprays what was set aside for the pass.
+  claim every method except [fill] { @tank.loaded == old @tank.loaded }
   claim every method except [begin_pass] {
     @to_spray <= old @to_spray and @tank.sprayed + @to_spray <= old @tank.sprayed + old @to_spray
   }
@@ -35,6 +35,8 @@ pub fn Tanker.new(cart: Cart) -> Tanker {
 }
 
 pub fn Tanker.is_free(self) -> Bool { @passes.is_empty() and @chore == :rest(0) }
+
+pub fn Tanker.is_ready_to_fill(self) -> Bool { @passes.is_empty() and @chore is :fill }
 
 // With less than a quarter of a tank, a trip would be mostly driving.
 pub fn Tanker.is_low(self) -> Bool { @tank.level < @tank.capacity / 4 }
@@ -72,22 +74,18 @@ pub fn Tanker.finish_pass(edit self, junction: Size) {
   @junction = junction
 }
 
-// Passes one second off the road.
-pub fn Tanker.do_chore(edit self) {
-  claim @tank.level
-    == if old @chore is :fill {
-      min(old @tank.level + @cart.fill_per_second * 1000, @tank.capacity)
-    } else {
-      old @tank.level
-    }
+// Passes one second parked.
+pub fn Tanker.rest(edit self) {
+  if @chore is :rest(seconds) and seconds > 0 { @chore = :rest(seconds - 1) }
+}
 
-  match @chore {
-    :rest(seconds) => if seconds > 0 { @chore = :rest(seconds - 1) }
-    :fill => {
-      @tank.fill(@cart.fill_per_second * 1000)
-      if @tank.is_full() { @chore = :rest(0) }
-    }
-  }
+// Passes one second filling, and returns the millilitres that it took on.
+pub fn Tanker.fill(edit self) -> Size {
+  claim @tank.level == min(old @tank.level + @cart.fill_per_second * 1000, @tank.capacity)
+
+  taken = @tank.fill(@cart.fill_per_second * 1000)
+  if @tank.is_full() { @chore = :rest(0) }
+  taken
 }
 
 pub fn Tanker.report(self) -> CartReport {

@@ -6,8 +6,13 @@ fn Mine.work_carts(edit self) {
   claim is_filled_within(old @tankers, @tankers, 1)
 
   for number, edit tanker in @tankers {
+    if tanker.is_ready_to_fill() {
+      @standpipes[standpipe_for(@standpipes, tanker)].serve(edit tanker)
+      continue
+    }
+
     pass = tanker.passes.first() else {
-      tanker.do_chore()
+      tanker.rest()
       continue
     }
 
@@ -17,6 +22,11 @@ fn Mine.work_carts(edit self) {
       tanker.spray_step(edit road.surface, road.lane.length - vehicle.position)
     }
   }
+}
+
+fn standpipe_for(standpipes: [Standpipe], tanker: Tanker) -> Size {
+  find_standpipe(standpipes, tanker.junction)
+    else panic("carts are only sent to fill at standpipes")
 }
 
 fn Mine.dispatch_carts(edit self) {
@@ -63,7 +73,8 @@ fn Mine.jobs_in_turn(self) -> List<(Size, Job)> {
 
 fn Mine.best_bid(self, tanker: Tanker, is_booked: [Bool]) -> Bid {
   (tank, wait) = (tanker.tank, Bid { job: :wait })
-  if @standpipes.has(tanker.junction) and not tank.is_full() { return Bid { job: :fill([]) } }
+  is_at_standpipe = find_standpipe(@standpipes, tanker.junction) is not none
+  if is_at_standpipe and not tank.is_full() { return Bid { job: :fill([]) } }
   if tanker.is_low() {
     return @fetching_bid(tanker, is_booked)
       else @spraying_bid(tanker, tank.level, is_booked)
@@ -88,7 +99,12 @@ fn Mine.spraying_bid(self, tanker: Tanker, millilitres: Size, is_booked: [Bool])
 // Returns the drive to the nearest standpipe, if it's worth making.
 fn Mine.fetching_bid(self, tanker: Tanker, is_booked: [Bool]) -> Bid? {
   seconds = @roads.map(road => road.seconds_for(tanker.cart))
-  way = trip_to_water(@routes, seconds, tanker.junction, @standpipes)
+  way = trip_to_water(
+    @routes,
+    seconds,
+    tanker.junction,
+    @standpipes.map(standpipe => standpipe.junction),
+  )
 
   // A cart runs low just when it has wetted the roads, so it has to look ahead to see any use for
   // more water. If it waited for dust, the trucks would be in it all the time that it was away.

@@ -26,6 +26,18 @@ fn check_tanks(plan: Plan, before: Report, after: Report) {
   }
 }
 
+// Whatever a cart loads was drawn at the first entry for the standpipe where it was filling.
+fn check_draws(plan: Plan, before: Report, after: Report) {
+  var drawn = before.standpipes.map(standpipe => standpipe.drawn)
+  for number, was in before.carts {
+    if was.place is :filling(junction) and plan.standpipes.find(junction) is some(at) {
+      drawn[at] += after.carts[number].loaded - was.loaded
+    }
+  }
+
+  expect after.standpipes.map(standpipe => standpipe.drawn) == drawn
+}
+
 fn check_ramps(plan: Plan, before: Report, after: Report) {
   for at, stretch in after.stretches {
     ramp = plan.stretches[at].ramp else continue
@@ -104,6 +116,7 @@ fn run_checked(plan: Plan, seconds: u32 = 600) -> Report {
     water.check_spray(plan, before, after)
     for edit log in logs { log.check(plan, before, after) }
     check_tanks(plan, before, after)
+    check_draws(plan, before, after)
     check_ramps(plan, before, after)
     check_order(before, after)
     check_losses(plan, lengths, after)
