@@ -12,10 +12,10 @@ import ./src/lane { HeadStart, Lane, Slowdown }
 import ./src/losses { Cause }
 import ./src/outlook { Outlook }
 import ./src/plan { Cart, Driving, Leg, Plan }
-import ./src/report { LostMinutes, Report, TruckReport }
+import ./src/report { LostMinutes, Report, SupplyReport, TruckReport }
 import ./src/road { Road }
 import ./src/routes { Routes }
-import ./src/standpipe { Standpipe, find_standpipe }
+import ./src/standpipe { Standpipe, find_standpipe, standpipe_of }
 import ./src/tanker { Job, Tanker }
 import ./src/timetable { micros_owed }
 import ./src/validation { BadPlan, validate }
@@ -27,6 +27,8 @@ pub type Mine {
   sky: Sky,
   routes: Routes,
   standpipes: List<Standpipe>,
+  // The standpipe that each of the plan's supplies feeds.
+  supplied: List<Size>,
   seconds: Int = 0,
   roads: List<Road>,
   haulers: List<Hauler>,
@@ -105,7 +107,8 @@ export fn Mine.new(plan: Plan) -> Mine fails BadPlan {
     driving: plan.driving,
     sky: Sky { first: plan.weather, changes: plan.weather_changes },
     routes: Routes.new(plan),
-    standpipes: plan.standpipes.map(junction => Standpipe.new(junction)),
+    standpipes: List.filled_by(plan.standpipes.size, index => Standpipe.new(plan, index)),
+    supplied: plan.supplies.map(supply => standpipe_of(plan, supply)),
     roads,
     haulers,
     tankers: plan.carts.map(cart => Tanker.new(cart)),
@@ -314,7 +317,13 @@ export fn Mine.report(self) -> Report {
     stretches: @roads.map(road => road.report()),
     carts: @tankers.map(tanker => tanker.report()),
     standpipes: @standpipes.map(standpipe => standpipe.report()),
+    supplies: @supplied.map(at => @supply_report(at)),
   }
+}
+
+fn Mine.supply_report(self, standpipe: Size) -> SupplyReport {
+  store = @standpipes[standpipe].store else panic("each supply's standpipe has its store")
+  store.report()
 }
 
 fn Mine.truck_report(self, number: Size) -> TruckReport {

@@ -1,7 +1,7 @@
 // What the planner supplies. Its parts refer to each other by their indexes in the plan's lists.
 
 import ./units {
-  Coordinate, DustLevel, KmPerHour, Litres, LitresHeld, Metres, Microns, Percent,
+  Coordinate, DustLevel, KmPerHour, Litres, LitresHeld, LitresPerHour, Metres, Microns, Percent,
   SecondsPerKilolitre,
 }
 import ./weather { Weather, WeatherChange }
@@ -76,6 +76,21 @@ pub fn Cart.tie_breaker(self) -> [Int; 6] {
   [@start, @capacity, @speed, @heaviest_spray, @fill_per_second, @starting_litres()]
 }
 
+// The water behind one standpipe: a store, and the bore that feeds it. It fills one cart at a time.
+pub data Supply {
+  // The junction where its standpipe is.
+  junction: Size,
+  // The most that the store holds. Inflow that doesn't fit spills.
+  capacity: LitresHeld,
+  // The most that it delivers to a cart.
+  fill_per_second: Litres,
+  // The water that's in the store at the start. If this is left out, it starts full.
+  level: LitresHeld? = none,
+  inflow: LitresPerHour = 0,
+}
+
+pub fn Supply.starting_litres(self) -> LitresHeld { @level else @capacity }
+
 // How the trucks are set to drive.
 pub data Driving {
   // The distance that each keeps from the vehicle ahead.
@@ -99,6 +114,8 @@ pub data Plan {
   carts: List<Cart> = [],
   // The junctions where carts can fill.
   standpipes: List<Size> = [],
+  // A standpipe with no supply never runs dry, and fills any number of carts at once.
+  supplies: List<Supply> = [],
   driving: Driving = Driving {},
   // Carts only spray water that they expect to save more than this. It isn't counted as lost time.
   water_price: SecondsPerKilolitre = 0.0,

@@ -11,6 +11,7 @@ pub data Report {
   stretches: List<StretchReport>,
   carts: List<CartReport>,
   standpipes: List<StandpipeReport>,
+  supplies: List<SupplyReport>,
 }
 
 // The truck minutes that the whole fleet has lost to each cause.
@@ -80,4 +81,13 @@ pub data StandpipeReport {
   // The millilitres that carts have taken from it. If it's listed twice, its first entry has them
   // all.
   drawn: Int,
+}
+
+pub data SupplyReport {
+  // The millilitres that are in its store now.
+  level: Int,
+  // The millilitres that have flowed in, including those that spilled.
+  inflow: Int,
+  // The millilitres that didn't fit.
+  spilled: Int,
 }

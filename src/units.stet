@@ -20,6 +20,8 @@ pub type Litres = Int where 1 <= it <= 10_000_000
 // The water that a tank or a store holds, which may be none.
 pub type LitresHeld = Int where 0 <= it <= 1_000_000_000_000
 
+pub type LitresPerHour = Int where 0 <= it <= 1_000_000_000
+
 // How many seconds of a truck's time a kilolitre of water is worth.
 pub type SecondsPerKilolitre = F64 where it >= 0.0
 

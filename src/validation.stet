@@ -19,6 +19,9 @@ pub type BadPlan =
   | weather_out_of_order(change: Size)
   | drawn_too_finely(circuit: Size, leg: Size)
   | overfull_cart(cart: Size)
+  | supply_without_standpipe(supply: Size)
+  | second_supply(supply: Size)
+  | overfull_store(supply: Size)
 
 pub BadPlan is Shown {
   fn text(self) -> Text {
@@ -40,6 +43,9 @@ pub BadPlan is Shown {
         "circuit {circuit} has too many legs under a second, starting with leg {leg}: "
           + "draw longer stretches"
       :overfull_cart(cart) => "cart {cart} starts with more than its capacity"
+      :supply_without_standpipe(supply) => "supply {supply} is at a junction that has no standpipe"
+      :second_supply(supply) => "supply {supply} is at a junction that already has one"
+      :overfull_store(supply) => "the store of supply {supply} starts with more than its capacity"
     }
   }
 }
@@ -53,8 +59,9 @@ pub fn validate(plan: Plan) fails BadPlan {
   validate_carts(plan)
   validate_weather(plan)
 
-  // Callers rely on which of several faults is given, so each new check goes last.
+  // Callers rely on which of several faults is given, so the order of these checks matters.
   validate_leg_times(plan)
+  validate_supplies(plan)
   validate_loads(plan)
 }
 
@@ -113,6 +120,17 @@ fn validate_leg_times(plan: Plan) fails BadPlan {
     if short_legs.first_of_too_many(circuit.legs, plan) is some(leg) {
       fail :drawn_too_finely(index, leg)
     }
+  }
+}
+
+fn validate_supplies(plan: Plan) fails BadPlan {
+  for index, supply in plan.supplies {
+    if not plan.standpipes.has(supply.junction) { fail :supply_without_standpipe(index) }
+    if plan.supplies[..index].any(earlier => earlier.junction == supply.junction) {
+      fail :second_supply(index)
+    }
+
+    if supply.starting_litres() > supply.capacity { fail :overfull_store(index) }
   }
 }
 

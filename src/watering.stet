@@ -5,6 +5,7 @@ part of haulroad
 fn Mine.work_carts(edit self) {
   claim is_filled_within(old @tankers, @tankers, 1)
 
+  for edit standpipe in @standpipes { standpipe.flow_in() }
   for number, edit tanker in @tankers {
     if tanker.is_ready_to_fill() {
       @standpipes[standpipe_for(@standpipes, tanker)].serve(edit tanker)

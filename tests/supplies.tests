@@ -1,7 +1,9 @@
 // Fills carts at standpipes with and without a supply.
 
-import /src/plan { Cart, Plan }
-import /src/report { Report }
+import /haulroad { Mine }
+import /src/plan { Cart, Plan, Supply }
+import /src/report { Report, SupplyReport }
+import /src/weather { Weather }
 import ./pits { level_road }
 import ./shifts { report_after }
 
@@ -33,4 +35,55 @@ test "a standpipe with no supply fills its carts together" {
 test "what's drawn at a standpipe that's listed twice is under its first entry" {
   plan = Plan { ..two_carts(0), standpipes: [1, 0, 0] }
   expect draws(report_after(plan, 3600)) == [0, 50_000_000, 0]
+}
+
+test "a store takes in its inflow exactly, and spills what doesn't fit, whatever the weather" {
+  plan = Plan {
+    ..level_road([0, 500], 30),
+    weather: each(Weather { evaporation: 9000 }, Weather { evaporation: 0, rain: 9000 }),
+    standpipes: [0],
+    supplies: [
+      Supply { junction: 0, capacity: 10_000, fill_per_second: 200, level: 4000, inflow: 1000 },
+    ],
+  }
+
+  expect report_after(plan, 1).supplies[0].level == 4_000_277
+  expect report_after(plan, 3600).supplies[0].level == 5_000_000
+  expect report_after(plan, 12 * 3600).supplies
+    == [SupplyReport { level: 10_000_000, inflow: 12_000_000, spilled: 6_000_000 }]
+}
+
+const large_store = Supply { junction: 0, capacity: 100_000, fill_per_second: 100 }
+
+fn two_at_a_store(smaller: Size) -> Plan { Plan { ..two_carts(smaller), supplies: [large_store] } }
+
+test "supplies are reported in the order that the plan lists them" {
+  plan = Plan {
+    ..level_road([0, 500], 30),
+    standpipes: [0, 0, 1],
+    supplies: [Supply { ..large_store, junction: 1, level: 7 }, large_store],
+  }
+
+  expect report_after(plan, 1).supplies.map(supply => supply.level) == [7000, 100_000_000]
+}
+
+test "a supply needs a standpipe to itself, and no store or cart may start above its capacity" {
+  smaller = each(0, 1)
+  var plan = two_at_a_store(smaller)
+  plan.carts[smaller].load = 20_001
+  expect Mine.new(plan) fails :overfull_cart(smaller)
+  plan.supplies.push(large_store)
+  expect Mine.new(plan) fails :second_supply(1)
+  plan.supplies[0].level = 100_001
+  expect Mine.new(plan) fails :overfull_store(0)
+  plan.supplies[0].junction = each(1, 2)
+  expect Mine.new(plan) fails :supply_without_standpipe(0)
+}
+
+test "a plan with another fault is refused for that, and not for its water" {
+  var plan = level_road([0, 1, 2, 3], 30)
+  plan.standpipes = [0]
+  plan.supplies = [Supply { ..large_store, junction: 1 }]
+  plan.carts = [Cart { start: 0, capacity: 1, load: 2 }]
+  expect Mine.new(plan) fails :drawn_too_finely(0, 0)
 }
