@@ -12,7 +12,7 @@ import ./src/lane { HeadStart, Lane, Slowdown }
 import ./src/losses { Cause }
 import ./src/outlook { Outlook }
 import ./src/plan { Cart, Driving, Leg, Plan }
-import ./src/report { LostMinutes, Report, SupplyReport, TruckReport }
+import ./src/report { CartReport, LostMinutes, Report, SupplyReport, TruckReport }
 import ./src/road { Road }
 import ./src/routes { Routes }
 import ./src/standpipe { Standpipe, find_standpipe, standpipe_of }
@@ -177,6 +177,7 @@ fn Mine.work(edit self) {
   // This waits until every lane has moved, so that nothing moves on two of them in one second.
   @cross_junctions()
   @dispatch_carts()
+  @join_queues()
 }
 
 // Moves every vehicle, and notes each road's activity for the forecasts.
@@ -315,10 +316,14 @@ export fn Mine.report(self) -> Report {
     lost_minutes: LostMinutes.of(@haulers.map(hauler => hauler.lost)),
     trucks: List.filled_by(@haulers.size, number => @truck_report(number)),
     stretches: @roads.map(road => road.report()),
-    carts: @tankers.map(tanker => tanker.report()),
+    carts: List.filled_by(@tankers.size, number => @cart_report(number)),
     standpipes: @standpipes.map(standpipe => standpipe.report()),
     supplies: @supplied.map(at => @supply_report(at)),
   }
+}
+
+fn Mine.cart_report(self, number: Size) -> CartReport {
+  @tankers[number].report(@standpipes.any(standpipe => standpipe.is_waiting(number)))
 }
 
 fn Mine.supply_report(self, standpipe: Size) -> SupplyReport {

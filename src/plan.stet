@@ -91,6 +91,11 @@ pub data Supply {
 
 pub fn Supply.starting_litres(self) -> LitresHeld { @level else @capacity }
 
+// Returns the millilitres a second that it gives this cart, while the store keeps up.
+pub fn Supply.rate_for(self, cart: Cart) -> Size {
+  min(@fill_per_second, cart.fill_per_second) * 1000
+}
+
 // How the trucks are set to drive.
 pub data Driving {
   // The distance that each keeps from the vehicle ahead.

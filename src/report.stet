@@ -66,6 +66,7 @@ pub type CartPlace =
   | filling(junction: Size)
   | driving(stretch: Size)
   | spraying(stretch: Size)
+  | waiting(junction: Size)
 
 pub data CartReport {
   place: CartPlace,
@@ -75,6 +76,8 @@ pub data CartReport {
   sprayed: Int,
   // The millilitres that are in its tank now.
   carrying: Int,
+  // The seconds that it has spent at supplies while it was another cart's turn.
+  waiting_seconds: Int,
 }
 
 pub data StandpipeReport {

@@ -10,6 +10,8 @@ pub type Standpipe {
   pub readonly store: Store?,
   // All the millilitres that carts have taken from it.
   pub readonly drawn: Size = 0,
+  // The numbers of the carts at its supply. The first has the turn, and the rest wait in order.
+  pub readonly queue: List<Size> = [],
 }
 
 pub fn Standpipe.new(plan: Plan, index: Size) -> Standpipe {
@@ -32,7 +34,34 @@ pub fn Standpipe.flow_in(edit self) {
   if edit @store is some(store) { store.flow_in() }
 }
 
-// Gives a cart that has come to fill this second's water.
-pub fn Standpipe.serve(edit self, edit tanker: Tanker) { @drawn += tanker.fill() }
+pub fn Standpipe.join(edit self, number: Size) { @queue.push(number) }
+
+pub fn Standpipe.is_waiting(self, number: Size) -> Bool { @queue.find(number) is some(1..) }
+
+// Passes one second for a cart that has come to fill.
+pub fn Standpipe.serve(edit self, number: Size, edit tanker: Tanker) {
+  edit store = @store else {
+    @drawn += tanker.fill(tanker.tank.room())
+    return
+  }
+
+  if @queue.first() != number {
+    tanker.wait_for_turn()
+    return
+  }
+
+  rate = store.supply.rate_for(tanker.cart)
+  taken = tanker.fill(min(rate, store.level))
+  store.draw(taken)
+  @drawn += taken
+  if taken < rate and not tanker.tank.is_full() { tanker.leave_short() }
+}
+
+// Gives the turn to the next cart, if the one that had it has finished.
+pub fn Standpipe.pass_turn(edit self, tankers: [Tanker]) {
+  if @queue.first() is some(number) and not tankers[number].is_ready_to_fill() {
+    _ = @queue.remove(0)
+  }
+}
 
 pub fn Standpipe.report(self) -> StandpipeReport { StandpipeReport { drawn: @drawn } }

@@ -13,6 +13,7 @@ pub type Store {
   // All that has flowed in, including what spilled.
   pub readonly inflow: Int = 0,
   pub readonly spilled: Int = 0,
+  pub readonly drawn: Size = 0,
 }
 
 pub fn Store.new(supply: Supply) -> Store {
@@ -34,6 +35,13 @@ pub fn Store.flow_in(edit self) {
   @inflow += arriving
   @level += kept
   @spilled += arriving - kept
+}
+
+pub fn Store.draw(edit self, millilitres: Size) {
+  require millilitres <= @level
+
+  @level -= millilitres
+  @drawn += millilitres
 }
 
 pub fn Store.report(self) -> SupplyReport {

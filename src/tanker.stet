@@ -21,6 +21,7 @@ pub type Tanker {
   chore: Chore = :rest(0),
   // The millilitres that it still means to put on the stretch that it's on.
   pub readonly to_spray: Size = 0,
+  waiting_seconds: Int = 0,
 }
   claim @tank.capacity == @cart.capacity * 1000
   claim every method { @cart == old @cart }
@@ -79,21 +80,27 @@ pub fn Tanker.rest(edit self) {
   if @chore is :rest(seconds) and seconds > 0 { @chore = :rest(seconds - 1) }
 }
 
-// Passes one second filling, and returns the millilitres that it took on.
-pub fn Tanker.fill(edit self) -> Size {
-  claim @tank.level == min(old @tank.level + @cart.fill_per_second * 1000, @tank.capacity)
+// Passes one second filling, and returns how many of the offered millilitres it took on.
+pub fn Tanker.fill(edit self, offered: Size) -> Size {
+  claim @tank.level
+    == min(old @tank.level + min(offered, @cart.fill_per_second * 1000), @tank.capacity)
 
-  taken = @tank.fill(@cart.fill_per_second * 1000)
+  taken = @tank.fill(min(offered, @cart.fill_per_second * 1000))
   if @tank.is_full() { @chore = :rest(0) }
   taken
 }
 
-pub fn Tanker.report(self) -> CartReport {
+pub fn Tanker.wait_for_turn(edit self) { @waiting_seconds += 1 }
+
+pub fn Tanker.leave_short(edit self) { @chore = :rest(rest_seconds) }
+
+pub fn Tanker.report(self, is_waiting: Bool) -> CartReport {
   CartReport {
-    place: @place(),
+    place: if is_waiting { :waiting(@junction) } else { @place() },
     loaded: @tank.loaded,
     sprayed: @tank.sprayed,
     carrying: @tank.level,
+    waiting_seconds: @waiting_seconds,
   }
 }
 

@@ -8,7 +8,7 @@ fn Mine.work_carts(edit self) {
   for edit standpipe in @standpipes { standpipe.flow_in() }
   for number, edit tanker in @tankers {
     if tanker.is_ready_to_fill() {
-      @standpipes[standpipe_for(@standpipes, tanker)].serve(edit tanker)
+      @standpipes[standpipe_for(@standpipes, tanker)].serve(number, edit tanker)
       continue
     }
 
@@ -22,6 +22,24 @@ fn Mine.work_carts(edit self) {
     if vehicle.outcome is some(:drove(_)) {
       tanker.spray_step(edit road.surface, road.lane.length - vehicle.position)
     }
+  }
+
+  // This waits until every cart has been served, so that a supply fills just one in a second.
+  for edit standpipe in @standpipes { standpipe.pass_turn(@tankers) }
+}
+
+// Puts the carts that have become ready in this second at the back of their supplies' queues.
+fn Mine.join_queues(edit self) {
+  var ready = List<Size>()
+  for number, tanker in @tankers {
+    if not tanker.is_ready_to_fill() { continue }
+    standpipe = @standpipes[standpipe_for(@standpipes, tanker)]
+    if standpipe.store is not none and not standpipe.queue.has(number) { ready.push(number) }
+  }
+
+  ready.sort_by(number => @tankers[number].cart.tie_breaker())
+  for number in ready {
+    @standpipes[standpipe_for(@standpipes, @tankers[number])].join(number)
   }
 }
 

@@ -20,8 +20,14 @@ pub type CartLog {
 pub fn CartLog.new(plan: Plan, number: Size, start: Report) -> CartLog {
   cart = plan.carts[number]
   load = (cart.load else cart.capacity) * 1000
-  expect start.carts[number]
-    == CartReport { place: :parked(cart.start), loaded: load, sprayed: 0, carrying: load }
+  expect start.carts[number] == CartReport {
+    place: :parked(cart.start),
+    loaded: load,
+    sprayed: 0,
+    carrying: load,
+    waiting_seconds: 0,
+  }
+
   CartLog { number }
 }
 
@@ -87,12 +93,12 @@ fn CartLog.check_parking(edit self, plan: Plan, was: CartReport, now: CartReport
 fn check_way(plan: Plan, was: CartPlace, now: CartPlace) {
   if stretch_of(now) is some(at) and stretch_of(was) == at { return }
   reached = match was {
-    :parked(junction) | :filling(junction) => junction
+    :parked(junction) | :filling(junction) | :waiting(junction) => junction
     :driving(at) | :spraying(at) => plan.stretches[at].to
   }
 
   match now {
-    :parked(junction) | :filling(junction) => expect junction == reached
+    :parked(junction) | :filling(junction) | :waiting(junction) => expect junction == reached
     :driving(at) | :spraying(at) => {
       expect plan.stretches[at].from == reached
       expect plan.stretches.any(next => next.from == plan.stretches[at].to)

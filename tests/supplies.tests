@@ -24,12 +24,15 @@ fn expect_full_after(plan: Plan, cart: Size, seconds: u32) {
 
 fn draws(report: Report) -> List<Int> { report.standpipes.map(standpipe => standpipe.drawn) }
 
+fn waits(report: Report) -> List<Int> { report.carts.map(cart => cart.waiting_seconds) }
+
 test "a standpipe with no supply fills its carts together" {
   smaller = each(0, 1)
   plan = two_carts(smaller)
   expect_full_after(plan, smaller, 101)
   expect_full_after(plan, 1 - smaller, 151)
-  expect draws(report_after(plan, 3600)) == [50_000_000]
+  report = report_after(plan, 3600)
+  expect draws(report) == [50_000_000] and waits(report) == [0, 0]
 }
 
 test "what's drawn at a standpipe that's listed twice is under its first entry" {
@@ -86,4 +89,62 @@ test "a plan with another fault is refused for that, and not for its water" {
   plan.supplies = [Supply { ..large_store, junction: 1 }]
   plan.carts = [Cart { start: 0, capacity: 1, load: 2 }]
   expect Mine.new(plan) fails :drawn_too_finely(0, 0)
+}
+
+test "a supply fills one cart and then the next, by the tie rule, at its own rate" {
+  smaller = each(0, 1)
+  (plan, larger) = (two_at_a_store(smaller), 1 - smaller)
+  expect_full_after(plan, smaller, 201)
+  expect_full_after(plan, larger, 501)
+  expect [1, 200, 201].map(seconds => report_after(plan, u32(seconds)).carts[larger].place)
+    == [:waiting(0), :waiting(0), :filling(0)]
+
+  report = report_after(plan, 501)
+  expect waits(report)[smaller] == 0 and waits(report)[larger] == 200
+  expect report.supplies[0].level == 50_000_000 and draws(report) == [50_000_000]
+}
+
+test "a supply fills no faster than the cart can take it" {
+  var plan = two_at_a_store(0)
+  plan.carts[0].fill_per_second = 40
+  expect_full_after(plan, 0, 501)
+}
+
+test "a turn ends in the second that the store can't keep up, with what was left in it" {
+  smaller = each(0, 1)
+  var plan = two_at_a_store(smaller)
+  plan.supplies[0].level = 25_050
+  expect report_after(plan, 251).carts[1 - smaller].place == :filling(0)
+  report = report_after(plan, 252)
+  larger = report.carts[1 - smaller]
+  expect larger.place == :parked(0) and larger.carrying == 5_050_000
+  expect report.supplies[0].level == 0
+}
+
+test "a cart that comes later waits behind those that were there, whatever the tie rule says" {
+  // The first cart arrives after 61 seconds.
+  plan = Plan {
+    ..level_road([0, 500], 30),
+    carts: [empty_cart(0, 1000), empty_cart(1, 20_000), empty_cart(1, 30_000)],
+    standpipes: [1],
+    supplies: [Supply { ..large_store, junction: 1 }],
+  }
+
+  expect_full_after(plan, 0, 511)
+  expect waits(report_after(plan, 600)) == [440, 0, 200]
+}
+
+test "a cart that arrives just as another has rested goes by the tie rule" {
+  // One cart sets off at the end of the first second. The other is left short in the second, and
+  // both are ready after 22. Only the lower junction decides between them.
+  (supplied, away) = each((0, 1), (1, 0))
+  plan = Plan {
+    ..level_road([0, 175], 30),
+    carts: [empty_cart(away, 1000), Cart { ..empty_cart(supplied, 1000), speed: 1 }],
+    standpipes: [supplied],
+    supplies: [Supply { ..large_store, junction: supplied, level: 0, inflow: 3600 }],
+  }
+
+  carts = report_after(plan, 22).carts
+  expect carts[supplied].place == :waiting(supplied) and carts[away].place == :filling(supplied)
 }
