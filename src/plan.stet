@@ -71,6 +71,10 @@ pub data Cart {
 
 pub fn Cart.starting_litres(self) -> LitresHeld { @load else @capacity }
 
+pub fn Cart.seconds_to_load(self, millilitres: Size) -> Size {
+  millilitres.ceil_div(@fill_per_second * 1000)
+}
+
 // Ties between carts go by their fields, so that the order of the plan's list doesn't matter.
 pub fn Cart.tie_breaker(self) -> [Int; 6] {
   [@start, @capacity, @speed, @heaviest_spray, @fill_per_second, @starting_litres()]

@@ -42,10 +42,6 @@ pub fn Tanker.is_ready_to_fill(self) -> Bool { @passes.is_empty() and @chore is 
 // With less than a quarter of a tank, a trip would be mostly driving.
 pub fn Tanker.is_low(self) -> Bool { @tank.level < @tank.capacity / 4 }
 
-pub fn Tanker.seconds_to_fill(self) -> Int {
-  (@tank.capacity - @tank.level).ceil_div(@cart.fill_per_second * 1000)
-}
-
 pub fn Tanker.assign(edit self, job: Job) {
   @passes = match job {
     :spray(passes) => passes

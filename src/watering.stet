@@ -127,7 +127,8 @@ fn Mine.fetching_bid(self, tanker: Tanker, is_booked: [Bool]) -> Bid? {
 
   // A cart runs low just when it has wetted the roads, so it has to look ahead to see any use for
   // more water. If it waited for dust, the trucks would be in it all the time that it was away.
-  full_in = way.sum(stretch => Int(seconds[stretch])) + tanker.seconds_to_fill()
+  full_in =
+    way.sum(stretch => Int(seconds[stretch])) + tanker.cart.seconds_to_load(tanker.tank.room())
   tankful = Payload {
     millilitres: tanker.tank.capacity,
     fill_per_second: tanker.cart.fill_per_second,
