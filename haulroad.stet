@@ -1,15 +1,16 @@
 // Dries and waters a mine's haul roads as driverless trucks pass, and counts the time that the
 // trucks lose.
 
-part src/rules, src/splitting, src/watering
+part src/fetching, src/rules, src/splitting, src/watering
 
 import ./src/activity { Activity, share_dust_risk }
 import ./src/air { Air, level_of }
-import ./src/dispatch { Prospect, Payload, benefit_of_fetching, best_trip, book, trip_to_water }
+import ./src/dispatch { Benefit, Payload, Prospect, benefit_of_fetching, best_trip, book }
 import ./src/driving { cart_slowdown, share_lost_to_dust, truck_slowdown }
 import ./src/hauler { Hauler }
 import ./src/lane { HeadStart, Lane, Slowdown }
 import ./src/losses { Cause }
+import ./src/offer { Caller, Offer, offer_from, unlimited_offer }
 import ./src/outlook { Outlook }
 import ./src/plan { Cart, Driving, Leg, Plan }
 import ./src/report { CartReport, LostMinutes, Report, SupplyReport, TruckReport }

@@ -370,6 +370,22 @@ test "a cart sprays with a quarter of a tank, and with less goes to the nearest 
   expect job_with(plan, 7_499_999, 0.2) == :fill([])
 }
 
+test "a cart fills at the nearest standpipe that it can come back from" {
+  // Junctions 1 and 2 are along one road and 3 along another, and there's no way back from 4.
+  links = [(0, 1), (1, 2), (2, 1), (1, 0), (0, 3), (3, 0), (0, 4)]
+  (start, standpipes, way) =
+    each((0, [2, 3], List.filled(1, 4)), (0, [4, 2], [0, 1]), (2, [3, 2], []))
+  mine = Mine.new(Plan {
+    junctions: [0, 100, 200, -100, 50].map(east => Junction { east, north: 0 }),
+    stretches: links.map(((from, to)) => Stretch { from, to, speed: 36 }),
+    weather: still,
+    carts: [Cart { start, capacity: 1000, load: 0 }],
+    standpipes: standpipes.map(junction => Size(junction)),
+  })
+
+  expect mine.jobs_in_turn()[0].1 == :fill(way.map(stretch => Size(stretch)))
+}
+
 test "a cart refills for a trip that only pays with a full tank" {
   // It takes 15 litres to lay a micron.
   var plan = Plan { ..with_cart(out_and_back()), standpipes: [1] }

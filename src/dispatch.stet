@@ -135,23 +135,8 @@ pub fn best_trip(routes: Routes, prospects: [Prospect], start: Size, payload: Pa
   if best.benefit.gain > 0.0 { best } else { none }
 }
 
-// Returns the stretches to the nearest standpipe that the cart can come back from.
-pub fn trip_to_water(
-  routes: Routes,
-  seconds: [u32],
-  start: Size,
-  standpipes: [Size],
-) -> List<Size> {
-  ways = routes.quickest_from(start, seconds)
-  junctions = ways.nearest_first()
-  nearest = junctions.first_where(
-    junction => standpipes.has(junction) and routes.has_round_trip(start, junction)
-  )
-  ways.stretches_to(nearest else panic("every cart was validated to have a standpipe"))
-}
-
 // Returns the benefit of driving this way to a standpipe and using the tankful, or none if the cart
-// shouldn't go. The prospects are those of a full tank.
+// shouldn't go. The prospects are those of the tankful.
 pub fn benefit_of_fetching(
   routes: Routes,
   prospects: [Prospect],

@@ -74,12 +74,6 @@ test "a cart isn't sent where it can't go, or can't come back from" {
   expect trip(offering([(6, 900.0), (7, 900.0), (4, 5.0)])) == [4]
 }
 
-test "a cart fills at the nearest standpipe that it can come back from" {
-  expect trip_to_water(pit(), [100; 8], 0, [2, 3]) == [4]
-  expect trip_to_water(pit(), [100; 8], 0, [4, 2]) == [0, 1]
-  expect trip_to_water(pit(), [100; 8], 2, [3, 2]).is_empty()
-}
-
 test "a drive for water is weighed against all the trips that the tankful would last for" {
   // The drive out on stretch 4 costs 100 truck seconds. Stretches 0 and 3 take a trip each.
   var prospects = offering([(0, 90.0), (3, 20.0)])

@@ -128,6 +128,11 @@ pub fn Road.seconds_for(self, cart: Cart) -> u32 {
   u32.of(max(drive, wait)) else u32.max_value()
 }
 
+// Estimates the time that a cart still needs from this position on the lane.
+pub fn Road.seconds_left(self, cart: Cart, position: Size) -> Size {
+  max(1, Int(@seconds_for(cart)) * (@lane.length - position) / @lane.length)
+}
+
 pub fn Road.report(self) -> StretchReport {
   StretchReport {
     water: @surface.depth(),

@@ -44,6 +44,10 @@ pub fn Ways.nearest_first(self) -> List<Size> {
 // Returns the stretch by which the way arrives at a junction, or none for where it starts.
 pub fn Ways.last_stretch(self, junction: Size) -> Size? { (try @paths.last_step(junction)).1 }
 
+pub fn Ways.seconds_to(self, junction: Size) -> Size {
+  @paths.cost(junction) else panic("the junction can be reached")
+}
+
 pub fn Ways.stretches_to(self, junction: Size) -> List<Size> {
   path = @paths.path(junction) else panic("the junction can be reached")
   path.edges.map(edge => Size(edge))

@@ -1,6 +1,7 @@
 // A water cart while the mine runs, which carries out the trips that it's given.
 
 import ./dispatch { Pass, rest_seconds }
+import ./offer { Caller }
 import ./plan { Cart }
 import ./report { CartPlace, CartReport }
 import ./surface { Surface }
@@ -22,6 +23,8 @@ pub type Tanker {
   // The millilitres that it still means to put on the stretch that it's on.
   pub readonly to_spray: Size = 0,
   waiting_seconds: Int = 0,
+  // Whether a supply has failed to fill it, and it hasn't driven or filled since.
+  pub readonly is_left_short: Bool = false,
 }
   claim @tank.capacity == @cart.capacity * 1000
   claim every method { @cart == old @cart }
@@ -37,7 +40,14 @@ pub fn Tanker.new(cart: Cart) -> Tanker {
 
 pub fn Tanker.is_free(self) -> Bool { @passes.is_empty() and @chore == :rest(0) }
 
-pub fn Tanker.is_ready_to_fill(self) -> Bool { @passes.is_empty() and @chore is :fill }
+pub fn Tanker.is_fetching(self) -> Bool { @chore is :fill }
+
+pub fn Tanker.is_ready_to_fill(self) -> Bool { @is_fetching() and @passes.is_empty() }
+
+// Returns its call for water at the junction where it is.
+pub fn Tanker.caller(self) -> Caller {
+  Caller { cart: @cart, junction: @junction, room: @tank.room() }
+}
 
 // With less than a quarter of a tank, a trip would be mostly driving.
 pub fn Tanker.is_low(self) -> Bool { @tank.level < @tank.capacity / 4 }
@@ -50,6 +60,7 @@ pub fn Tanker.assign(edit self, job: Job) {
   }
 
   @chore = if job is :fill(_) { :fill } else { :rest(rest_seconds) }
+  if job is not :wait { @is_left_short = false }
 }
 
 // Returns the millilitres that aren't meant for the stretches after the one that it's on.
@@ -88,7 +99,10 @@ pub fn Tanker.fill(edit self, offered: Size) -> Size {
 
 pub fn Tanker.wait_for_turn(edit self) { @waiting_seconds += 1 }
 
-pub fn Tanker.leave_short(edit self) { @chore = :rest(rest_seconds) }
+pub fn Tanker.leave_short(edit self) {
+  @chore = :rest(rest_seconds)
+  @is_left_short = true
+}
 
 pub fn Tanker.report(self, is_waiting: Bool) -> CartReport {
   CartReport {

@@ -8,7 +8,7 @@ fn Mine.work_carts(edit self) {
   for edit standpipe in @standpipes { standpipe.flow_in() }
   for number, edit tanker in @tankers {
     if tanker.is_ready_to_fill() {
-      @standpipes[standpipe_for(@standpipes, tanker)].serve(number, edit tanker)
+      @standpipes[standpipe_at(@standpipes, tanker.junction)].serve(number, edit tanker)
       continue
     }
 
@@ -28,26 +28,6 @@ fn Mine.work_carts(edit self) {
   for edit standpipe in @standpipes { standpipe.pass_turn(@tankers) }
 }
 
-// Puts the carts that have become ready in this second at the back of their supplies' queues.
-fn Mine.join_queues(edit self) {
-  var ready = List<Size>()
-  for number, tanker in @tankers {
-    if not tanker.is_ready_to_fill() { continue }
-    standpipe = @standpipes[standpipe_for(@standpipes, tanker)]
-    if standpipe.store is not none and not standpipe.queue.has(number) { ready.push(number) }
-  }
-
-  ready.sort_by(number => @tankers[number].cart.tie_breaker())
-  for number in ready {
-    @standpipes[standpipe_for(@standpipes, @tankers[number])].join(number)
-  }
-}
-
-fn standpipe_for(standpipes: [Standpipe], tanker: Tanker) -> Size {
-  find_standpipe(standpipes, tanker.junction)
-    else panic("carts are only sent to fill at standpipes")
-}
-
 fn Mine.dispatch_carts(edit self) {
   claim if has_none_ready(old @roads) { has_none_ready(@roads) }
 
@@ -61,7 +41,10 @@ fn Mine.dispatch_carts(edit self) {
 }
 
 // A job, and the truck seconds that it's expected to gain for each of the cart's own.
-data Bid { job: Job, rate: F64 = 0.0 }
+data Bid { job: Job, rate: F64 = 0.0, errand: Errand? = none }
+
+// What other carts have set out to do: the stretches to spray, and the supplies to fill at.
+data Bookings { is_booked: List<Bool>, coming: List<Caller> }
 
 // Returns each free cart's number and job, in the order that they choose and set off.
 fn Mine.jobs_in_turn(self) -> List<(Size, Job)> {
@@ -70,19 +53,29 @@ fn Mine.jobs_in_turn(self) -> List<(Size, Job)> {
     if tanker.is_free() { free.push(number) } else { book(edit is_booked, tanker.passes) }
   }
 
+  if free.is_empty() { return jobs }
+  var bookings = Bookings { is_booked, coming: @coming_to_supplies() }
   while not free.is_empty() {
-    var bids = free.map(number => (number, @best_bid(@tankers[number], is_booked)))
-    bids.sort_by(((number, bid)) => (-bid.rate, @tankers[number].cart.tie_breaker()))
+    var bids = free.map(number => (number, @best_bid(@tankers[number], bookings)))
 
-    // Once a cart takes some of the work, the rest bid again, unless they saw none worth doing.
-    var is_work_taken = false
+    // Those that fill where they stand come first, so that the rest can allow for them.
+    bids.sort_by(
+      ((number, bid)) => (bid.job != :fill([]), -bid.rate, @tankers[number].cart.tie_breaker())
+    )
+
+    // Once a cart takes some of the work or the water, the rest bid again, unless they saw nothing
+    // worth doing.
+    var is_any_taken = false
     for (number, bid) in bids {
-      if is_work_taken and bid.job is not :wait { continue }
+      if is_any_taken and bid.job is not :wait { continue }
       jobs.push((number, bid.job))
       free.retain(other => other != number)
       if bid.job is :spray(passes) {
-        book(edit is_booked, passes)
-        is_work_taken = true
+        book(edit bookings.is_booked, passes)
+        is_any_taken = true
+      } else if bid.errand is some(errand) and @has_supply(errand.caller.junction) {
+        bookings.coming.push(errand.caller)
+        is_any_taken = true
       }
     }
   }
@@ -90,21 +83,26 @@ fn Mine.jobs_in_turn(self) -> List<(Size, Job)> {
   jobs
 }
 
-fn Mine.best_bid(self, tanker: Tanker, is_booked: [Bool]) -> Bid {
-  (tank, wait) = (tanker.tank, Bid { job: :wait })
-  is_at_standpipe = find_standpipe(@standpipes, tanker.junction) is not none
-  if is_at_standpipe and not tank.is_full() { return Bid { job: :fill([]) } }
-  if tanker.is_low() {
-    return @fetching_bid(tanker, is_booked)
-      else @spraying_bid(tanker, tank.level, is_booked)
-      else wait
+fn Mine.best_bid(self, tanker: Tanker, bookings: Bookings) -> Bid {
+  (tank, is_booked, wait) = (tanker.tank, bookings.is_booked, Bid { job: :wait })
+  is_due_to_fill = find_standpipe(@standpipes, tanker.junction) is not none
+    and not tank.is_full()
+    and not tanker.is_left_short
+
+  // The water that a cart could spray without a drive is no reason to go and top it up.
+  counted = if tanker.is_low() { tank.level } else { 0 }
+  if (is_due_to_fill or tanker.is_low()) and @fetching_bid(tanker, counted, bookings) is some(bid) {
+    return bid
   }
 
   if @spraying_bid(tanker, tank.level, is_booked) is some(bid) { return bid }
 
   // It may be that a trip only pays with more water.
-  if tank.is_full() or @spraying_bid(tanker, tank.capacity, is_booked) is none { return wait }
-  @fetching_bid(tanker, is_booked) else wait
+  if tanker.is_low() or tank.is_full() or @spraying_bid(tanker, tank.capacity, is_booked) is none {
+    return wait
+  }
+
+  @fetching_bid(tanker, tank.level, bookings) else wait
 }
 
 // Returns the cart's best trip if it had this much water.
@@ -113,35 +111,6 @@ fn Mine.spraying_bid(self, tanker: Tanker, millilitres: Size, is_booked: [Bool])
   payload = Payload { millilitres, fill_per_second: tanker.cart.fill_per_second }
   trip = try best_trip(@routes, prospects, tanker.junction, payload)
   Bid { job: :spray(trip.passes), rate: trip.benefit.rate() }
-}
-
-// Returns the drive to the nearest standpipe, if it's worth making.
-fn Mine.fetching_bid(self, tanker: Tanker, is_booked: [Bool]) -> Bid? {
-  seconds = @roads.map(road => road.seconds_for(tanker.cart))
-  way = trip_to_water(
-    @routes,
-    seconds,
-    tanker.junction,
-    @standpipes.map(standpipe => standpipe.junction),
-  )
-
-  // A cart runs low just when it has wetted the roads, so it has to look ahead to see any use for
-  // more water. If it waited for dust, the trucks would be in it all the time that it was away.
-  full_in =
-    way.sum(stretch => Int(seconds[stretch])) + tanker.cart.seconds_to_load(tanker.tank.room())
-  tankful = Payload {
-    millilitres: tanker.tank.capacity,
-    fill_per_second: tanker.cart.fill_per_second,
-  }
-
-  prospects = @prospects(
-    tanker.cart,
-    tankful.millilitres,
-    is_booked,
-    outlook => outlook.when_due_after(full_in),
-  )
-  benefit = try benefit_of_fetching(@routes, prospects, way, tankful)
-  Bid { job: :fill(way), rate: benefit.rate() }
 }
 
 // Returns what each road offers a cart with this much water. `when_sprayed` turns a road's present

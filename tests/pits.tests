@@ -17,6 +17,8 @@ pub fn level_road(metres_east: [Int], speed: Int) -> Plan {
   }
 }
 
+pub fn empty_cart(start: Size, capacity: Int) -> Cart { Cart { start, capacity, load: 0 } }
+
 // Half a kilometre of dusty road from junction 0, and then five of clean road to junction 2. The
 // long stretches are 1 and 2.
 pub fn long_pit(trucks: Size, carts: [Cart], standpipes: [Size]) -> Plan {

@@ -15,3 +15,11 @@ pub fn minutes_lost(report: Report) -> F64 {
 }
 
 pub fn litres_sprayed(report: Report) -> Int { report.carts.sum(cart => cart.sprayed) / 1000 }
+
+pub fn draws(report: Report) -> List<Int> { report.standpipes.map(standpipe => standpipe.drawn) }
+
+pub fn expect_full_after(plan: Plan, cart: Size, seconds: u32) {
+  full = plan.carts[cart].capacity * 1000
+  expect report_after(plan, seconds - 1).carts[cart].carrying < full
+  expect report_after(plan, seconds).carts[cart].carrying == full
+}

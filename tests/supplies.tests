@@ -4,10 +4,8 @@ import /haulroad { Mine }
 import /src/plan { Cart, Plan, Supply }
 import /src/report { Report, SupplyReport }
 import /src/weather { Weather }
-import ./pits { level_road }
-import ./shifts { report_after }
-
-fn empty_cart(start: Size, capacity: Int) -> Cart { Cart { start, capacity, load: 0 } }
+import ./pits { empty_cart, level_road }
+import ./shifts { draws, expect_full_after, report_after }
 
 // Two empty carts are at a standpipe. The one of 20,000 litres has the given number.
 fn two_carts(smaller: Size) -> Plan {
@@ -15,14 +13,6 @@ fn two_carts(smaller: Size) -> Plan {
   plan.carts.insert(smaller, empty_cart(0, 20_000))
   plan
 }
-
-fn expect_full_after(plan: Plan, cart: Size, seconds: u32) {
-  full = plan.carts[cart].capacity * 1000
-  expect report_after(plan, seconds - 1).carts[cart].carrying < full
-  expect report_after(plan, seconds).carts[cart].carrying == full
-}
-
-fn draws(report: Report) -> List<Int> { report.standpipes.map(standpipe => standpipe.drawn) }
 
 fn waits(report: Report) -> List<Int> { report.carts.map(cart => cart.waiting_seconds) }
 
@@ -119,6 +109,16 @@ test "a turn ends in the second that the store can't keep up, with what was left
   larger = report.carts[1 - smaller]
   expect larger.place == :parked(0) and larger.carrying == 5_050_000
   expect report.supplies[0].level == 0
+
+  // It expects nothing more, so it doesn't queue again.
+  var mine = Mine.new(plan)
+  mine.run(252)
+  for _ in 252..3600 {
+    mine.run(1)
+    expect mine.report().carts[1 - smaller].place == :parked(0)
+  }
+
+  expect waits(mine.report())[1 - smaller] == 200
 }
 
 test "a cart that comes later waits behind those that were there, whatever the tie rule says" {

@@ -1,0 +1,122 @@
+// Chooses where a cart goes for water.
+
+part of haulroad
+
+// A way to a standpipe, which is empty if the cart is there, and what the cart expects from it.
+data Errand { way: List<Size>, caller: Caller, offer: Offer }
+
+// Returns the job of filling at the best standpipe if the drive is worth making, or else where the
+// cart stands. The drive is weighed by the water that it gets, and `counted` millilitres of its
+// own.
+fn Mine.fetching_bid(self, tanker: Tanker, counted: Size, bookings: Bookings) -> Bid? {
+  errand = try @best_errand(tanker, bookings.coming)
+  if not errand.way.is_empty() and @benefit_of(errand, counted, bookings) is some(benefit) {
+    return Bid { job: :fill(errand.way), rate: benefit.rate(), errand }
+  }
+
+  caller = tanker.caller()
+  offer = try @offer_to(caller, bookings.coming)
+  Bid { job: :fill([]), errand: Errand { way: [], caller, offer } }
+}
+
+// Of the standpipes that the cart can come back from, picks the one that gives the most for each
+// second, and the nearest on a tie.
+fn Mine.best_errand(self, tanker: Tanker, coming: [Caller]) -> Errand? {
+  seconds = @roads.map(road => road.seconds_for(tanker.cart))
+  ways = @routes.quickest_from(tanker.junction, seconds)
+  var best: Errand? = none
+  for junction in ways.nearest_first() {
+    if not @routes.has_round_trip(tanker.junction, junction) { continue }
+    caller = Caller { ..tanker.caller(), junction, arrives_in: ways.seconds_to(junction) }
+    offer = @offer_to(caller, coming) else continue
+    if best is some(errand) and errand.offer.rate() >= offer.rate() { continue }
+    best = Errand { way: ways.stretches_to(junction), caller, offer }
+  }
+
+  best
+}
+
+// Returns none if there's no standpipe at the caller's junction, or no water to expect from it.
+fn Mine.offer_to(self, caller: Caller, coming: [Caller]) -> Offer? {
+  standpipe = @standpipes[try find_standpipe(@standpipes, caller.junction)]
+  store = standpipe.store else return unlimited_offer(caller)
+  var joining = coming.filter(other => other.junction == caller.junction)
+  joining.sort_by(other => (other.arrives_in, other.cart.tie_breaker()))
+  offer_from(store, standpipe.queue.map(number => @tankers[number].caller()) + joining, caller)
+}
+
+fn Mine.benefit_of(self, errand: Errand, counted: Size, bookings: Bookings) -> Benefit? {
+  (cart, offer) = (errand.caller.cart, errand.offer)
+  tankful = Payload {
+    millilitres: counted + offer.millilitres,
+    fill_per_second: cart.fill_per_second,
+  }
+
+  // A cart runs low just when it has wetted the roads, so it has to look ahead to see any use for
+  // more water. If it waited for dust, the trucks would be in it all the time that it was away.
+  prospects = @prospects(
+    cart,
+    tankful.millilitres,
+    bookings.is_booked,
+    outlook => outlook.when_due_after(offer.seconds),
+  )
+  var benefit = try benefit_of_fetching(@routes, prospects, errand.way, tankful)
+
+  // That counts the drive, and filling at the cart's own rate, but not what a supply adds.
+  benefit.seconds += F64(
+    offer.seconds - errand.caller.arrives_in - cart.seconds_to_load(offer.millilitres)
+  )
+  benefit
+}
+
+// Returns the carts that are going to a supply for water, and aren't yet in its queue.
+fn Mine.coming_to_supplies(self) -> List<Caller> {
+  var coming = List<Caller>()
+  for number, tanker in @tankers {
+    if not tanker.is_fetching() { continue }
+    var caller = tanker.caller()
+    for at, pass in tanker.passes {
+      road = @roads[pass.stretch]
+      position = if at == 0 { road.lane.vehicle(:cart(number)).position } else { 0 }
+      caller.arrives_in += road.seconds_left(tanker.cart, position)
+      caller.junction = road.stretch.to
+    }
+
+    if @has_supply(caller.junction) and not @is_queueing(number) { coming.push(caller) }
+  }
+
+  coming
+}
+
+fn Mine.has_supply(self, junction: Size) -> Bool {
+  @standpipes[standpipe_at(@standpipes, junction)].store is not none
+}
+
+fn Mine.is_queueing(self, number: Size) -> Bool {
+  @standpipes.any(standpipe => standpipe.queue.has(number))
+}
+
+// Puts the carts that have become ready in this second at the back of their supplies' queues.
+fn Mine.join_queues(edit self) {
+  var ready = List<Size>()
+  for number, tanker in @tankers {
+    if tanker.is_ready_to_fill() and @has_supply(tanker.junction) and not @is_queueing(number) {
+      ready.push(number)
+    }
+  }
+
+  ready.sort_by(number => @tankers[number].cart.tie_breaker())
+  for number in ready {
+    // Others may have taken the water since it chose to come.
+    caller = @tankers[number].caller()
+    if @offer_to(caller, []) is none {
+      @tankers[number].leave_short()
+    } else {
+      @standpipes[standpipe_at(@standpipes, caller.junction)].join(number)
+    }
+  }
+}
+
+fn standpipe_at(standpipes: [Standpipe], junction: Size) -> Size {
+  find_standpipe(standpipes, junction) else panic("carts are only sent to fill at standpipes")
+}
