@@ -3,7 +3,7 @@
 ## Open questions
 - **Should a low cart go on taking turns at a trickle?** A low cart seeks water before it sprays, so
   at a very small bore it would never use what it has. Here it sprays first once it carries more
-  than it expects from its turn and an hour's inflow.
+  than it expects from its turn and twelve hours of inflow. With one hour, its loads were too small.
 - **Should a cart race one that's already on its way?** Here one that would have to drive leaves the
   other's water out of what it expects, even if it would arrive first. One that's standing at the
   supply doesn't, so the other may arrive to find none.
@@ -128,7 +128,7 @@ Going for water
   or just what it would get if it's only topping up, with a quarter of a tank or more.
 - Otherwise it fills where it stands if it can, or sprays what it has left if that pays, or stays
   parked and looks again in 20 seconds.
-- If it carries more than it could add from its turn and an hour's inflow, it first sprays what it
-  has, if that pays. That doesn't stop it from topping up where a trip ends.
+- If it carries more than it could add from its turn and twelve hours of inflow, it first sprays
+  what it has, if that pays. That doesn't stop it from topping up where a trip ends.
 - Water is worth what the trips that the cart would choose from the standpipe would save. Each
   stretch counts once, as it will be when it's next due after the turn, up to an hour ahead.

@@ -1,7 +1,7 @@
 import random
 import ./src/dispatch { Pass }
 import ./src/losses { Losses }
-import ./src/plan { Circuit, Junction, Ramp, Stretch, Truck }
+import ./src/plan { Circuit, Junction, Ramp, Stretch, Supply, Truck }
 import ./src/weather { Weather, WeatherChange }
 
 const still = Weather { evaporation: 0 }
@@ -419,12 +419,60 @@ test "a cart neither sprays nor fetches water whose price leaves too little to r
   expect job_with(plan, 30_000_000, 0.2) == :spray([Pass { stretch: 0, millilitres: 2_250_000 }])
   expect job_with(plan, 0, 0.2) == :fill([0])
 
-  // Now the best dose gains 3.75 seconds, a pass costs 2, and the drive there and back costs 4.
+  // Now the best dose gains 3.75 seconds, a pass costs 2, and the drive there and back costs 8.
   plan.water_price = 415.0
   expect job_with(plan, 30_000_000, 0.2) == :spray([Pass { stretch: 0, millilitres: 750_000 }])
   expect job_with(plan, 0, 0.2) == :wait
   plan.water_price = 418.0
   expect job_with(plan, 30_000_000, 0.2) == :wait
+}
+
+fn store_at(junction: Size, litres: Int) -> Supply {
+  Supply { junction, capacity: litres, fill_per_second: 200 }
+}
+
+test "a drive is weighed by the water that the cart expects, and not by a full tank" {
+  // The drive there and back costs 8 seconds. Each 15 litres lay a micron, which saves 7.
+  var plan = Plan { ..with_cart(out_and_back()), standpipes: [1], supplies: [store_at(1, 30)] }
+  expect job_with(plan, 0, 0.2) == :fill([0])
+  plan.supplies[0].capacity = 29
+  expect job_with(plan, 0, 0.2) == :wait
+  expect job_with(plan, 1000, 0.2) == :fill([0])
+}
+
+test "a cart fills where it stands if the drive to a better standpipe doesn't pay" {
+  plan = Plan {
+    ..with_cart(out_and_back()),
+    standpipes: [0, 1],
+    supplies: [Supply { ..store_at(0, 50_000), fill_per_second: 1 }],
+  }
+
+  expect job_with(plan, 0, 0.2) == :fill([0])
+  expect job_with(plan, 0, 0.0) == :fill([])
+}
+
+test "a cart at a dry standpipe doesn't hold up trucks to top up, unless the extra would pay" {
+  // With both stretches damp, there's nothing to spray for the next quarter of an hour.
+  var plan = Plan { ..with_cart(damp_haul(0)), weather: hot, standpipes: [0, 1] }
+  plan.supplies = [store_at(0, 0)]
+  expect job_with(plan, 29_990_000, 0.2) == :wait
+  expect job_with(plan, 20_000_000, 0.2) == :fill([0])
+}
+
+test "a cart sprays before it goes for less water than it already has, unless it's topping up" {
+  var plan = Plan { ..with_cart(out_and_back()), standpipes: [1], supplies: [store_at(1, 4000)] }
+  expect job_with(plan, 4_000_000, 0.2) == :fill([0])
+  expect job_with(plan, 4_000_001, 0.2) is :spray(_)
+
+  // This adds 555 millilitres during the turn, and 1,200 litres in twelve hours.
+  plan.supplies[0].inflow = 100
+  expect job_with(plan, 5_200_555, 0.2) == :fill([0])
+  expect job_with(plan, 5_200_556, 0.2) is :spray(_)
+
+  (plan.standpipes, plan.supplies) = ([0, 1], [store_at(0, 0)])
+  expect job_with(plan, 15_000_001, 0.2) is :spray(_)
+  plan.supplies[0].capacity = 4000
+  expect job_with(plan, 15_000_001, 0.2) == :fill([])
 }
 
 test "a drive for water takes its turn by what it's expected to gain, as a trip to spray does" {

@@ -69,6 +69,18 @@ fn Mine.benefit_of(self, errand: Errand, counted: Size, bookings: Bookings) -> B
   benefit
 }
 
+// Many small loads save less than a few large ones, so a cart is willing to collect for this long.
+const hours_of_patience = 12
+
+// Whether this bid's turn, and the inflow after it, would add less than the cart already carries.
+// If it put that first, it could sit at a trickle all shift and never use what it has.
+fn Mine.is_scant(self, bid: Bid, carrying: Size) -> Bool {
+  errand = bid.errand else return false
+  store = @standpipes[standpipe_at(@standpipes, errand.caller.junction)].store
+  later = (store?.supply.inflow else 0) * 1000 * hours_of_patience
+  min(errand.offer.millilitres + later, errand.caller.room) < carrying
+}
+
 // Returns the carts that are going to a supply for water, and aren't yet in its queue.
 fn Mine.coming_to_supplies(self) -> List<Caller> {
   var coming = List<Caller>()

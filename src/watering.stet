@@ -92,7 +92,9 @@ fn Mine.best_bid(self, tanker: Tanker, bookings: Bookings) -> Bid {
   // The water that a cart could spray without a drive is no reason to go and top it up.
   counted = if tanker.is_low() { tank.level } else { 0 }
   if (is_due_to_fill or tanker.is_low()) and @fetching_bid(tanker, counted, bookings) is some(bid) {
-    return bid
+    is_sure_to_fill = is_due_to_fill and bid.job == :fill([])
+    if is_sure_to_fill or not @is_scant(bid, tank.level) { return bid }
+    return @spraying_bid(tanker, tank.level, is_booked) else bid
   }
 
   if @spraying_bid(tanker, tank.level, is_booked) is some(bid) { return bid }
