@@ -37,7 +37,7 @@ pub fn stretch_of(place: CartPlace) -> Size? {
 
 pub fn CartLog.check(edit self, plan: Plan, before: Report, after: Report) {
   (cart, was, now) = (plan.carts[@number], before.carts[@number], after.carts[@number])
-  check_filling(cart, was, now)
+  check_filling(plan, cart, was, now)
   @check_parking(plan, was, now)
   check_way(plan, was.place, now.place)
 
@@ -54,9 +54,14 @@ pub fn CartLog.check(edit self, plan: Plan, before: Report, after: Report) {
   }
 }
 
-// It fills at the plan's rate, and stays until it's full.
-fn check_filling(cart: Cart, was: CartReport, now: CartReport) {
-  if was.place is not :filling(_) { return }
+fn has_endless_water(plan: Plan, junction: Size) -> Bool {
+  plan.standpipes.has(junction) and plan.supplies.all(supply => supply.junction != junction)
+}
+
+// With no supply, it fills at the plan's rate, and stays until it's full.
+fn check_filling(plan: Plan, cart: Cart, was: CartReport, now: CartReport) {
+  :filling(junction) = was.place else return
+  if not has_endless_water(plan, junction) { return }
   full = cart.capacity * 1000
   expect now.carrying == min(was.carrying + cart.fill_per_second * 1000, full)
   expect (now.place == was.place) == (now.carrying < full)
@@ -69,8 +74,8 @@ fn can_hold_up_trucks(plan: Plan, cart: Cart) -> Bool {
   })
 }
 
-// It rests after a trip. Then it fills if it's at a standpipe, and goes to one if it's low and the
-// drive is sure to cost nothing.
+// It rests after a trip, or a turn that leaves it short. Then it fills if it's at a standpipe, and
+// goes to one if it's low and the drive is sure to cost nothing. A supply may have no water for it.
 fn CartLog.check_parking(edit self, plan: Plan, was: CartReport, now: CartReport) {
   full = plan.carts[@number].capacity * 1000
   if now.carrying == full { @needs_water = false }
@@ -80,8 +85,10 @@ fn CartLog.check_parking(edit self, plan: Plan, was: CartReport, now: CartReport
   }
 
   @seconds_parked += 1
-  must_fetch = now.carrying * 4 < full and not can_hold_up_trucks(plan, plan.carts[@number])
-  @needs_water = must_fetch or (plan.standpipes.has(junction) and now.carrying < full)
+  must_fetch = plan.supplies.is_empty()
+    and now.carrying * 4 < full
+    and not can_hold_up_trucks(plan, plan.carts[@number])
+  @needs_water = must_fetch or (has_endless_water(plan, junction) and now.carrying < full)
   if @seconds_parked < rest_seconds {
     expect now.place == was.place
   } else if @needs_water {

@@ -4,7 +4,7 @@ import random
 import /haulroad { Mine }
 import /src/plan { Cart, Plan }
 import /src/report { Report }
-import ./pits { long_pit, shift_seconds, varied_pit }
+import ./pits { long_pit, random_supplies, shift_seconds, varied_pit }
 
 // `order` gives the first plan's number for each cart of the second.
 fn relisted(plan: Plan, order: [Size]) -> Plan {
@@ -74,6 +74,8 @@ test "listing any pit's carts in any order changes nothing but their numbers" (s
     load: if rng.below(2) == 0 { none } else { rng.below(2) * (capacity - 1) },
   })
 
+  expect_same_reports(plan, shuffled_order(plan.carts, edit rng), 900, 1)
+  plan.supplies = random_supplies(plan, edit rng)
   expect_same_reports(plan, shuffled_order(plan.carts, edit rng), 900, 1)
 }
 

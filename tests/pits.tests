@@ -1,7 +1,7 @@
 // Makes pits to test with, and reads facts from a plan without the library's help.
 
 import random { Rng }
-import /src/plan { Cart, Circuit, Driving, Junction, Leg, Plan, Ramp, Stretch, Truck }
+import /src/plan { Cart, Circuit, Driving, Junction, Leg, Plan, Ramp, Stretch, Supply, Truck }
 import /src/weather { Weather, WeatherChange }
 
 // A level road with no silt and no trucks. It has a stretch each way between neighbours, numbered
@@ -153,6 +153,39 @@ pub fn varied_pit(seed: u64) -> Plan {
 
   // A ramp that dries while it's sprayed never quite reaches its limit.
   if rng.below(4) == 0 { plan.weather.evaporation = 0 }
+  plan
+}
+
+// Puts a supply behind most of the plan's standpipes. Some are ample, and some are a trickle or
+// dry.
+pub fn random_supplies(plan: Plan, edit rng: Rng) -> List<Supply> {
+  var supplies = List<Supply>()
+  for junction in Set.of(plan.standpipes) {
+    if rng.below(5) == 0 { continue }
+    capacity = rng.below(1 << rng.between(6, 15))
+    supplies.push(Supply {
+      junction,
+      capacity,
+      fill_per_second: rng.between(1, 1 << rng.between(3, 9)),
+      level: if rng.below(2) == 0 { none } else { rng.below(2) * rng.below(capacity + 1) },
+      inflow: rng.below([1, 5, 5000, 100_000, 1_000_000][rng.below(5)]),
+    })
+  }
+
+  rng.shuffle(edit supplies)
+  supplies
+}
+
+// A varied pit with supplies, more carts to share them, starting loads and sometimes a price.
+pub fn scarce_pit(seed: u64) -> Plan {
+  var plan = varied_pit(seed), rng = random.new(seed +% 1)
+  plan.supplies = random_supplies(plan, edit rng)
+  plan.carts += plan.carts
+  for edit cart in plan.carts {
+    if rng.below(3) > 0 { cart.load = rng.below(2) * rng.below(cart.capacity + 1) }
+  }
+
+  if rng.below(3) == 0 { plan.water_price = rng.float() * 200.0 }
   plan
 }
 

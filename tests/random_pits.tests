@@ -2,11 +2,13 @@
 
 import random
 import /haulroad { Mine }
-import /src/plan { Cart, Circuit, Driving, Junction, Leg, Plan, Stretch, Truck }
+import /src/plan { Cart, Circuit, Driving, Junction, Leg, Plan, Stretch, Supply, Truck }
 import /src/report { Report }
+import /src/units { SecondsPerKilolitre }
 import /src/weather { Weather, WeatherChange }
 import ./cart_log { CartLog }
-import ./pits { driving_seconds, metres_of, random_pit, varied_pit }
+import ./pits { driving_seconds, metres_of, random_pit, scarce_pit, varied_pit }
+import ./plain_supplies { PlainSupplies }
 import ./plain_traffic { PlainTraffic }
 import ./plain_water { PlainWater }
 
@@ -107,6 +109,7 @@ fn run_checked(plan: Plan, seconds: u32 = 600) -> Report {
   var mine = Mine.new(plan)
   var before = mine.report(), water = PlainWater.new(plan), traffic = PlainTraffic.new(plan)
   var logs = List.filled_by(plan.carts.size, number => CartLog.new(plan, number, before))
+  var supplies = PlainSupplies.new(plan)
   lengths = driving_seconds(plan)
   for _ in 0..seconds {
     mine.run(1)
@@ -115,6 +118,7 @@ fn run_checked(plan: Plan, seconds: u32 = 600) -> Report {
     traffic.check(water, before, after)
     water.check_spray(plan, before, after)
     for edit log in logs { log.check(plan, before, after) }
+    supplies.check(plan, before, after)
     check_tanks(plan, before, after)
     check_draws(plan, before, after)
     check_ramps(plan, before, after)
@@ -155,6 +159,47 @@ test "the rules hold every second, whatever the plan's other numbers are" (seed:
   set_time_limit(120s)
   plan = varied_pit(seed)
   expect run_checked(plan) == run_whole(plan)
+}
+
+test "the rules hold every second when water is scarce, however it's split into calls" (seed: u64) {
+  set_time_limit(120s)
+  plan = scarce_pit(seed)
+  expect run_checked(plan, 900) == run_in_pieces(plan, 900, seed)
+}
+
+test "the scarce pits include waiting, spills, carts left short and carts that arrive to nothing" {
+  set_time_limit(120s)
+  var seen = Set<Text>()
+  for seed in 0..100 {
+    var mine = Mine.new(scarce_pit(u64(seed))), before = mine.report()
+    for _ in 0..900 {
+      mine.run(1)
+      after = mine.report()
+      if after.supplies.any(supply => supply.spilled > 0) { seen.add("spill") }
+      for number, cart in after.carts {
+        match (before.carts[number].place, cart.place) {
+          (:driving(_), :waiting(_)) => seen.add("wait")
+          (:driving(_), :parked(_)) if cart.sprayed == 0 => seen.add("nothing")
+          (:filling(_), :parked(_)) if cart.carrying % 1000 > 0 => seen.add("short")
+          else => {}
+        }
+      }
+
+      before = after
+    }
+  }
+
+  expect seen.size == 4
+}
+
+test "a supply that never falls short gives a lone cart the same shift as no supply" (seed: u64) {
+  set_time_limit(120s)
+  var plan = varied_pit(seed)
+  plan.carts.truncate(1)
+  without = run_whole(plan)
+  plan.supplies = Set.of(plan.standpipes)
+    .map(junction => Supply { junction, capacity: 1_000_000, fill_per_second: 300 })
+  expect Report { ..run_whole(plan), supplies: [] } == without
 }
 
 // That's twice the carts' memory, and takes in the last change of weather.
@@ -245,6 +290,28 @@ test "any numbers that the types allow can be run" (
   }
 
   expect run_whole(plan).trucks.all(truck => truck.working_seconds + truck.lost.total() == 600)
+}
+
+test "any supplies and price that the types allow can be run" (
+  seed: u64,
+  supplies: [Supply; 2],
+  carts: [Cart; 3],
+  water_price: SecondsPerKilolitre,
+) {
+  set_time_limit(120s)
+  var plan = Plan { ..random_pit(seed), standpipes: [0, 1], water_price }
+  plan.supplies = List.filled_by(2, junction => {
+    supply = supplies[junction]
+    Supply { ..supply, junction, level: supply.level.map(litres => litres % (supply.capacity + 1)) }
+  })
+
+  plan.carts = carts.map(cart => Cart {
+    ..cart,
+    start: cart.start % 2,
+    load: (cart.load else 0) % cart.capacity,
+  })
+
+  _ = run_checked(plan, 200)
 }
 
 type Reference = junction | stretch | circuit | leg | cart_start | standpipe
