@@ -48,6 +48,10 @@ pub type Mine {
   }
   // **No more than it carries.** All the spray on the roads came out of the carts' tanks.
   claim @roads.sum(road => road.surface.sprayed) == @tankers.sum(tanker => tanker.tank.sprayed)
+  // **No water from nowhere.** All that carts have loaded since the start was drawn at a standpipe.
+  claim @tankers.sum(
+    tanker => tanker.tank.loaded - (tanker.cart.load else tanker.cart.capacity) * 1000
+  ) == @standpipes.sum(standpipe => standpipe.drawn)
   // **Ramp limit.** Only the weather can wet a ramp past its limit. The two methods that this
   // leaves out each claim how much the weather may add.
   claim every method except [run, pass_weather] { is_watered_within_limits(old @roads, @roads) }
@@ -62,10 +66,14 @@ pub type Mine {
   }
   // Time passes in just one step of a second, and tanks fill in just one.
   claim every method except [run, work, count_second] { @seconds == old @seconds }
-  claim every method except [run, work, work_carts] { is_filled_within(old @tankers, @tankers, 0) }
+  claim every method except [run, work, fill_carts] { is_filled_within(old @tankers, @tankers, 0) }
+  claim every method except [run, work, fill_carts] {
+    is_supplied_for(old @standpipes, @standpipes, 0)
+  }
   // What was taken from the plan never changes.
   claim every method { has_same_layout(old @roads, @roads) }
   claim every method { @driving == old @driving and identical(@sky, old @sky) }
+  claim every method { @supplied == old @supplied }
   claim every method { has_same_carts(old @tankers, @tankers) }
   claim every method { has_same_circuits(old @haulers, @haulers) }
 
@@ -79,6 +87,17 @@ export fn Mine.new(plan: Plan) -> Mine fails BadPlan {
   }
 
   claim if succeeds { result.tankers.map(tanker => tanker.cart) == plan.carts }
+  claim if succeeds {
+    result.supplied.size == plan.supplies.size and every index, supply in plan.supplies {
+      standpipe = result.standpipes[result.supplied[index]]
+      plan.standpipes.find(supply.junction) == result.supplied[index]
+        and standpipe.junction == supply.junction
+        and standpipe.store is some(store)
+        and store.supply == supply
+        and store.seconds == 0
+    }
+  }
+
   claim if succeeds {
     result.haulers.size == plan.trucks.size and every number, truck in plan.trucks {
       hauler = result.haulers[number]
@@ -132,6 +151,9 @@ export fn Mine.run(edit self, seconds: u32) {
   // **No more than it carries.** No cart takes on water faster than the plan says that it can.
   claim is_filled_within(old @tankers, @tankers, seconds)
 
+  // **No water from nowhere.** A store gets this call's inflow, and gives no more than its rate.
+  claim is_supplied_for(old @standpipes, @standpipes, seconds)
+
   // **Same answer.** Each second depends on nothing but the mine as the last one left it.
   claim identical(self, (old self).after(seconds))
 
@@ -140,6 +162,7 @@ export fn Mine.run(edit self, seconds: u32) {
     invariant @seconds == old @seconds + passed
     invariant identical(self, (old self).after(passed))
     invariant is_filled_within(old @tankers, @tankers, passed)
+    invariant is_supplied_for(old @standpipes, @standpipes, passed)
     invariant keeps_order(old @roads, @roads)
     invariant leaves_by_finishing(old @haulers, old @roads, @haulers, @roads)
     invariant is_only_over_by_rain(old @roads, @roads, @sky.rainfall(old @seconds, @seconds))
@@ -166,6 +189,7 @@ fn Mine.pass_weather(edit self) {
 fn Mine.work(edit self) {
   claim @seconds == old @seconds + 1
   claim is_filled_within(old @tankers, @tankers, 1)
+  claim is_supplied_for(old @standpipes, @standpipes, 1)
 
   // **One cause.** No truck is left standing after its stop, where the wait would count as work.
   claim has_none_ready(@roads)
@@ -173,6 +197,7 @@ fn Mine.work(edit self) {
   @drive()
   for road in @roads { road.raise_dust(edit @air) }
   @work_carts()
+  @fill_carts()
   @count_second()
 
   // This waits until every lane has moved, so that nothing moves on two of them in one second.
@@ -310,6 +335,19 @@ export fn Mine.report(self) -> Report {
   claim every number, cart in result.carts {
     cart.loaded == @tankers[number].tank.loaded
       and cart.carrying <= @tankers[number].cart.capacity * 1000
+  }
+
+  // **No water from nowhere.**
+  claim result.standpipes.map(standpipe => standpipe.drawn)
+    == @standpipes.map(standpipe => Int(standpipe.drawn))
+  claim result.supplies.size == @supplied.size and every index, reported in result.supplies {
+    at = @supplied[index]
+    @standpipes[at].store is some(store)
+      and 0 <= reported.level <= store.supply.capacity * 1000
+      and reported.inflow == store.inflow
+      and reported.spilled == store.spilled
+      and (store.supply.level else store.supply.capacity) * 1000 + reported.inflow
+        == reported.level + reported.spilled + result.standpipes[at].drawn
   }
 
   Report {

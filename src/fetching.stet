@@ -1,4 +1,4 @@
-// Chooses where a cart goes for water.
+// Chooses where a cart goes for water, and fills it there.
 
 part of haulroad
 
@@ -127,6 +127,38 @@ fn Mine.join_queues(edit self) {
       @standpipes[standpipe_at(@standpipes, caller.junction)].join(number)
     }
   }
+}
+
+// Passes one second at every standpipe.
+fn Mine.fill_carts(edit self) {
+  claim is_filled_within(old @tankers, @tankers, 1)
+  claim is_supplied_for(old @standpipes, @standpipes, 1)
+
+  // **In turn.**
+  claim every number, was in old @tankers {
+    @tankers[number].tank.loaded == was.tank.loaded or may_fill(number, was, old @standpipes)
+  }
+
+  for edit standpipe in @standpipes { standpipe.flow_in() }
+  for number, edit tanker in @tankers {
+    invariant is_served_up_to(number, old @standpipes, @standpipes)
+    invariant @tankers.size == (old @tankers).size
+    invariant every later in number..@tankers.size {
+      identical(@tankers[later], (old @tankers)[later])
+    }
+
+    invariant every done in 0..number {
+      was = (old @tankers)[done]
+      @tankers[done].tank.loaded == was.tank.loaded or may_fill(done, was, old @standpipes)
+    }
+
+    if tanker.is_ready_to_fill() {
+      @standpipes[standpipe_at(@standpipes, tanker.junction)].serve(number, edit tanker)
+    }
+  }
+
+  // This waits until every cart has been served, so that a supply fills just one in a second.
+  for edit standpipe in @standpipes { standpipe.pass_turn(@tankers) }
 }
 
 fn standpipe_at(standpipes: [Standpipe], junction: Size) -> Size {

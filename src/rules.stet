@@ -9,6 +9,47 @@ spec fn is_filled_within(before: [Tanker], after: [Tanker], seconds: Int) -> Boo
   }
 }
 
+// Whether each supply has had just this many seconds of inflow, and given no more than it could in
+// them.
+spec fn is_supplied_for(before: [Standpipe], after: [Standpipe], seconds: Int) -> Bool {
+  before.size == after.size and every at, now in after {
+    was = before[at]
+    now.junction == was.junction
+      and now.store?.supply == was.store?.supply
+      and if now.store is some(store) and was.store is some(earlier) {
+        store.seconds == earlier.seconds + seconds
+          and now.drawn <= was.drawn + store.supply.fill_per_second * 1000 * seconds
+      }
+  }
+}
+
+// Whether each supply has had a second's inflow, and has only given water to the first cart in its
+// queue, if that's among this many carts.
+spec fn is_served_up_to(carts: Int, before: [Standpipe], after: [Standpipe]) -> Bool {
+  before.size == after.size and every at, now in after {
+    was = before[at]
+    is_served = was.queue.first() is some(number) and number < carts
+    now.junction == was.junction
+      and now.queue == was.queue
+      and now.store?.supply == was.store?.supply
+      and if now.store is some(store) and was.store is some(earlier) {
+        store.seconds == earlier.seconds + 1
+          and now.drawn
+            <= was.drawn + if is_served { store.supply.fill_per_second * 1000 } else { 0 }
+      }
+  }
+}
+
+// Whether this cart is at a standpipe that either has no supply, or has the cart first in its
+// queue.
+spec fn may_fill(number: Size, tanker: Tanker, standpipes: [Standpipe]) -> Bool {
+  tanker.passes.is_empty() and any at, standpipe in standpipes {
+    standpipe.junction == tanker.junction
+      and every earlier in 0..at { standpipes[earlier].junction != tanker.junction }
+      and (standpipe.store is none or standpipe.queue.first() == number)
+  }
+}
+
 spec fn is_watered_within_limits(before: [Road], after: [Road]) -> Bool {
   before.size == after.size and every at in 0..after.size {
     surface = after[at].surface

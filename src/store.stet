@@ -15,6 +15,16 @@ pub type Store {
   pub readonly spilled: Int = 0,
   pub readonly drawn: Size = 0,
 }
+  // **No water from nowhere.**
+  claim (@supply.level else @supply.capacity) * 1000 + @inflow == @level + @spilled + @drawn
+  claim @level <= @supply.capacity * 1000 and @spilled >= 0
+  // The inflow so far is exact, rounded down to a millilitre.
+  claim @inflow * 3600 <= @supply.inflow * 1000 * @seconds < (@inflow + 1) * 3600
+  // It only spills when it's full.
+  claim every method {
+    @spilled == old @spilled or @level == @supply.capacity * 1000
+  }
+  claim every method { @supply == old @supply }
 
 pub fn Store.new(supply: Supply) -> Store {
   require supply.starting_litres() <= supply.capacity

@@ -1,6 +1,6 @@
 // Refuses a plan whose parts don't fit together.
 
-import ./plan { Leg, Plan, Stretch }
+import ./plan { Leg, Plan, Stretch, Supply }
 import ./routes { Routes }
 import ./short_legs
 import ./weather { are_in_order }
@@ -52,6 +52,7 @@ pub BadPlan is Shown {
 
 pub fn validate(plan: Plan) fails BadPlan {
   claim if succeeds { are_in_order(plan.weather_changes) }
+  claim if succeeds { are_apart(plan.supplies) }
 
   validate_stretches(plan)
   for index, circuit in plan.circuits { validate_circuit(index, circuit.legs, plan.stretches) }
@@ -123,7 +124,15 @@ fn validate_leg_times(plan: Plan) fails BadPlan {
   }
 }
 
+spec fn are_apart(supplies: [Supply]) -> Bool {
+  every index, supply in supplies {
+    every earlier in 0..index { supplies[earlier].junction != supply.junction }
+  }
+}
+
 fn validate_supplies(plan: Plan) fails BadPlan {
+  claim if succeeds { are_apart(plan.supplies) }
+
   for index, supply in plan.supplies {
     if not plan.standpipes.has(supply.junction) { fail :supply_without_standpipe(index) }
     if plan.supplies[..index].any(earlier => earlier.junction == supply.junction) {

@@ -3,15 +3,7 @@
 part of haulroad
 
 fn Mine.work_carts(edit self) {
-  claim is_filled_within(old @tankers, @tankers, 1)
-
-  for edit standpipe in @standpipes { standpipe.flow_in() }
   for number, edit tanker in @tankers {
-    if tanker.is_ready_to_fill() {
-      @standpipes[standpipe_at(@standpipes, tanker.junction)].serve(number, edit tanker)
-      continue
-    }
-
     pass = tanker.passes.first() else {
       tanker.rest()
       continue
@@ -23,9 +15,6 @@ fn Mine.work_carts(edit self) {
       tanker.spray_step(edit road.surface, road.lane.length - vehicle.position)
     }
   }
-
-  // This waits until every cart has been served, so that a supply fills just one in a second.
-  for edit standpipe in @standpipes { standpipe.pass_turn(@tankers) }
 }
 
 fn Mine.dispatch_carts(edit self) {
