@@ -1,7 +1,7 @@
 //! The map of a small open pit, and a day's weather there.
 
 use stet_haulroad::{
-    Cart, Circuit, Junction, Leg, Plan, Ramp, Stretch, Truck, Weather, WeatherChange,
+    Cart, Circuit, Junction, Leg, Plan, Ramp, Stretch, Supply, Truck, Weather, WeatherChange,
 };
 
 /// The places on the map, with their metres east, north and up.
@@ -43,6 +43,12 @@ pub fn plan(carts: usize) -> Plan {
     plan.standpipes = vec![place("fork")];
     plan.carts = vec![Cart::with_defaults(place("fork"), 75_000); carts];
     plan
+}
+
+/// The same pit, with a 100,000 litre store at its standpipe, and a bore of this many litres an hour.
+pub fn plan_with_bore(carts: usize, inflow: i64) -> Plan {
+    let store = Supply::with_defaults(place("fork"), 100_000, 200);
+    Plan { supplies: vec![Supply { inflow, ..store }], ..plan(carts) }
 }
 
 /// The weather for each hour of a day shift that heats up, and ends with a shower.

@@ -1,6 +1,8 @@
 //! Runs a mine the size of the Pilbara's largest through a twelve-hour shift.
 
-use stet_haulroad::{Cart, Circuit, Junction, Leg, Mine, Plan, Ramp, Stretch, Truck, Weather};
+use stet_haulroad::{
+    Cart, Circuit, Junction, Leg, Mine, Plan, Ramp, Report, Stretch, Supply, Truck, Weather,
+};
 
 const ROADS: usize = 10;
 const STRETCHES_EACH_WAY: usize = 50;
@@ -39,15 +41,18 @@ fn add_road(plan: &mut Plan, bearing: f64) {
     plan.carts.push(Cart::with_defaults(halfway, 120_000));
 }
 
-#[test]
-fn a_thousand_stretches_and_120_trucks_keep_the_rules_for_a_shift() {
+fn large_mine() -> Plan {
     let weather = Weather { wind_east: 2.0, ..Weather::with_defaults(900) };
     let mut plan = Plan::with_defaults(vec![Junction::with_defaults(0, 0)], Vec::new(), weather);
     for road in 0..ROADS {
         add_road(&mut plan, std::f64::consts::TAU * road as f64 / ROADS as f64);
     }
+    plan
+}
 
-    let mut mine = Mine::new(&plan).unwrap();
+/// Runs a shift, checks the rules on the way, and returns its last report.
+fn checked_shift(plan: &Plan) -> Report {
+    let mut mine = Mine::new(plan).unwrap();
     for _minute in 0..12 * 60 {
         mine.run(60).unwrap();
         for (stretch, now) in plan.stretches.iter().zip(mine.report().unwrap().stretches) {
@@ -62,5 +67,24 @@ fn a_thousand_stretches_and_120_trucks_keep_the_rules_for_a_shift() {
     }
     for cart in &report.carts {
         assert!(120_000_000 < cart.sprayed && cart.sprayed <= cart.loaded);
+    }
+    report
+}
+
+#[test]
+fn a_thousand_stretches_and_120_trucks_keep_the_rules_for_a_shift() {
+    checked_shift(&large_mine());
+}
+
+#[test]
+fn the_same_mine_keeps_them_on_small_bores() {
+    let mut plan = large_mine();
+    let bore =
+        |&junction| Supply { inflow: 20_000, ..Supply::with_defaults(junction, 50_000, 100) };
+    plan.supplies = plan.standpipes.iter().map(bore).collect();
+
+    let report = checked_shift(&plan);
+    for (supply, standpipe) in report.supplies.iter().zip(&report.standpipes) {
+        assert_eq!(50_000_000 + 12 * 20_000_000, supply.level + supply.spilled + standpipe.drawn);
     }
 }

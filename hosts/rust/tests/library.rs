@@ -43,6 +43,17 @@ fn a_road_that_is_drawn_too_finely_is_refused() {
 }
 
 #[test]
+fn a_second_supply_at_a_junction_is_refused() {
+    let mut plan = pit::plan_with_bore(1, 0);
+    plan.supplies.push(plan.supplies[0].clone());
+    let Err(stet::Error::Failed(problem)) = Mine::new(&plan) else {
+        panic!("the plan wasn't refused");
+    };
+    assert_eq!(problem, BadPlan::SecondSupply { supply: 1 });
+    assert_eq!(problem.to_string(), "supply 1 is at a junction that already has one");
+}
+
+#[test]
 fn a_number_out_of_range_is_rejected() {
     let mut plan = pit::plan(0);
     plan.stretches[0].speed = 0;

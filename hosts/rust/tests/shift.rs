@@ -29,6 +29,20 @@ fn the_books_balance_every_hour() {
 }
 
 #[test]
+fn a_larger_bore_lays_more_dust_and_its_water_is_all_accounted_for() {
+    let mut dust = Vec::new();
+    for inflow in [0, 40_000, 120_000] {
+        let report = shift::run(&pit::plan_with_bore(2, inflow)).unwrap().pop().unwrap();
+        let (supply, drawn) = (&report.supplies[0], report.standpipes[0].drawn);
+        assert_eq!(supply.inflow, 8 * inflow * 1000);
+        assert_eq!(100_000_000 + supply.inflow, supply.level + supply.spilled + drawn);
+        assert_eq!(report.carts.iter().map(|cart| cart.loaded - 75_000_000).sum::<i64>(), drawn);
+        dust.push(report.lost_minutes.dust);
+    }
+    assert!(dust[0] > dust[1] && dust[1] > dust[2]);
+}
+
+#[test]
 fn the_chart_shows_each_hour_and_not_the_running_total() {
     let mut hours = summer_shift(0)[..2].to_vec();
     hours[0].lost_minutes =
