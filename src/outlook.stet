@@ -26,12 +26,15 @@ pub data Dose { microns: Size, saving: F64 }
 pub fn Outlook.best_dose(self, most: Size) -> Dose? {
   claim if result is some(dose) { dose.microns <= most }
 
-  if not @is_due() { return none }
+  if most == 0 or not @is_due() { return none }
 
   unsprayed = @loss_with(0)
   var best = Dose { microns: 0, saving: 0.0 }
   for microns in @doses_to_try(min(most, @room())) {
-    saving = unsprayed - @loss_with(microns) - @price_per_micron * F64(microns)
+    // If even laying all of the dust wouldn't repay this dose, no heavier one can do better.
+    price = @price_per_micron * F64(microns)
+    if unsprayed - price <= best.saving { break }
+    saving = unsprayed - @loss_with(microns) - price
     if saving > best.saving { best = Dose { microns, saving } }
   }
 
@@ -49,6 +52,7 @@ fn Outlook.doses_to_try(self, heaviest: Size) -> List<Size> {
   }
 
   doses.sort()
+  doses.dedup()
   doses
 }
 
