@@ -88,6 +88,10 @@ export fn Mine.new(plan: Plan) -> Mine fails BadPlan {
 
   claim if succeeds { result.tankers.map(tanker => tanker.cart) == plan.carts }
   claim if succeeds {
+    result.standpipes.map(standpipe => standpipe.junction) == plan.standpipes
+  }
+
+  claim if succeeds {
     result.supplied.size == plan.supplies.size and every index, supply in plan.supplies {
       standpipe = result.standpipes[result.supplied[index]]
       plan.standpipes.find(supply.junction) == result.supplied[index]
