@@ -119,10 +119,10 @@ Going for water
   for each second of driving there, waiting, filling and, if it would be left short, resting. Ties
   go to the nearest.
 - It allows for inflow, for the carts in the queue, and for those that are driving there for water.
-  It expects to wait for those that arrive no later than it does. If it has to drive, it doesn't
+  If it has to drive, it expects to wait for those that arrive no later than it does, and doesn't
   count water that it would take from the rest.
-- It never drives to, or queues at, a standpipe where it expects none. If it arrives and then expects
-  none, it's left short without queueing.
+- It never drives to, or queues at, a standpipe where it expects none. If it arrives and then
+  expects none, it's left short without queueing.
 - It makes the drive if it expects to hold up no truck there and back, or expects the water to save
   more than the drive there and back to its work costs. That water is all that it would then carry,
   or just what it would get if it's only topping up, with a quarter of a tank or more.

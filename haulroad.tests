@@ -440,6 +440,14 @@ test "a drive is weighed by the water that the cart expects, and not by a full t
   expect job_with(plan, 1000, 0.2) == :fill([0])
 }
 
+test "a cart expects the water before one that comes in the same second, if it wins the tie" {
+  mine = Mine.new(Plan { ..with_cart(out_and_back()), supplies: [store_at(0, 1000)] })
+  caller = Caller { cart: Cart { start: 0, capacity: 2000 }, junction: 0, room: 2_000_000 }
+  (capacity, expected) = each((1999, 0), (2001, 1_000_000))
+  other = Caller { ..caller, cart: Cart { start: 0, capacity }, room: 1_500_000 }
+  expect (mine.offer_to(caller, [other])?.millilitres else 0) == expected
+}
+
 test "a cart fills where it stands if the drive to a better standpipe doesn't pay" {
   plan = Plan {
     ..with_cart(out_and_back()),

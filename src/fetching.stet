@@ -6,8 +6,7 @@ part of haulroad
 data Errand { way: List<Size>, caller: Caller, offer: Offer }
 
 // Returns the job of filling at the best standpipe if the drive is worth making, or else where the
-// cart stands. The drive is weighed by the water that it gets, and `counted` millilitres of its
-// own.
+// cart stands. The drive is weighed by what it gets there, and `counted` millilitres of its own.
 fn Mine.fetching_bid(self, tanker: Tanker, counted: Size, bookings: Bookings) -> Bid? {
   errand = try @best_errand(tanker, bookings.coming)
   if not errand.way.is_empty() and @benefit_of(errand, counted, bookings) is some(benefit) {
@@ -41,6 +40,12 @@ fn Mine.offer_to(self, caller: Caller, coming: [Caller]) -> Offer? {
   standpipe = @standpipes[try find_standpipe(@standpipes, caller.junction)]
   store = standpipe.store else return unlimited_offer(caller)
   var joining = coming.filter(other => other.junction == caller.junction)
+
+  // A cart that's there now goes before any that have just come, if the tie rule says so.
+  if caller.arrives_in == 0 {
+    joining.retain(other => other.cart.tie_breaker() <= caller.cart.tie_breaker())
+  }
+
   joining.sort_by(other => (other.arrives_in, other.cart.tie_breaker()))
   offer_from(store, standpipe.queue.map(number => @tankers[number].caller()) + joining, caller)
 }
