@@ -1,16 +1,18 @@
 # Dust on the Haul Road
 
-A library for a mine's planning program in Rust. Give it roads, weather, truck circuits and water
-carts. A second at a time, it dries each stretch, raises dust behind wheels and drifts it downwind,
-and sends carts where it expects their water to save the most time. It returns the truck minutes
-lost to dust, slippery ground and following a cart, and keeps plain queueing apart from those.
+A library for a mine's planning program in Rust. Give it roads, weather, truck circuits, water
+carts and the supplies that fill them. A second at a time, it dries each stretch, raises dust behind
+wheels and drifts it downwind, and sends carts where it expects their water to save the most time.
+It returns the truck minutes lost to dust, slippery ground and following a cart, and keeps plain
+queueing apart from those.
 
 ## Run the example planner
 
     stet build --lib rust haulroad.stet -o dist/rust
     cargo run --manifest-path hosts/rust/Cargo.toml
 
-It asks how many carts a small pit needs on a summer's day, and then charts each hour.
+It asks how many carts a small pit needs on a summer's day, and how large a bore, and then charts
+each hour.
 
     Truck minutes lost in the shift
     carts   dust  slippery   cart  queueing  water (kL)  tonnes
@@ -18,6 +20,14 @@ It asks how many carts a small pit needs on a summer's day, and then charts each
         1   17.2      81.1   11.1      46.9         665   72000
         2    6.3      83.5   10.2      46.4         721   72000
         3    4.6      84.8   12.4      52.1         745   72000
+
+    With two carts, a 100 kL store, and a bore of this many kL an hour
+     bore   dust  slippery   cart  queueing  water (kL)  tonnes
+        0   70.2      79.1    2.7      39.8         249   72000
+       20   42.7      80.5    7.0      46.1         361   72000
+       40   24.6      81.3    8.6      52.1         487   72000
+       60   15.7      83.1   10.8      52.0         596   72000
+      120    6.5      84.4   13.8      61.8         725   72000
 
 ## Use it in your program
 
@@ -57,9 +67,25 @@ the losses of each truck and stretch, where each vehicle is, and the water used.
 that's out of range is rejected, and a plan that doesn't fit together fails with a `BadPlan` that
 says where.
 
-Twelve hours of 120 trucks, 10 carts and 1,000 stretches take about 4 seconds and 14 MB. The dust
-model and the defaults are plausible, but aren't fitted to any mine. Tune `silt`, `damp_at`,
-`hazy_above` and `blind_at` against your own records before you rely on the minutes.
+Unless the plan says otherwise, carts start full, standpipes never run dry and water is free. To
+plan on less, import `Supply` too, and add any of these before `Mine::new`:
+
+```rust
+let store = Supply::with_defaults(1, 100_000, 50); // Junction, litres, and litres a second.
+plan.supplies = vec![Supply { level: Some(40_000), inflow: 6000, ..store }]; // Inflow is hourly.
+plan.carts[0].load = Some(0);
+plan.water_price = 30.0; // Truck seconds for a kilolitre.
+```
+
+A supply fills one cart at a time. Reports give what was drawn at each standpipe, each supply's
+level, inflow and spill, and how long each cart has waited for its turn.
+
+Twelve hours of 120 trucks, 10 carts and 1,000 stretches take about 7 seconds and 14 MB. Carts that
+idle among dusty roads keep weighing them, so that becomes 13 seconds with ten small bores, 15 to 20
+with a price, and 30 if the bores are a trickle.
+
+The dust model and the defaults are plausible, but aren't fitted to any mine. Tune `silt`,
+`damp_at`, `hazy_above` and `blind_at` against your own records before you rely on the minutes.
 
 Draw stretches long enough to take a second or more, which is 14 metres at 50 km/h. A shorter one
 still takes a whole second, and a plan is refused if that adds more than two seconds and more than
@@ -77,9 +103,28 @@ its cost.
   go on watering a road where it doesn't pay.
 - A cart only fetches water if it expects the tankful to repay the drive, or to hold up no truck. So
   a slow one that's far from a standpipe may spray its first load and then stay parked.
+- A cart expects trucks to gather behind it even on a road that has none. So a slow one that fills
+  at the end of a long service road may never come back.
 - A lane is one-way. A queue that doesn't fit piles up at the start of its stretch, and never blocks
   a junction.
 - A ramp's limit is on its average depth. In rain, the spot behind a cart can be wetter.
+
+**If water is scarce, try a few prices.** Without one, carts spend it on any dust that's worth the
+drive, and save none for a worse road or a hotter hour. On ten bores of 20 kL an hour, the large
+mine loses about 6,900 minutes, against 4,850 with no carts, and 4,100 at 20 seconds a kilolitre.
+
+- A price is yours to choose, and is the same at every standpipe and hour. It's weighed against the
+  next hour's expected saving, for about 16 sizes of dose. It isn't a budget.
+- A larger bore, or a lower price, can lose more minutes than a smaller or a higher one, since more
+  trips bunch the trucks. Compare several, and don't trust small differences.
+- A cart picks a standpipe by litres for each of its own seconds, counting only the drive there. If
+  that drive doesn't pay, it doesn't try the second best, except where it stands.
+- It allows for carts that are queueing or driving for water, at their usual speeds. It doesn't
+  foresee those that are still spraying, so it can arrive to a longer queue or an empty store.
+- It plans one turn at a time, and never ends one early. So a supply with a slow pump can keep it
+  while the roads dry, and a bore that's slower than the pump gives it many short turns.
+- A low cart collects from a small bore until it's a quarter full, or has twelve hours of inflow.
+  One that's left short with a quarter or more only takes another turn when a trip needs it.
 
 ## What's proved
 
@@ -87,7 +132,16 @@ These hold for every plan that's accepted, and for calls that return.
 
 - **A cart never sprays more than it carries.** What it has sprayed is what it loaded less what's
   left, and what's left is between nothing and its capacity. All the spray on the roads came out of
-  a tank, and no tank fills faster than the plan says. That it only loads at a standpipe is tested.
+  a tank, and no tank fills faster than the plan says.
+- **No water comes from nowhere.** In every report, a store's start and inflow equal its level, its
+  spill and what was drawn at its standpipe, and its level is between empty and its capacity. It
+  gets the plan's inflow for each second that's run, rounded down to a millilitre in all. What carts
+  have loaded since the start equals what was drawn at the standpipes, and a cart only loads at the
+  one where it stands.
+- **A supply fills one cart at a time, no faster than its rate.** In each second, only the cart at
+  the front of its queue loads there. Carts join a queue at the back, and leave from the front once
+  they've stopped filling. That they join when they're ready and in the right order, and that a turn
+  ends when it should, is tested.
 - **A cart sets aside no more than its heaviest spray** when it begins a pass, and sprays only what
   it set aside. That it does so just once on each pass is tested.
 - **A cart never wets a ramp beyond the supplied limit.** A ramp only ends a call above both its
@@ -118,14 +172,16 @@ moved once a second, and that no stop is cut short.
 
 ## What's only tested
 
-Drying, dust, speeds, the choice of trips and doses, accepting good plans and refusing bad ones, and
-the Rust caller.
+Drying, dust, speeds, the choice of trips, doses and standpipes, the price, the seconds that carts
+wait, accepting good plans and refusing bad ones, and the Rust caller.
 
 Random pits, in which every kind of number in the plan varies, run for up to an hour. Each second is
 compared with a plain model in [tests/](tests/) that shares no code with the library. From the plan
 alone, and the carts' choices of road and spray, it works out each stretch's water, the dust, each
 lane's order and the cause of every lost second. Each truck also has to be behind an unhindered one by
 just what it was charged. On random roads, a lone truck's time is compared with distance over speed.
+Where there are supplies, the model takes only when each cart comes to fill, and works out each
+store's level, its queue and every turn.
 
 The carts' choices are checked against their limits in the plan, against every other trip along a
 line of stretches, and by examples. These rules are tested on random cases too:
@@ -134,6 +190,9 @@ line of stretches, and by examples. These rules are tested on random cases too:
   together, the one that would help most chooses first.
 - No cart takes to the road, for water or to spray, expecting to cost the trucks more than it saves
   them.
+- What a cart expects from a store, behind a given line of carts, is just what it would get. No cart
+  queues for nothing.
+- A supply that never falls short gives a lone cart the same shift as no supply.
 - A road is refused just when it's drawn too finely.
 
 ## What's checked at run time
