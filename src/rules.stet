@@ -40,10 +40,10 @@ spec fn is_served_up_to(carts: Int, before: [Standpipe], after: [Standpipe]) -> 
   }
 }
 
-// Whether this cart is at a standpipe that either has no supply, or has the cart first in its
-// queue.
+// Whether this cart has come to fill at a standpipe that either has no supply, or has the cart
+// first in its queue.
 spec fn may_fill(number: Size, tanker: Tanker, standpipes: [Standpipe]) -> Bool {
-  tanker.passes.is_empty() and any at, standpipe in standpipes {
+  tanker.is_fetching() and tanker.passes.is_empty() and any at, standpipe in standpipes {
     standpipe.junction == tanker.junction
       and every earlier in 0..at { standpipes[earlier].junction != tanker.junction }
       and (standpipe.store is none or standpipe.queue.first() == number)
