@@ -1,19 +1,14 @@
 # Notes
 
 ## Open questions
-- **Should a low cart go on taking turns at a trickle?** A low cart seeks water before it sprays, so
-  at a very small bore it would never use what it has. Here it sprays first once it carries more
-  than it expects from its turn and twelve hours of inflow. With one hour, its loads were too small.
-- **Should a cart race one that's already on its way?** Here one that would have to drive leaves the
-  other's water out of what it expects, even if it would arrive first. One that's standing at the
-  supply doesn't, so the other may arrive to find none.
-- **Should an idle cart that was left short top up later?** Here it chooses like one away from a
-  standpipe until it next drives or fills. So with over a quarter of a tank and no work, it stays
-  parked while the store spills.
+- **What should a cart do when its overspray would take a ramp past its limit?** The limit holds.
+  Here the cart turns its whole spray down, so the share stays as planned and the water stays in the
+  tank. Its own stretch then gets less than its dose, or next to none, and it may keep coming back.
+  It could instead shut off just the side spray, or lay that water on its own stretch.
 
 ## Rules that must always hold
 1. A cart never sprays more than it carries.
-2. A cart never wets a ramp beyond the supplied limit.
+2. A cart never wets a ramp beyond the supplied limit, even by overspray.
 3. Trucks keep their order on a single lane.
 4. Every lost truck second is charged to exactly one cause.
 5. The same plan and weather give the same answer, however the time is split into calls.
@@ -23,7 +18,10 @@
 8. No water comes from nowhere. A store's start and inflow equal its level, spill and draw, and it's
    never below empty or above capacity. All that carts load after starting was drawn at a standpipe.
 9. A supply fills one cart at a time, in turn, no faster than its rate.
-10. Supplies, starting loads and a price change nothing for a plan that uses none of them.
+10. Supplies, starting loads, a price and overspray each change nothing for a plan that doesn't use
+    them.
+11. Every millilitre that leaves a tank is reported on exactly one stretch: the cart's own, or its
+    opposite.
 
 ## Other rules
 Roads and dust
@@ -76,15 +74,16 @@ Carts
   have run. A cart's own dust slows trucks, but is no reason to spray.
 - Their memory fades by a factor of e each half hour, so they may water a stretch for some hours
   after trucks have stopped meeting the dust that it would raise.
-- A stretch is only sprayed if it would be raising dust five minutes later, and by one cart at a
-  time.
+- Apart from overspray, a stretch is only sprayed if it would be raising dust five minutes later,
+  and by one cart at a time.
 - Of the carts that are free in the same second, the one whose trip is expected to help most
   chooses and sets off first, and so on among the rest. Help is the truck time gained for each
   second of the cart's own. A drive for water counts the trips that it's for, but books none of
   them. Carts that fill where they stand choose before all of those.
 - A resting cart has no say, so a far one can take a job during a near one's rest.
 - A tie goes to the cart with the lower `start`, and then by `capacity`, `speed`, `heaviest_spray`,
-  `fill_per_second` and starting load. Only carts that are alike in all six go by the plan's order.
+  `fill_per_second`, starting load and `overspray`. Only carts that are alike in all seven go by the
+  plan's order.
 - A road with no trucks still adds to a trip's cost, since a cart expects trucks to gather behind it
   all the way.
 - The price of water is taken off what each dose is expected to save, and so off each trip and each
@@ -95,6 +94,17 @@ Carts
 - A cart stays parked if it expects every trip to cost trucks more than it saves them. It never
   goes where it can't come back from.
 - It rests for 20 seconds after each trip. Parking, waiting and filling are off the road.
+
+Overspray
+- A cart's overspray is a whole percent from 0 to 50. In each second, that share of what leaves its
+  tank lands on the opposite stretch, rounded down to a millilitre, and the rest on its own.
+- The opposite stretch is the first in the plan between the same two junctions, the other way. Other
+  junctions in the same places don't count. With no opposite, all lands on the cart's own stretch.
+- Overspray is ordinary water where it lands, and is reported as sprayed there.
+- A cart lets out the most of a second's water that keeps both stretches within their limits. The
+  rest stays in its tank, and isn't made up later in the pass.
+- Carts that spray in the same second go by the tie rule, so the first gets a ramp's last room.
+- Carts choose as though all of a dose would land on their own stretch, and don't book the opposite.
 
 Supplies
 - A standpipe with no supply never runs dry, and fills any number of carts at once.
@@ -114,13 +124,15 @@ Going for water
 - A cart that isn't full wants water when it starts or ends a trip at a standpipe. Elsewhere it
   wants water when it's under a quarter full, or when a trip would only pay with a full tank.
 - A cart that's left short rests 20 seconds. Until it next drives or fills, it chooses like one away
-  from a standpipe.
+  from a standpipe. So with a quarter of a tank or more and no work, it stays parked, even while the
+  store spills.
 - Of the standpipes that it can come back from, it picks the one that it expects to give the most
   for each second of driving there, waiting, filling and, if it would be left short, resting. Ties
   go to the nearest.
 - It allows for inflow, for the carts in the queue, and for those that are driving there for water.
   If it has to drive, it expects to wait for those that arrive no later than it does, and doesn't
-  count water that it would take from the rest.
+  count water that it would take from the rest. So it never races one that's on its way, though a
+  cart that's standing at the supply may take that one's water.
 - It never drives to, or queues at, a standpipe where it expects none. If it arrives and then
   expects none, it's left short without queueing.
 - It makes the drive if it expects to hold up no truck there and back, or expects the water to save
