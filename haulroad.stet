@@ -11,6 +11,7 @@ import ./src/hauler { Hauler }
 import ./src/lane { HeadStart, Lane, Slowdown }
 import ./src/losses { Cause }
 import ./src/offer { Caller, Offer, offer_from, unlimited_offer }
+import ./src/opposites { opposites_of }
 import ./src/outlook { Outlook }
 import ./src/plan { Cart, Driving, Leg, Plan }
 import ./src/report { CartReport, LostMinutes, Report, SupplyReport, TruckReport }
@@ -120,7 +121,8 @@ export fn Mine.new(plan: Plan) -> Mine fails BadPlan {
   validate(plan)
   haulers = plan.trucks.map(truck => Hauler.new(truck, plan.circuits))
   owed = micros_owed(plan)
-  var roads = List.filled_by(plan.stretches.size, index => Road.new(plan, index, owed[index]))
+  opposites = opposites_of(plan.stretches)
+  var roads = List.filled_by(plan.stretches.size, at => Road.new(plan, at, owed[at], opposites[at]))
   for number, hauler in haulers {
     invariant are_on_their_lanes(haulers[..number], roads)
 

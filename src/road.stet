@@ -6,6 +6,7 @@ import ./dispatch { Prospect }
 import ./geometry { Line, is_distance }
 import ./lane { Lane }
 import ./losses { Losses }
+import ./opposites { is_opposite }
 import ./outlook { Dose, Outlook }
 import ./plan { Cart, Driving, Plan, Stretch }
 import ./report { StretchReport }
@@ -24,6 +25,8 @@ const dust_per_metre = 2.25
 pub data Road {
   index: Size,
   stretch: Stretch,
+  // The road across the centre line, if there is one.
+  opposite: Size?,
   line: Line,
   surface: Surface,
   lane: Lane,
@@ -33,7 +36,8 @@ pub data Road {
   activity: Activity = Activity {},
 }
 
-// Whether its size, its limit and its lane are those that the plan gives for the stretch.
+// Whether its size, its limit, its lane and its opposite are those that the plan gives for the
+// stretch.
 pub spec fn Road.is_as_planned(self, plan: Plan, stretch: Stretch) -> Bool {
   metres = @line.whole_metres
   @stretch == stretch
@@ -45,9 +49,11 @@ pub spec fn Road.is_as_planned(self, plan: Plan, stretch: Stretch) -> Bool {
     and @lane.speed == stretch.speed
     and is_near_driving_time(@lane.length, metres, stretch.speed)
     and is_driving_time(@lane.gap, plan.driving.gap, stretch.speed)
+    and is_opposite(@opposite, stretch, plan.stretches)
 }
 
-pub fn Road.new(plan: Plan, index: Size, micros_owed: Int) -> Road {
+pub fn Road.new(plan: Plan, index: Size, micros_owed: Int, opposite: Size?) -> Road {
+  proved require is_opposite(opposite, plan.stretches[index], plan.stretches)
   claim result.is_as_planned(plan, plan.stretches[index])
 
   stretch = plan.stretches[index]
@@ -59,6 +65,7 @@ pub fn Road.new(plan: Plan, index: Size, micros_owed: Int) -> Road {
   Road {
     index,
     stretch,
+    opposite,
     line,
     surface,
     lane: Lane.new(stretch.speed, length, gap),

@@ -133,6 +133,7 @@ spec fn has_same_layout(before: [Road], after: [Road]) -> Bool {
   before.size == after.size and every at in 0..after.size {
     (was, now) = (before[at], after[at])
     now.stretch == was.stretch
+      and now.opposite == was.opposite
       and now.surface.limit == was.surface.limit
       and now.surface.area == was.surface.area
       and now.lane.speed == was.lane.speed
