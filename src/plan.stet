@@ -2,7 +2,7 @@
 
 import ./units {
   Coordinate, DustLevel, KmPerHour, Litres, LitresHeld, LitresPerHour, Metres, Microns, Percent,
-  SecondsPerKilolitre,
+  PercentUpToHalf, SecondsPerKilolitre,
 }
 import ./weather { Weather, WeatherChange }
 
@@ -67,6 +67,9 @@ pub data Cart {
   fill_per_second: Litres = 200,
   // The water that it starts with. If this is left out, it starts full.
   load: LitresHeld? = none,
+  // The share of its spray that lands on the opposite stretch, which is the first in the plan that
+  // joins the same junctions the other way. If there's none, all of it lands on its own.
+  overspray: PercentUpToHalf = 0,
 }
 
 pub fn Cart.starting_litres(self) -> LitresHeld { @load else @capacity }

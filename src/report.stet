@@ -52,7 +52,7 @@ pub data TruckReport {
 pub data StretchReport {
   // The water that's on it now, in microns.
   water: Int,
-  // The millilitres that carts have put on it.
+  // The millilitres that carts have put on it, including overspray.
   sprayed: Int,
   // The seconds that trucks lost while they were on it.
   lost: Losses,
@@ -72,7 +72,7 @@ pub data CartReport {
   place: CartPlace,
   // The millilitres that it has taken on, including its first load.
   loaded: Int,
-  // The millilitres that it has sprayed.
+  // The millilitres that it has sprayed, including overspray.
   sprayed: Int,
   // The millilitres that are in its tank now.
   carrying: Int,

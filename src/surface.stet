@@ -61,10 +61,12 @@ pub fn Surface.expose(edit self, weather: Weather) {
   @millilitres = (@millilitres + change / seconds_per_hour).clamp(0, @soaked_at * @area)
 }
 
+// Returns how many more millilitres carts may put on it, or none if there's no limit.
+pub fn Surface.room(self) -> Size? { max(0, (try @limit) * @area - @millilitres) }
+
 // Takes as much of the offered water as its limit allows, and returns how much that was.
 pub fn Surface.accept_spray(edit self, offered: Size) -> Size {
-  var amount = offered
-  if @limit is some(microns) { amount = min(amount, max(0, microns * @area - @millilitres)) }
+  amount = min(offered, @room() else offered)
   @millilitres += amount
   @sprayed += amount
   amount

@@ -1,7 +1,7 @@
 // A cart's water.
 
 import ./surface { Surface }
-import ./units { Litres, LitresHeld }
+import ./units { Litres, LitresHeld, PercentUpToHalf }
 
 // All the amounts are in millilitres.
 pub type Tank {
@@ -47,4 +47,25 @@ pub fn Tank.spray(edit self, edit surface: Surface, wanted: Size) {
   amount = surface.accept_spray(min(wanted, @level))
   @level -= amount
   @sprayed += amount
+}
+
+// Sprays as much of the wanted water as the tank has and both surfaces may take, with a share of it
+// on the opposite one.
+pub fn Tank.spray_wide(
+  edit self,
+  edit own: Surface,
+  edit opposite: Surface,
+  overspray: PercentUpToHalf,
+  wanted: Size,
+) {
+  // The share is rounded down, so the cart's own part is rounded up.
+  var amount = min(wanted, @level)
+  if own.room() is some(room) { amount = min(amount, room * 100 / (100 - overspray)) }
+  if opposite.room() is some(room) and overspray > 0 {
+    amount = min(amount, (room * 100 + 99) / overspray)
+  }
+
+  across = amount * overspray / 100
+  @spray(edit own, amount - across)
+  @spray(edit opposite, across)
 }

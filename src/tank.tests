@@ -31,3 +31,32 @@ test "a tank fills to the top and no further" {
   for taken in [60_000, 40_000] { expect tank.fill(60_000) == taken }
   expect tank.level == 150_000 and tank.loaded == 250_000
 }
+
+test "a wide spray keeps its share, and stops when either ramp would pass its limit" {
+  (own_water, opposite_water, own_gets, opposite_gets) = each(
+    (0, 0, 75_000, 25_000),
+    (270, 0, 30_000, 10_000),
+    (0, 290, 30_003, 10_000),
+    (270, 295, 15_003, 5000),
+    (301, 0, 0, 0),
+    (0, 301, 3, 0),
+  )
+  var tank = Tank.new(150, 150), own = ramp_with(own_water), opposite = ramp_with(opposite_water)
+  tank.spray_wide(edit own, edit opposite, 25, 100_000)
+  expect own.sprayed == own_gets and opposite.sprayed == opposite_gets
+  expect tank.level == 150_000 - own_gets - opposite_gets
+}
+
+test "with no overspray, a full ramp opposite holds nothing back" {
+  var tank = Tank.new(150, 150), own = ramp_with(0), opposite = ramp_with(301)
+  tank.spray_wide(edit own, edit opposite, 0, 100_000)
+  expect own.sprayed == 100_000 and opposite.sprayed == 0
+}
+
+test "the last of a tank is shared too, even on the largest ramps that a plan can have" {
+  ramp = Ramp { slippery_above: 0, crawl_at: 1, water_limit: 1_000_000 }
+  var own = Surface.new(Stretch { from: 0, to: 1, speed: 36, width: 1000, ramp }, 69_282_032)
+  var tank = Tank.new(150, 1), opposite = copy own
+  tank.spray_wide(edit own, edit opposite, 1, 100_000)
+  expect tank.level == 0 and own.sprayed == 990 and opposite.sprayed == 10
+}

@@ -72,9 +72,26 @@ pub fn Tanker.begin_pass(edit self, millilitres: Size) { @to_spray = millilitres
 
 // Sprays the step that it has just taken, with an even share of the pass's water.
 pub fn Tanker.spray_step(edit self, edit surface: Surface, steps_left: Size) {
+  share = @share_for_step(steps_left)
+  @tank.spray(edit surface, share)
+}
+
+// Does the same on a stretch that has an opposite, which gets the overspray.
+pub fn Tanker.spray_wide_step(
+  edit self,
+  edit own: Surface,
+  edit opposite: Surface,
+  steps_left: Size,
+) {
+  share = @share_for_step(steps_left)
+  @tank.spray_wide(edit own, edit opposite, @cart.overspray, share)
+}
+
+// Takes one step's share out of the pass's water.
+fn Tanker.share_for_step(edit self, steps_left: Size) -> Size {
   share = @to_spray / (steps_left + 1)
   @to_spray -= share
-  @tank.spray(edit surface, share)
+  share
 }
 
 pub fn Tanker.finish_pass(edit self, junction: Size) {

@@ -27,6 +27,8 @@ pub type SecondsPerKilolitre = F64 where it >= 0.0
 
 pub type Percent = Int where 0 <= it <= 100
 
+pub type PercentUpToHalf = Int where 0 <= it <= 50
+
 // How thick dust is. It's about 100 right behind a truck at 50 km/h, on a dry road with 8% silt.
 pub type DustLevel = Int where 0 <= it <= 1_000_000
 

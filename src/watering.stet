@@ -3,17 +3,25 @@
 part of haulroad
 
 fn Mine.work_carts(edit self) {
-  for number, edit tanker in @tankers {
-    pass = tanker.passes.first() else {
-      tanker.rest()
-      continue
-    }
+  for number in 0..@tankers.size {
+    if @tankers[number].passes.is_empty() { @tankers[number].rest() } else { @spray_step(number) }
+  }
+}
 
-    edit road = @roads[pass.stretch]
-    vehicle = road.lane.vehicle(:cart(number))
-    if vehicle.outcome is some(:drove(_)) {
-      tanker.spray_step(edit road.surface, road.lane.length - vehicle.position)
-    }
+// Has a cart that's on the road spray the step that it has just taken, if it took one.
+fn Mine.spray_step(edit self, number: Size) {
+  edit tanker = @tankers[number]
+  at = tanker.passes[0].stretch
+  vehicle = @roads[at].lane.vehicle(:cart(number))
+  if vehicle.outcome is not some(:drove(_)) { return }
+
+  steps_left = @roads[at].lane.length - vehicle.position
+  if @roads[at].opposite is some(across) {
+    @roads.edit_two(at, across, (own, opposite) => {
+      tanker.spray_wide_step(edit own.surface, edit opposite.surface, steps_left)
+    })
+  } else {
+    tanker.spray_step(edit @roads[at].surface, steps_left)
   }
 }
 

@@ -202,6 +202,11 @@ pub fn area_of(plan: Plan, stretch: Stretch) -> Int {
   whole(metres_of(plan, stretch)) * stretch.width
 }
 
+pub fn opposite_of(plan: Plan, at: Size) -> Size? {
+  stretch = plan.stretches[at]
+  plan.stretches.find_where(other => (other.to, other.from) == (stretch.from, stretch.to))
+}
+
 // Returns the whole seconds for each stretch. It gets whichever of the two next to its exact time
 // keeps its first circuit closer to the clock.
 pub fn driving_seconds(plan: Plan) -> List<Int> {

@@ -7,7 +7,7 @@ import /src/report { Report }
 import /src/units { SecondsPerKilolitre }
 import /src/weather { Weather, WeatherChange }
 import ./cart_log { CartLog }
-import ./pits { driving_seconds, metres_of, random_pit, scarce_pit, varied_pit }
+import ./pits { driving_seconds, metres_of, opposite_of, random_pit, scarce_pit, varied_pit }
 import ./plain_supplies { PlainSupplies }
 import ./plain_traffic { PlainTraffic }
 import ./plain_water { PlainWater }
@@ -18,7 +18,15 @@ fn check_tanks(plan: Plan, before: Report, after: Report) {
     was = before.carts[number]
     sprayed = cart.sprayed - was.sprayed
     expect 0 <= sprayed <= was.carrying and cart.carrying <= plan.carts[number].capacity * 1000
-    if was.place is :spraying(stretch) { poured[stretch] += sprayed } else { expect sprayed == 0 }
+    if was.place is :spraying(stretch) {
+      opposite = opposite_of(plan, stretch) else stretch
+      across = sprayed * plan.carts[number].overspray / 100
+      poured[opposite] += across
+      poured[stretch] += sprayed - across
+    } else {
+      expect sprayed == 0
+    }
+
     expect cart.loaded == was.loaded
       or (was.place is :filling(junction) and plan.standpipes.has(junction))
   }

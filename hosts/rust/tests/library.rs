@@ -76,3 +76,18 @@ fn a_price_may_be_a_fraction_but_never_negative() {
         assert_eq!(error.kind, stet::ErrorKind::InvalidArgument);
     }
 }
+
+#[test]
+fn an_overspray_may_be_up_to_half() {
+    let mut plan = pit::plan(1);
+    assert_eq!(plan.carts[0].overspray, 0);
+    plan.carts[0].overspray = 50;
+    assert!(Mine::new(&plan).is_ok());
+    for overspray in [51, -1] {
+        plan.carts[0].overspray = overspray;
+        let Err(stet::Error::Call(error)) = Mine::new(&plan) else {
+            panic!("the call wasn't rejected");
+        };
+        assert_eq!(error.kind, stet::ErrorKind::InvalidArgument);
+    }
+}
