@@ -79,8 +79,8 @@ pub fn Cart.seconds_to_load(self, millilitres: Size) -> Size {
 }
 
 // Ties between carts go by their fields, so that the order of the plan's list doesn't matter.
-pub fn Cart.tie_breaker(self) -> [Int; 6] {
-  [@start, @capacity, @speed, @heaviest_spray, @fill_per_second, @starting_litres()]
+pub fn Cart.tie_breaker(self) -> [Int; 7] {
+  [@start, @capacity, @speed, @heaviest_spray, @fill_per_second, @starting_litres(), @overspray]
 }
 
 // The water behind one standpipe: a store, and the bore that feeds it. It fills one cart at a time.

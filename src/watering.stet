@@ -3,9 +3,18 @@
 part of haulroad
 
 fn Mine.work_carts(edit self) {
-  for number in 0..@tankers.size {
-    if @tankers[number].passes.is_empty() { @tankers[number].rest() } else { @spray_step(number) }
+  var spraying = List<Size>()
+  for number, edit tanker in @tankers {
+    if tanker.passes.is_empty() {
+      tanker.rest()
+    } else if tanker.to_spray > 0 {
+      spraying.push(number)
+    }
   }
+
+  // Overspray lets two carts wet one ramp at once, and the first gets the last of its room.
+  spraying.sort_by(number => @tankers[number].cart.tie_breaker())
+  for number in spraying { @spray_step(number) }
 }
 
 // Has a cart that's on the road spray the step that it has just taken, if it took one.

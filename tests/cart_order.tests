@@ -2,8 +2,9 @@
 
 import random
 import /haulroad { Mine }
-import /src/plan { Cart, Plan }
+import /src/plan { Cart, Plan, Ramp }
 import /src/report { Report }
+import /src/weather { Weather }
 import ./pits { long_pit, random_supplies, shift_seconds, varied_pit }
 
 // `order` gives the first plan's number for each cart of the second.
@@ -72,6 +73,7 @@ test "listing any pit's carts in any order changes nothing but their numbers" (s
     heaviest_spray: 300 + rng.below(2),
     fill_per_second: 100 + rng.below(2),
     load: if rng.below(2) == 0 { none } else { rng.below(2) * (capacity - 1) },
+    overspray: 50 * rng.below(2),
   })
 
   expect_same_reports(plan, shuffled_order(plan.carts, edit rng), 900, 1)
@@ -94,4 +96,47 @@ test "of two carts that differ only in their loads, the lighter wins a tie, and 
   mine.run(120)
   carts = mine.report().carts
   expect carts[first].sprayed > 0 and carts[1 - first].sprayed == 0
+}
+
+test "less overspray wins a tie, but only after the load" {
+  (loads, oversprays, first) = each(
+    ([19_000, 19_000], [10, 9], 1),
+    ([19_000, 19_000], [9, 10], 0),
+    ([19_000, 18_000], [9, 10], 1),
+  )
+  pair = [0, 1].map(at => Cart {
+    start: 0,
+    capacity: 20_000,
+    load: loads[at],
+    overspray: oversprays[at],
+  })
+
+  var plan = long_pit(12, pair, [2])
+  plan.stretches[3].silt = 0
+  var mine = Mine.new(plan)
+  mine.run(120)
+  carts = mine.report().carts
+  expect carts[first].sprayed > 0 and carts[1 - first].sprayed == 0
+}
+
+test "two carts that pass on a ramp share its last room the same way, whichever is listed first" {
+  water_limit = each(240, 270, 300)
+  var plan = long_pit(12, [0, 1].map(start => Cart { start, capacity: 20_000, overspray: 40 }), [0])
+  plan.weather = Weather { evaporation: 300 }
+  plan.stretches[3].width = 5
+  for short in [0, 3] {
+    plan.stretches[short].ramp = Ramp { slippery_above: 1000, crawl_at: 2000, water_limit }
+  }
+
+  var mine = Mine.new(plan), have_met_at_limit = false
+  for _ in 0..300 {
+    mine.run(1)
+    report = mine.report()
+    if report.carts.all(cart => cart.place is :spraying(_)) {
+      if report.stretches[3].water == water_limit { have_met_at_limit = true }
+    }
+  }
+
+  expect have_met_at_limit
+  expect_same_reports(plan, [1, 0], 300, 1)
 }

@@ -88,6 +88,7 @@ fn PlainSupply.line_up(edit self, plan: Plan, after: Report) {
       cart.heaviest_spray,
       cart.fill_per_second,
       cart.load else cart.capacity,
+      cart.overspray,
     )
   })
 
