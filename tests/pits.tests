@@ -189,6 +189,28 @@ pub fn scarce_pit(seed: u64) -> Plan {
   plan
 }
 
+// A varied or a scarce pit with overspray, in which a stretch may have a second lane beside it, or
+// no way straight back.
+pub fn oversprayed_pit(seed: u64) -> Plan {
+  var rng = random.new(seed +% 2)
+  var plan = if rng.below(2) == 0 { varied_pit(seed) } else { scarce_pit(seed) }
+  for edit cart in plan.carts {
+    cart.overspray = [0, 50, rng.below(51), rng.below(51)][rng.below(4)]
+  }
+
+  // Each new lane has a truck, which comes back round the ring. The last junction is the dead end.
+  ring = plan.junctions.size - 1
+  for _ in 0..rng.below(4) {
+    (to, steps) = (rng.below(ring), 1 + rng.below(ring - 1))
+    back = List.filled_by(steps, step => Leg { stretch: 2 * ((to + step) % ring) })
+    plan.trucks.push(Truck { circuit: plan.circuits.size })
+    plan.circuits.push(Circuit { legs: [Leg { stretch: plan.stretches.size }] + back })
+    plan.stretches.push(random_stretch(edit rng, (to + steps) % ring, to))
+  }
+
+  plan
+}
+
 pub fn metres_of(plan: Plan, stretch: Stretch) -> F64 {
   (from, to) = (plan.junctions[stretch.from], plan.junctions[stretch.to])
   F64(

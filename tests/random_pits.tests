@@ -7,7 +7,9 @@ import /src/report { Report }
 import /src/units { SecondsPerKilolitre }
 import /src/weather { Weather, WeatherChange }
 import ./cart_log { CartLog }
-import ./pits { driving_seconds, metres_of, opposite_of, random_pit, scarce_pit, varied_pit }
+import ./pits {
+  driving_seconds, metres_of, opposite_of, oversprayed_pit, random_pit, scarce_pit, varied_pit,
+}
 import ./plain_supplies { PlainSupplies }
 import ./plain_traffic { PlainTraffic }
 import ./plain_water { PlainWater }
@@ -194,6 +196,42 @@ test "the scarce pits include waiting, spills, carts left short and carts that a
       }
 
       before = after
+    }
+  }
+
+  expect seen.size == 4
+}
+
+test "the rules hold every second with overspray, however it's split into calls" (seed: u64) {
+  set_time_limit(120s)
+  plan = oversprayed_pit(seed)
+  expect run_checked(plan, 900) == run_in_pieces(plan, 900, seed)
+}
+
+test "the oversprayed pits include full ramps, two carts on one road, and odd opposites" {
+  set_time_limit(120s)
+  var seen = Set<Text>()
+  for seed in 0..100 {
+    plan = oversprayed_pit(u64(seed))
+    var mine = Mine.new(plan)
+    for _ in 0..300 {
+      mine.run(3)
+      report = mine.report()
+      for number, cart in report.carts {
+        :spraying(at) = cart.place else continue
+        if plan.carts[number].overspray == 0 { continue }
+        across = opposite_of(plan, at) else {
+          seen.add("no opposite")
+          continue
+        }
+
+        if report.stretches[across].water == plan.stretches[across].ramp?.water_limit {
+          seen.add("full")
+        }
+
+        if report.carts.any(other => other.place == :spraying(across)) { seen.add("two carts") }
+        if opposite_of(plan, across) != at { seen.add("second lane") }
+      }
     }
   }
 

@@ -77,6 +77,18 @@ fn a_thousand_stretches_and_120_trucks_keep_the_rules_for_a_shift() {
 }
 
 #[test]
+fn the_same_mine_keeps_them_with_the_widest_spray() {
+    let mut plan = large_mine();
+    for cart in &mut plan.carts {
+        cart.overspray = 50;
+    }
+
+    let report = checked_shift(&plan);
+    let on_roads: i64 = report.stretches.iter().map(|stretch| stretch.sprayed).sum();
+    assert_eq!(on_roads, report.carts.iter().map(|cart| cart.sprayed).sum());
+}
+
+#[test]
 fn the_same_mine_keeps_them_on_small_bores() {
     let mut plan = large_mine();
     let bore =
