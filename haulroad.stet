@@ -18,6 +18,7 @@ import ./src/report { CartReport, LostMinutes, Report, SupplyReport, TruckReport
 import ./src/road { Road }
 import ./src/routes { Routes }
 import ./src/standpipe { Standpipe, find_standpipe, standpipe_of }
+import ./src/tank { share_of }
 import ./src/tanker { Job, Tanker }
 import ./src/timetable { micros_owed }
 import ./src/validation { BadPlan, validate }
@@ -70,6 +71,10 @@ pub type Mine {
   claim every method except [run, work, fill_carts] { is_filled_within(old @tankers, @tankers, 0) }
   claim every method except [run, work, fill_carts] {
     is_supplied_for(old @standpipes, @standpipes, 0)
+  }
+  // **Overspray.** Spray only lands in `spray_step`, which claims where.
+  claim every method except [run, work, work_carts, spray_step] {
+    has_no_new_spray(old @roads, @roads)
   }
   // What was taken from the plan never changes.
   claim every method { has_same_layout(old @roads, @roads) }

@@ -50,6 +50,24 @@ spec fn may_fill(number: Size, tanker: Tanker, standpipes: [Standpipe]) -> Bool 
   }
 }
 
+// Whether the opposite of the cart's stretch has gained its share of what left the tank, its own
+// has gained all the rest, and no other has gained any.
+spec fn is_sprayed_by(was: Tanker, now: Tanker, before: [Road], after: [Road]) -> Bool {
+  pass = was.passes.first() else return false
+  road = before.get(pass.stretch) else return false
+  lost = was.tank.level - now.tank.level
+  across = if road.opposite is none { 0 } else { share_of(lost, was.cart.overspray) }
+  before.size == after.size and every at in 0..after.size {
+    after[at].surface.sprayed - before[at].surface.sprayed
+      == if at == pass.stretch { lost - across } else if road.opposite == at { across } else { 0 }
+  }
+}
+
+spec fn has_no_new_spray(before: [Road], after: [Road]) -> Bool {
+  before.size == after.size
+    and every at in 0..after.size { after[at].surface.sprayed == before[at].surface.sprayed }
+}
+
 spec fn is_watered_within_limits(before: [Road], after: [Road]) -> Bool {
   before.size == after.size and every at in 0..after.size {
     surface = after[at].surface

@@ -58,6 +58,22 @@ pub fn Tank.spray_wide(
   overspray: PercentUpToHalf,
   wanted: Size,
 ) {
+  // **Overspray.** The opposite gains its share of what the tank loses, and the other all the rest.
+  claim 0 <= old @level - @level <= wanted
+  claim opposite.millilitres - old opposite.millilitres == share_of(old @level - @level, overspray)
+  claim own.millilitres + opposite.millilitres + @level
+    == old own.millilitres + old opposite.millilitres + old @level
+
+  // It only stops short when the tank is empty, or the next millilitre would land on a ramp that's
+  // at its limit.
+  claim @level == old @level - wanted
+    or @level == 0
+    or if share_of(old @level - @level + 1, overspray) > share_of(old @level - @level, overspray) {
+      not opposite.is_within_limit(opposite.millilitres + 1)
+    } else {
+      not own.is_within_limit(own.millilitres + 1)
+    }
+
   // The share is rounded down, so the cart's own part is rounded up.
   var amount = min(wanted, @level)
   if own.room() is some(room) { amount = min(amount, room * 100 / (100 - overspray)) }
@@ -69,3 +85,5 @@ pub fn Tank.spray_wide(
   @spray(edit own, amount - across)
   @spray(edit opposite, across)
 }
+
+pub spec fn share_of(millilitres: Int, percent: Int) -> Int { millilitres * percent / 100 }

@@ -19,6 +19,12 @@ fn Mine.work_carts(edit self) {
 
 // Has a cart that's on the road spray the step that it has just taken, if it took one.
 fn Mine.spray_step(edit self, number: Size) {
+  // **Overspray.** What leaves this cart's tank is on its own stretch or the opposite one.
+  claim is_sprayed_by(old @tankers[number], @tankers[number], old @roads, @roads)
+  claim every other, tanker in @tankers {
+    other == number or identical(tanker, (old @tankers)[other])
+  }
+
   edit tanker = @tankers[number]
   at = tanker.passes[0].stretch
   vehicle = @roads[at].lane.vehicle(:cart(number))
