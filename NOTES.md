@@ -3,8 +3,10 @@
 ## Open questions
 - **What should a cart do when its overspray would take a ramp past its limit?** The limit holds.
   Here the cart turns its whole spray down, so the share stays as planned and the water stays in the
-  tank. Its own stretch then gets less than its dose, or next to none, and it may keep coming back.
-  It could instead shut off just the side spray, or lay that water on its own stretch.
+  tank. Its own stretch then gets less than its dose. Opposite a limit of 0 it gets next to none, and
+  the cart keeps coming back: the trucks on a 500 metre road lose 190 minutes, against 95 with no
+  cart. It could instead shut off just the side spray, or lay that water on its own stretch, but
+  either would break the planned share.
 
 ## Rules that must always hold
 1. A cart never sprays more than it carries.

@@ -80,6 +80,16 @@ plan.water_price = 30.0; // Truck seconds for a kilolitre.
 A supply fills one cart at a time. Reports give what was drawn at each standpipe, each supply's
 level, inflow and spill, and how long each cart has waited for its turn.
 
+A cart's side sprays can throw up to half of its water across the centre line:
+
+```rust
+plan.carts[0].overspray = 25; // A whole percent, from 0 to 50.
+```
+
+That share lands on the opposite stretch, which is the first in the plan that joins the same two
+junctions the other way, and is reported as sprayed there. If there's none, all of the water lands
+on the cart's own stretch.
+
 Twelve hours of 120 trucks, 10 carts and 1,000 stretches take about 7 seconds and 14 MB. Carts that
 idle among dusty roads keep weighing them, so that becomes 13 seconds with ten small bores, 15 to 20
 with a price, and 30 if the bores are a trickle.
@@ -108,6 +118,12 @@ its cost.
 - A lane is one-way. A queue that doesn't fit piles up at the start of its stretch, and never blocks
   a junction.
 - A ramp's limit is on its average depth. In rain, the spot behind a cart can be wetter.
+- Carts choose trips and doses as though all of a dose would land on their own stretch. They only
+  notice overspray as water that's already on a road, so they don't foresee that it will make a ramp
+  slippery. It doesn't book the opposite stretch, so another cart may spray that one meanwhile.
+- A ramp's limit holds for overspray too, so a cart turns its whole spray down when the opposite
+  ramp is full. It doesn't foresee that either. Opposite a ramp that may take no water, it keeps
+  making passes that lay almost nothing, and can be worse than no cart.
 
 **If water is scarce, try a few prices.** Without one, carts spend it on any dust that's worth the
 drive, and save none for a worse road or a hotter hour. On ten bores of 20 kL an hour, the large
@@ -133,6 +149,10 @@ These hold for every plan that's accepted, and for calls that return.
 - **A cart never sprays more than it carries.** What it has sprayed is what it loaded less what's
   left, and what's left is between nothing and its capacity. All the spray on the roads came out of
   a tank, and no tank fills faster than the plan says.
+- **Every millilitre that leaves a tank lands on the cart's own stretch or its opposite.** Each time
+  a cart sprays, the opposite gets the plan's share, rounded down, its own gets the rest, and no
+  other gets any. The opposite is the first in the plan that runs the other way, and with none, its
+  own gets it all. That a cart sprays once for each step that it drives, and how much, is tested.
 - **No water comes from nowhere.** In every report, a store's start and inflow equal its level, its
   spill and what was drawn at its standpipe, and its level is between empty and its capacity. It
   gets the plan's inflow for each second that's run, rounded down to a millilitre in all. What carts
@@ -144,11 +164,11 @@ These hold for every plan that's accepted, and for calls that return.
   ends when it should, is tested.
 - **A cart sets aside no more than its heaviest spray** when it begins a pass, and sprays only what
   it set aside. That it does so just once on each pass is tested.
-- **A cart never wets a ramp beyond the supplied limit.** A ramp only ends a call above both its
-  limit and its earlier depth by the rain that fell in that call, less evaporation, to within a
-  millilitre. With no rain, it ends within its limit or no wetter than it began. The depth is the
-  average over the plan's width and length, to the nearest metre, and a report rounds it up. That
-  roads dry as fast as they should, and get all of the rain, is tested.
+- **A cart never wets a ramp beyond the supplied limit,** even by overspray. A ramp only ends a call
+  above both its limit and its earlier depth by the rain that fell in that call, less evaporation,
+  to within a millilitre. With no rain, it ends within its limit or no wetter than it began. The
+  depth is the average over the plan's width and length, to the nearest metre, and a report rounds
+  it up. That roads dry as fast as they should, and get all of the rain, is tested.
 - **Trucks keep their order on a single lane.** Each truck is on exactly one lane, the one that its
   circuit gives. Vehicles join at the back, and leave from the front once they've reached the end.
   A truck only leaves by finishing its leg, so it can't drop out and join again. Once a vehicle has
