@@ -149,46 +149,49 @@ These hold for every plan that's accepted, and for calls that return.
 - **A cart never sprays more than it carries.** What it has sprayed is what it loaded less what's
   left, and what's left is between nothing and its capacity. All the spray on the roads came out of
   a tank, and no tank fills faster than the plan says.
-- **Every millilitre that leaves a tank lands on the cart's own stretch or its opposite.** Each time
-  a cart sprays, the opposite gets the plan's share, rounded down, its own gets the rest, and no
-  other gets any. The opposite is the first in the plan that runs the other way, and with none, its
-  own gets it all. That a cart sprays once for each step that it drives, and how much, is tested.
+- **Spray lands on the cart's own stretch or its opposite.** The opposite gets the plan's share,
+  rounded down, and the cart's own gets the rest. The opposite is the first in the plan that joins
+  the same junctions the other way. With none, the cart's own gets it all. This is proved of the
+  step that sprays for one second. It's only tested that carts spray by that step alone, once for
+  each step that they drive, and how much they let out.
 - **No water comes from nowhere.** In every report, a store's start and inflow equal its level, its
-  spill and what was drawn at its standpipe, and its level is between empty and its capacity. It
-  gets the plan's inflow for each second that's run, rounded down to a millilitre in all. What carts
-  have loaded since the start equals what was drawn at the standpipes, and a cart only loads at the
-  one where it stands.
-- **A supply fills one cart at a time, no faster than its rate.** In each second, only the cart at
-  the front of its queue loads there. Carts join a queue at the back, and leave from the front once
-  they've stopped filling. That they join when they're ready and in the right order, and that a turn
-  ends when it should, is tested.
-- **A cart sets aside no more than its heaviest spray** when it begins a pass, and sprays only what
-  it set aside. That it does so just once on each pass is tested.
-- **A cart never wets a ramp beyond the supplied limit,** even by overspray. A ramp only ends a call
-  above both its limit and its earlier depth by the rain that fell in that call, less evaporation,
-  to within a millilitre. With no rain, it ends within its limit or no wetter than it began. The
-  depth is the average over the plan's width and length, to the nearest metre, and a report rounds
-  it up. That roads dry as fast as they should, and get all of the rain, is tested.
+  spill and what was drawn at its standpipe. Its level is between empty and full, and its inflow is
+  the plan's, rounded down to a millilitre. Together, the carts have loaded just what was drawn at
+  all the standpipes. A cart only loads while it's at a standpipe, but it's only tested that the
+  water is taken from that one.
+- **A supply fills one cart at a time, no faster than its rate.** Only the cart at the front of its
+  queue loads there. Carts join at the back, and leave from the front once they've stopped filling.
+  It's only tested that they join when they're ready and in the right order, and that a turn ends
+  when it should.
+- **A cart sets aside no more than its heaviest spray** over its own stretch when it begins a pass,
+  and sprays only what it set aside. It's only tested that it does so just once on each pass.
+- **A cart never wets a ramp beyond the supplied limit,** even by overspray. With no rain, a ramp
+  ends each call within its limit, or no wetter than it began. Anything above that is rain that fell
+  in the call, to within a millilitre. The limit is on the ramp's average depth, which a report
+  rounds up. It's only tested that roads dry as fast as they should, and get all of the rain.
 - **Trucks keep their order on a single lane.** Each truck is on exactly one lane, the one that its
   circuit gives. Vehicles join at the back, and leave from the front once they've reached the end.
   A truck only leaves by finishing its leg, so it can't drop out and join again. Once a vehicle has
   set off, it stays the plan's gap behind those ahead on its stretch, to the nearest second of
-  driving. That each cart is on the right lane is tested.
+  driving. It's only tested that each cart is on the right lane.
 - **Every lost truck second is charged to exactly one cause.** In every report, each truck's working
-  seconds and its four kinds of loss add up to the time that has run, and for each cause the
-  stretches' losses and the fleet's minutes come to the same as the trucks'. A lane counts a second
-  as lost exactly when the vehicle had road ahead and didn't advance, and the truck is charged with
-  the lane's cause. That's the one passed on by the vehicle ahead if it was held up, and otherwise
-  what slowed it. Standing at a lane's end counts as work. A truck is given no longer to stand than
-  the plan says, the lane counts that down, and the truck moves on in the second that it runs out.
+  seconds and its four kinds of loss add up to the time that has run. For each cause, the trucks,
+  the stretches and the fleet's minutes come to the same total. A second is lost exactly when a
+  truck has road ahead and doesn't advance. Standing at a lane's end is work, and lasts no longer
+  than the plan's stop. It's only tested that a loss is reported on the right stretch, that each
+  lane moves once a second, and that no stop is cut short.
 - **The answer is the same however the time is split.** Two calls of `run` leave a mine exactly as
   one call for their total does.
 
-The proof of causes stops at what each vehicle meets. Given a level of dust and a depth of water,
-it's proved that dust is only blamed above `hazy_above`, that ground is only blamed on a ramp above
-`slippery_above`, that the one which slows a truck more is picked, and that a blinded truck doesn't
-move. It's only tested that each vehicle is given the right dust, depth and speed, that each lane is
-moved once a second, and that no stop is cut short.
+Which cause a second gets is only partly proved.
+
+- A truck with a clear road is charged to whichever of dust and ground slows it more. Dust is only
+  blamed above `hazy_above`, and ground only on a ramp above `slippery_above`. A blinded truck
+  doesn't move. It's only tested that each vehicle meets the right dust and depth of water, and how
+  much those slow it.
+- A truck that's held up is charged to the same cause as the vehicle ahead if that one lost the
+  second too, and to queueing if it was loading or tipping. If it was moving, as a cart often is,
+  the cause is only tested.
 
 ## What's only tested
 
