@@ -6,7 +6,7 @@ import /src/report { Report }
 import /src/units { PercentUpToHalf }
 import /src/weather { Weather }
 import ./pits { level_road, shift_seconds }
-import ./shifts { litres_sprayed, report_after }
+import ./shifts { litres_sprayed, minutes_lost, report_after }
 
 // Half a kilometre that's dusty on the way out, and clean on the way back.
 fn short_road(overspray: PercentUpToHalf) -> Plan {
@@ -118,4 +118,35 @@ test "overspray makes the opposite ramp slippery, like any other water" {
   var plan = short_road(overspray)
   plan.stretches[1].ramp = Ramp { slippery_above: 100, crawl_at: 600, water_limit: 500 }
   expect (report_after(plan, 600).stretches[1].lost.slippery_ground > 0) == (overspray > 0)
+}
+
+// The way back is a ramp that's never slippery.
+fn opposite_a_ramp(water_limit: Int, overspray: PercentUpToHalf) -> Plan {
+  var plan = short_road(overspray)
+  plan.stretches[1].ramp = Ramp { slippery_above: 2999, crawl_at: 3000, water_limit }
+  plan
+}
+
+test "opposite a ramp that may take no water, the side spray stays in the tank" {
+  report = report_after(opposite_a_ramp(0, 25), 100)
+  expect sprayed(report) == [4_500_000, 0] and report.carts[0].carrying == 15_500_000
+}
+
+test "opposite a ramp that may take no water, a cart still lays its own stretch's dust" {
+  shift = report_after(opposite_a_ramp(0, each(1, 25, 50)), shift_seconds)
+  expect minutes_lost(shift) < 2.0 and shift.stretches[1].sprayed == 0
+}
+
+test "a ramp that fills during a pass gets what it has room for" {
+  plan = opposite_a_ramp(50, 50)
+  report = report_after(plan, 100)
+  expect sprayed(report) == [3_000_000, 495_833] and report.stretches[1].water == 50
+  expect report.carts[0].carrying == 16_504_167
+  expect minutes_lost(report_after(plan, shift_seconds)) < 2.0
+}
+
+test "opposite a ramp that a storm has left wet, a cart still lays its own stretch's dust" {
+  var plan = Plan { ..opposite_a_ramp(400, 1), weather: Weather { evaporation: 100 } }
+  plan.stretches[1].water = 1500
+  expect minutes_lost(report_after(plan, shift_seconds)) < 2.0
 }
