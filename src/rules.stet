@@ -63,6 +63,18 @@ spec fn is_sprayed_by(was: Tanker, now: Tanker, before: [Road], after: [Road]) -
   }
 }
 
+// Whether the cart's stretch has gained its whole part of the step's water, or all that its own
+// limit left room for.
+spec fn has_watered_own_stretch(was: Tanker, now: Tanker, before: [Road], after: [Road]) -> Bool {
+  pass = was.passes.first() else return false
+  road = before.get(pass.stretch) else return false
+  water = min(was.to_spray - now.to_spray, was.tank.level)
+  part = if road.opposite is none { water } else { water - share_of(water, was.cart.overspray) }
+  before.size == after.size
+    and after[pass.stretch].surface.sprayed - road.surface.sprayed
+      == min(part, road.surface.room() else part)
+}
+
 spec fn has_no_new_spray(before: [Road], after: [Road]) -> Bool {
   before.size == after.size
     and every at in 0..after.size { after[at].surface.sprayed == before[at].surface.sprayed }

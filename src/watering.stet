@@ -21,6 +21,9 @@ fn Mine.work_carts(edit self) {
 fn Mine.spray_step(edit self, number: Size) {
   // **Overspray.** What leaves this cart's tank is on its own stretch or the opposite one.
   claim is_sprayed_by(old @tankers[number], @tankers[number], old @roads, @roads)
+
+  // What its own stretch gets never depends on the opposite one's water or limit.
+  claim has_watered_own_stretch(old @tankers[number], @tankers[number], old @roads, @roads)
   claim every other, tanker in @tankers {
     other == number or identical(tanker, (old @tankers)[other])
   }
