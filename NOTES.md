@@ -1,12 +1,7 @@
 # Notes
 
 ## Open questions
-- **What should a cart do when its overspray would take a ramp past its limit?** The limit holds.
-  Here the cart turns its whole spray down, so the share stays as planned and the water stays in the
-  tank. Its own stretch then gets less than its dose. Opposite a limit of 0 it gets next to none, and
-  the cart keeps coming back: the trucks on a 500 metre road lose 190 minutes, against 95 with no
-  cart. It could instead shut off just the side spray, or lay that water on its own stretch, but
-  either would break the planned share.
+None.
 
 ## Rules that must always hold
 1. A cart never sprays more than it carries.
@@ -24,6 +19,8 @@
     them.
 11. Every millilitre that leaves a tank is reported on exactly one stretch: the cart's own, or its
     opposite.
+12. Water that the opposite ramp has no room for stays in the tank, and takes nothing from the
+    cart's own stretch.
 
 ## Other rules
 Roads and dust
@@ -98,13 +95,13 @@ Carts
 - It rests for 20 seconds after each trip. Parking, waiting and filling are off the road.
 
 Overspray
-- A cart's overspray is a whole percent from 0 to 50. In each second, that share of what leaves its
-  tank lands on the opposite stretch, rounded down to a millilitre, and the rest on its own.
+- A cart's overspray is a whole percent from 0 to 50. In each second, that share of its water is for
+  the opposite stretch, rounded down to a millilitre, and the rest for its own.
 - The opposite stretch is the first in the plan between the same two junctions, the other way. Other
   junctions in the same places don't count. With no opposite, all lands on the cart's own stretch.
 - Overspray is ordinary water where it lands, and is reported as sprayed there.
-- A cart lets out the most of a second's water that keeps both stretches within their limits. The
-  rest stays in its tank, and isn't made up later in the pass.
+- A second's water is the most that keeps the cart's own stretch within its limit. The opposite gets
+  as much of its share as it has room for. What either is denied isn't made up later in the pass.
 - Carts that spray in the same second go by the tie rule, so the first gets a ramp's last room.
 - Carts choose as though all of a dose would land on their own stretch, and don't book the opposite.
 

@@ -90,6 +90,10 @@ That share lands on the opposite stretch, which is the first in the plan that jo
 junctions the other way, and is reported as sprayed there. If there's none, all of the water lands
 on the cart's own stretch.
 
+The exception is a ramp opposite that's at its limit. It gets only as much of its share as it has
+room for, and the rest stays in the tank. The cart's own stretch gets no more or less for that. A
+limit on its own stretch turns the whole spray down.
+
 Twelve hours of 120 trucks, 10 carts and 1,000 stretches take about 7 seconds and 14 MB. Carts that
 idle among dusty roads keep weighing them, so that becomes 13 seconds with ten small bores, 15 to 20
 with a price, and 30 if the bores are a trickle.
@@ -121,9 +125,6 @@ its cost.
 - Carts choose trips and doses as though all of a dose would land on their own stretch. They only
   notice overspray as water that's already on a road, so they don't foresee that it will make a ramp
   slippery. It doesn't book the opposite stretch, so another cart may spray that one meanwhile.
-- A ramp's limit holds for overspray too, so a cart turns its whole spray down when the opposite
-  ramp is full. It doesn't foresee that either. Opposite a ramp that may take no water, it keeps
-  making passes that lay almost nothing, and can be worse than no cart.
 
 **If water is scarce, try a few prices.** Without one, carts spend it on any dust that's worth the
 drive, and save none for a worse road or a hotter hour. On ten bores of 20 kL an hour, the large
@@ -149,11 +150,12 @@ These hold for every plan that's accepted, and for calls that return.
 - **A cart never sprays more than it carries.** What it has sprayed is what it loaded less what's
   left, and what's left is between nothing and its capacity. All the spray on the roads came out of
   a tank, and no tank fills faster than the plan says.
-- **Spray lands on the cart's own stretch or its opposite.** The opposite gets the plan's share,
-  rounded down, and the cart's own gets the rest. The opposite is the first in the plan that joins
-  the same junctions the other way. With none, the cart's own gets it all. This is proved of the
-  step that sprays for one second. It's only tested that carts spray by that step alone, once for
-  each step that they drive, and how much they let out.
+- **Spray lands on the cart's own stretch or its opposite.** The opposite gets the plan's share of
+  what leaves the tank, rounded down, as far as it has room. The cart's own gets its whole part of
+  the second's water, or all that its own limit allows, however full the opposite is. The opposite
+  is the first in the plan that joins the same junctions the other way. With none, the cart's own
+  gets it all. This is proved of the step that sprays for one second. It's only tested that carts
+  spray by that step alone, once for each step that they drive, and how much water a second has.
 - **No water comes from nowhere.** In every report, a store's start and inflow equal its level, its
   spill and what was drawn at its standpipe. Its level is between empty and full, and its inflow is
   the plan's, rounded down to a millilitre. Together, the carts have loaded just what was drawn at

@@ -50,13 +50,18 @@ spec fn may_fill(number: Size, tanker: Tanker, standpipes: [Standpipe]) -> Bool 
   }
 }
 
-// Whether the opposite of the cart's stretch has gained its share of what left the tank, its own
-// has gained all the rest, and no other has gained any.
+// Whether the opposite of the cart's stretch has gained its share of what left the tank, as far as
+// it had room, its own has gained all the rest, and no other has gained any.
 spec fn is_sprayed_by(was: Tanker, now: Tanker, before: [Road], after: [Road]) -> Bool {
   pass = was.passes.first() else return false
   road = before.get(pass.stretch) else return false
   lost = was.tank.level - now.tank.level
-  across = if road.opposite is none { 0 } else { share_of(lost, was.cart.overspray) }
+  across = if road.opposite is some(at) and before.get(at) is some(opposite) {
+    opposite.surface.fitting(share_of(lost, was.cart.overspray))
+  } else {
+    0
+  }
+
   before.size == after.size and every at in 0..after.size {
     after[at].surface.sprayed - before[at].surface.sprayed
       == if at == pass.stretch { lost - across } else if road.opposite == at { across } else { 0 }
@@ -71,8 +76,7 @@ spec fn has_watered_own_stretch(was: Tanker, now: Tanker, before: [Road], after:
   water = min(was.to_spray - now.to_spray, was.tank.level)
   part = if road.opposite is none { water } else { water - share_of(water, was.cart.overspray) }
   before.size == after.size
-    and after[pass.stretch].surface.sprayed - road.surface.sprayed
-      == min(part, road.surface.room() else part)
+    and after[pass.stretch].surface.sprayed - road.surface.sprayed == road.surface.fitting(part)
 }
 
 spec fn has_no_new_spray(before: [Road], after: [Road]) -> Bool {

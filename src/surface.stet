@@ -31,6 +31,11 @@ pub spec fn Surface.is_within_limit(self, millilitres: Int) -> Bool {
   if @limit is some(microns) { millilitres <= microns * @area } else { true }
 }
 
+// The most of this spray that its limit leaves room for.
+pub spec fn Surface.fitting(self, spray: Int) -> Int {
+  if @limit is some(microns) { min(spray, max(0, microns * @area - @millilitres)) } else { spray }
+}
+
 // Its water in 3,600ths of a millilitre, including any rain that isn't yet a whole one.
 pub spec fn Surface.fine_water(self) -> Int { @millilitres * 3600 + max(0, @remainder) }
 

@@ -49,8 +49,8 @@ pub fn Tank.spray(edit self, edit surface: Surface, wanted: Size) {
   @sprayed += amount
 }
 
-// Sprays as much of the wanted water as the tank has and both surfaces may take, with a share of it
-// on the opposite one.
+// Sprays as much of the wanted water as the tank has and its own surface may take, with a share of
+// it on the opposite one. What that one has no room for stays in the tank.
 pub fn Tank.spray_wide(
   edit self,
   edit own: Surface,
@@ -58,28 +58,23 @@ pub fn Tank.spray_wide(
   overspray: PercentUpToHalf,
   wanted: Size,
 ) {
-  // **Overspray.** The opposite gains its share of what the tank loses, and the other all the rest.
+  spec water = min(wanted, old @level)
+
   claim 0 <= old @level - @level <= wanted
-  claim opposite.millilitres - old opposite.millilitres == share_of(old @level - @level, overspray)
   claim own.millilitres + opposite.millilitres + @level
     == old own.millilitres + old opposite.millilitres + old @level
 
-  // It only stops short when the tank is empty, or the next millilitre would land on a ramp that's
-  // at its limit.
-  claim @level == old @level - wanted
-    or @level == 0
-    or if share_of(old @level - @level + 1, overspray) > share_of(old @level - @level, overspray) {
-      not opposite.is_within_limit(opposite.millilitres + 1)
-    } else {
-      not own.is_within_limit(own.millilitres + 1)
-    }
+  // **Overspray.** The opposite gains its share of what the tank loses, as far as it has room.
+  claim opposite.millilitres - old opposite.millilitres
+    == (old opposite).fitting(share_of(old @level - @level, overspray))
+
+  // That takes nothing from the cart's own stretch.
+  claim own.millilitres - old own.millilitres
+    == (old own).fitting(water - share_of(water, overspray))
 
   // The share is rounded down, so the cart's own part is rounded up.
   var amount = min(wanted, @level)
   if own.room() is some(room) { amount = min(amount, room * 100 / (100 - overspray)) }
-  if opposite.room() is some(room) and overspray > 0 {
-    amount = min(amount, (room * 100 + 99) / overspray)
-  }
 
   across = amount * overspray / 100
   @spray(edit own, amount - across)

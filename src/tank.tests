@@ -32,14 +32,14 @@ test "a tank fills to the top and no further" {
   expect tank.level == 150_000 and tank.loaded == 250_000
 }
 
-test "a wide spray keeps its share, and stops when either ramp would pass its limit" {
+test "a limit turns a wide spray down on its own ramp, and only shuts its side on the opposite" {
   (own_water, opposite_water, own_gets, opposite_gets) = each(
     (0, 0, 75_000, 25_000),
     (270, 0, 30_000, 10_000),
-    (0, 290, 30_003, 10_000),
-    (270, 295, 15_003, 5000),
+    (0, 290, 75_000, 10_000),
+    (270, 295, 30_000, 5000),
     (301, 0, 0, 0),
-    (0, 301, 3, 0),
+    (0, 301, 75_000, 0),
   )
   var tank = Tank.new(150, 150), own = ramp_with(own_water), opposite = ramp_with(opposite_water)
   tank.spray_wide(edit own, edit opposite, 25, 100_000)

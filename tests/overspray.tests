@@ -102,14 +102,12 @@ fn ramp_up_to(water_limit: Int) -> Ramp {
   Ramp { slippery_above: 1000, crawl_at: 2000, water_limit }
 }
 
-test "a cart turns its spray down rather than wet the opposite ramp beyond its limit" {
+test "a cart shuts its side spray rather than wet the opposite ramp beyond its limit" {
   var plan = Plan { ..short_road(25), weather: Weather { evaporation: 0 } }
   plan.stretches[1].ramp = ramp_up_to(20)
   report = report_after(plan, 100)
   expect report.stretches[1].sprayed == 150_000 and report.stretches[1].water == 20
-
-  // Three millilitres a second are too few to have a share.
-  expect 450_000 <= report.stretches[0].sprayed <= 450_000 + 3 * 50
+  expect report.stretches[0].sprayed == 1_125_000
   expect report.carts[0].carrying == 20_000_000 - sprayed(report).sum()
 }
 

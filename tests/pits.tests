@@ -229,6 +229,19 @@ pub fn opposite_of(plan: Plan, at: Size) -> Size? {
   plan.stretches.find_where(other => (other.to, other.from) == (stretch.from, stretch.to))
 }
 
+// The lower wins a tie between carts.
+pub fn rank_of(cart: Cart) -> [Int; 7] {
+  [
+    cart.start,
+    cart.capacity,
+    cart.speed,
+    cart.heaviest_spray,
+    cart.fill_per_second,
+    cart.load else cart.capacity,
+    cart.overspray,
+  ]
+}
+
 // Returns the whole seconds for each stretch. It gets whichever of the two next to its exact time
 // keeps its first circuit closer to the clock.
 pub fn driving_seconds(plan: Plan) -> List<Int> {

@@ -3,6 +3,7 @@
 
 import /src/plan { Plan, Supply }
 import /src/report { Report, SupplyReport }
+import ./pits { rank_of }
 
 data PlainSupply {
   supply: Supply,
@@ -79,18 +80,7 @@ fn PlainSupply.line_up(edit self, plan: Plan, after: Report) {
     if is_here and not @queue.has(number) { ready.push(number) }
   }
 
-  @queue += ready.sorted_by(number => {
-    cart = plan.carts[number]
-    (
-      cart.start,
-      cart.capacity,
-      cart.speed,
-      cart.heaviest_spray,
-      cart.fill_per_second,
-      cart.load else cart.capacity,
-      cart.overspray,
-    )
-  })
+  @queue += ready.sorted_by(number => rank_of(plan.carts[number]))
 
   for place, number in @queue {
     expect after.carts[number].place

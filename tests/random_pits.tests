@@ -15,26 +15,13 @@ import ./plain_traffic { PlainTraffic }
 import ./plain_water { PlainWater }
 
 fn check_tanks(plan: Plan, before: Report, after: Report) {
-  var poured = List.filled(plan.stretches.size, 0)
   for number, cart in after.carts {
     was = before.carts[number]
     sprayed = cart.sprayed - was.sprayed
     expect 0 <= sprayed <= was.carrying and cart.carrying <= plan.carts[number].capacity * 1000
-    if was.place is :spraying(stretch) {
-      opposite = opposite_of(plan, stretch) else stretch
-      across = sprayed * plan.carts[number].overspray / 100
-      poured[opposite] += across
-      poured[stretch] += sprayed - across
-    } else {
-      expect sprayed == 0
-    }
-
+    expect sprayed == 0 or was.place is :spraying(_)
     expect cart.loaded == was.loaded
       or (was.place is :filling(junction) and plan.standpipes.has(junction))
-  }
-
-  for at, stretch in after.stretches {
-    expect stretch.sprayed == before.stretches[at].sprayed + poured[at]
   }
 }
 
