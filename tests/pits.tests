@@ -17,6 +17,22 @@ pub fn level_road(metres_east: [Int], speed: Int) -> Plan {
   }
 }
 
+// A level road at 50 km/h with a stop at each end, a standpipe at junction 0, and trucks that are
+// spread evenly over its legs.
+pub fn straight_road(metres_east: [Int], trucks: Size) -> Plan {
+  var plan = level_road(metres_east, 50)
+  legs = plan.stretches.size
+  for edit stretch in plan.stretches { stretch.silt = 8 }
+  plan.circuits[0].legs[legs / 2 - 1].stop_seconds = 45
+  plan.circuits[0].legs[legs - 1].stop_seconds = 60
+  Plan {
+    ..plan,
+    weather: Weather { evaporation: 900 },
+    trucks: List.filled_by(trucks, number => Truck { circuit: 0, first_leg: number * legs / trucks }),
+    standpipes: [0],
+  }
+}
+
 pub fn empty_cart(start: Size, capacity: Int) -> Cart { Cart { start, capacity, load: 0 } }
 
 // Half a kilometre of dusty road from junction 0, and then five of clean road to junction 2. The
