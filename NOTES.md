@@ -48,6 +48,10 @@ Traffic
   than the plan's.
 - The gap is kept within a stretch. A queue that doesn't fit waits at the stretch's start, in
   order, and never blocks a junction.
+- After a truck leaves a stop on a stretch that's shorter than the gap, the queue waits at the
+  start for as long as the rest of the gap would take a truck on that ground, dust aside. It waits
+  again behind each vehicle that waited. That's queueing. No truck waits for itself, and a cart only
+  waits if another truck is behind it.
 - A slowed vehicle moves a whole second's distance at a time, and takes what's left of its last
   second to the next stretch, where it drives at that one's speed. A blinded truck doesn't move.
 - Vehicles that reach a junction in the same second go on in the order of the stretches they came

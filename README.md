@@ -121,6 +121,8 @@ its cost.
   at the end of a long service road may never come back.
 - A lane is one-way. A queue that doesn't fit piles up at the start of its stretch, and never blocks
   a junction.
+- The gap isn't kept across a junction, except behind a stop. So a queue passes a shovel at the same
+  pace however short the last stretch is.
 - A ramp's limit is on its average depth. In rain, the spot behind a cart can be wetter.
 - Carts choose trips and doses as though all of a dose would land on their own stretch. They only
   notice overspray as water that's already on a road, so they don't foresee that it will make a ramp
@@ -194,6 +196,8 @@ Which cause a second gets is only partly proved.
 - A truck that's held up is charged to the same cause as the vehicle ahead if that one lost the
   second too, and to queueing if it was loading or tipping. If it was moving, as a cart often is,
   the cause is only tested.
+- A truck that waits on a short stretch for a stop to clear is charged to queueing. It's only tested
+  when it waits, and for how long.
 
 ## What's only tested
 

@@ -6,7 +6,7 @@ part src/fetching, src/rules, src/splitting, src/watering
 import ./src/activity { Activity, share_dust_risk }
 import ./src/air { Air, level_of }
 import ./src/dispatch { Benefit, Payload, Prospect, benefit_of_fetching, best_trip, book }
-import ./src/driving { cart_slowdown, share_lost_to_dust, truck_slowdown }
+import ./src/driving { cart_slowdown, share_lost_to_dust, speed_on_ground, truck_slowdown }
 import ./src/hauler { Hauler }
 import ./src/lane { HeadStart, Lane, Slowdown }
 import ./src/losses { Cause }
@@ -287,6 +287,12 @@ fn Mine.cross_junctions(edit self) {
 // Moves a road's front vehicle to its next one, if it's ready to go.
 fn Mine.hand_on(edit self, at: Size) {
   vehicle = @roads[at].lane.leave() else return
+  if vehicle.is_in_stop_queue {
+    edit road = @roads[at]
+    speed = speed_on_ground(@driving, road.stretch, road.surface.depth())
+    road.lane.close_behind(vehicle.id, speed)
+  }
+
   match vehicle.id {
     :truck(number) => {
       @haulers[number].finish_leg()

@@ -35,6 +35,8 @@ pub data Vehicle {
   blame: Cause,
   // How it spent its latest second on this lane.
   outcome: Outcome? = none,
+  // Whether it has stood at this lane's end, or waited for one that did to get clear.
+  is_in_stop_queue: Bool = false,
 }
 
 // Any number of vehicles can wait at position 0. So a long queue never blocks the junction behind
@@ -48,6 +50,9 @@ pub type Lane {
   pub readonly vehicles: List<Vehicle> = [],
   // How many have left by its end.
   pub readonly departures: Size = 0,
+  // The seconds until its stop is clear for the next truck, and the last one that left that queue.
+  closed_seconds: Size = 0,
+  closed_by: VehicleId? = none,
 }
   // **Order.** Once a vehicle has set off, it's at least a gap behind every one that came before
   // it.
@@ -119,6 +124,19 @@ pub fn Lane.leave(edit self) -> Vehicle? {
   @vehicles.remove(0)
 }
 
+// On a long lane, the next vehicle has a whole gap to drive once a stop is free. A shorter lane
+// makes it wait for as long as the rest of that gap would take at this speed.
+pub fn Lane.close_behind(edit self, gone: VehicleId, speed: KmPerHour) {
+  @closed_seconds = max(0, (@gap * @speed).ceil_div(speed) - (@length * @speed).ceil_div(speed))
+  if gone is :truck(_) { @closed_by = gone }
+}
+
+// On a very short circuit, a truck may be back before its own gap has passed. It doesn't wait.
+fn Lane.is_closed(self) -> Bool {
+  @closed_seconds > 0
+    and @vehicles.any(vehicle => vehicle.id is :truck(_) and vehicle.id != @closed_by)
+}
+
 // Passes one second, given what slows each vehicle, and sets their outcomes.
 pub fn Lane.advance(edit self, slowdowns: [Slowdown?]) {
   require slowdowns.size == @vehicles.size
@@ -133,13 +151,17 @@ pub fn Lane.advance(edit self, slowdowns: [Slowdown?]) {
       == if was.position >= @length { max(0, was.stop_seconds - 1) } else { was.stop_seconds }
   }
 
-  // **One cause.** A vehicle that's held up takes the blame of the one ahead. Any other only loses
-  // a second to its own slowdown.
+  // **One cause.** A vehicle that's held up takes the blame of the one ahead, and one that waits
+  // for a stop to clear is queueing. Any other only loses a second to its own slowdown.
   claim every at in 0..@vehicles.size {
     was = (old @vehicles)[at]
     is_held = at > 0 and was.position + 1 + @gap > @vehicles[at - 1].position
     if @vehicles[at].outcome is some(:lost(cause)) {
-      cause == if is_held { @vehicles[at - 1].blame } else { slowdowns[at]?.cause }
+      if at == 0 and (old self).is_closed() {
+        cause == :queueing
+      } else {
+        cause == if is_held { @vehicles[at - 1].blame } else { slowdowns[at]?.cause }
+      }
     }
   }
 
@@ -157,10 +179,14 @@ pub fn Lane.advance(edit self, slowdowns: [Slowdown?]) {
     if slowdowns[at]?.speed == 0 { @vehicles[at].position == (old @vehicles)[at].position }
   }
 
+  is_closed = @is_closed()
   for at in 0..@vehicles.size {
     var vehicle = @vehicles[at]
     if vehicle.position >= @length {
       vehicle.stand()
+    } else if at == 0 and is_closed {
+      vehicle.lose(:queueing)
+      vehicle.is_in_stop_queue = true
     } else if at > 0 and @vehicles[at - 1].position - vehicle.position <= @gap {
       vehicle.lose(@vehicles[at - 1].blame)
     } else {
@@ -169,6 +195,8 @@ pub fn Lane.advance(edit self, slowdowns: [Slowdown?]) {
 
     @vehicles[at] = vehicle
   }
+
+  if @closed_seconds > 0 { @closed_seconds -= 1 }
 }
 
 // A second counts as lost exactly when the vehicle had road ahead of it and didn't take a step.
@@ -185,6 +213,7 @@ fn Vehicle.stand(edit self) {
   if @stop_seconds > 0 { @stop_seconds -= 1 }
   @blame = :queueing
   @outcome = :planned_stop
+  @is_in_stop_queue = true
 }
 
 fn Vehicle.lose(edit self, cause: Cause) {

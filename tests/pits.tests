@@ -28,7 +28,10 @@ pub fn straight_road(metres_east: [Int], trucks: Size) -> Plan {
   Plan {
     ..plan,
     weather: Weather { evaporation: 900 },
-    trucks: List.filled_by(trucks, number => Truck { circuit: 0, first_leg: number * legs / trucks }),
+    trucks: List.filled_by(trucks, number => Truck {
+      circuit: 0,
+      first_leg: number * legs / trucks,
+    }),
     standpipes: [0],
   }
 }

@@ -1,6 +1,6 @@
 // Drives every vehicle by the rules in NOTES.md, and says which cause each lost second goes to. It
-// shares no code with the library. From the reports it takes only the carts' choice of road, and
-// the order of those that set off together.
+// shares no code with the library. From the reports it takes only the carts' choice of road, the
+// order of those that set off together, and the water that their spray has left.
 
 import /src/lane { VehicleId }
 import /src/losses { Cause, Losses }
@@ -26,16 +26,22 @@ data Mover {
   passes_on: Cause,
   // The km/h at which it took a step in this second, if it did.
   stepped_at: Int? = none,
+  // Whether the next one has to leave it a gap, even once it's gone.
+  keeps_gap: Bool = false,
 }
 
 // Something that may hold a vehicle to a lower speed.
 data Limit { speed: Int, cause: Cause }
+
+// The first second in which a lane's queue may move up, and the truck that it's leaving a gap for.
+data Gate { opens_at: Int = 0, truck: Size? = none }
 
 pub type PlainTraffic {
   plan: Plan,
   air: PlainAir = PlainAir.new(),
   lengths: List<Int>,
   lanes: List<List<Mover>>,
+  gates: List<Gate>,
   legs_done: List<Int>,
   lost_by_truck: List<Losses>,
   lost_by_stretch: List<Losses>,
@@ -46,6 +52,7 @@ pub fn PlainTraffic.new(plan: Plan) -> PlainTraffic {
     plan,
     lengths: driving_seconds(plan),
     lanes: plan.stretches.map(_ => List<Mover>()),
+    gates: plan.stretches.map(_ => Gate {}),
     legs_done: plan.trucks.map(_ => 0),
     lost_by_truck: plan.trucks.map(_ => Losses {}),
     lost_by_stretch: plan.stretches.map(_ => Losses {}),
@@ -59,7 +66,7 @@ pub fn PlainTraffic.new(plan: Plan) -> PlainTraffic {
 pub fn PlainTraffic.check(edit self, water: PlainWater, before: Report, after: Report) {
   @air.blow(weather_in(@plan, before.seconds))
   for at in 0..@lanes.size {
-    for place in 0..@lanes[at].size { @move(at, place, water.depth(at)) }
+    for place in 0..@lanes[at].size { @move(at, place, water.depth(at), before.seconds) }
   }
 
   for at in 0..@lanes.size { @raise_dust(at, water.depth(at)) }
@@ -96,13 +103,19 @@ fn PlainTraffic.metres(self, at: Size, steps: Int) -> F64 {
   metres_of(@plan, @plan.stretches[at]) * F64(steps) / F64(@lengths[at])
 }
 
-fn PlainTraffic.move(edit self, at: Size, place: Size, depth: Int) {
+fn PlainTraffic.move(edit self, at: Size, place: Size, depth: Int, second: Int) {
   stretch = @plan.stretches[at]
   gap = steps_in(F64(@plan.driving.gap), stretch)
+  gate = @gates[at]
+  has_other_truck = @lanes[at].any(other => other.id is :truck(number) and gate.truck != number)
   var mover = Mover { ..@lanes[at][place], stepped_at: none }, delay: Cause? = none
   if mover.steps == @lengths[at] {
     mover.stop_seconds -= 1
     mover.passes_on = :queueing
+    mover.keeps_gap = true
+  } else if place == 0 and second < gate.opens_at and has_other_truck {
+    delay = :queueing
+    mover.keeps_gap = true
   } else if place > 0 and mover.steps + 1 + gap > @lanes[at][place - 1].steps {
     delay = @lanes[at][place - 1].passes_on
   } else {
@@ -188,6 +201,11 @@ fn PlainTraffic.hand_on(edit self, at: Size, after: Report) {
   front = @lanes[at].first() else return
   if front.steps < @lengths[at] or front.stop_seconds > 0 { return }
   _ = @lanes[at].remove(0)
+  if front.keeps_gap {
+    @gates[at].opens_at = after.seconds + @seconds_for_rest_of_gap(at, after.stretches[at].water)
+    if front.id is :truck(number) { @gates[at].truck = number }
+  }
+
   match front.id {
     :truck(number) => {
       @legs_done[number] += 1
@@ -195,6 +213,20 @@ fn PlainTraffic.hand_on(edit self, at: Size, after: Report) {
     }
     :cart(number) => @send_cart(number, front.left_over, after)
   }
+}
+
+// Returns how long a truck would take over the part of the gap that doesn't fit on the lane.
+fn PlainTraffic.seconds_for_rest_of_gap(self, at: Size, depth: Int) -> Int {
+  stretch = @plan.stretches[at]
+  ramp_speed = stretch.ramp.map(ramp => @eased(stretch, depth, ramp.slippery_above, ramp.crawl_at))
+  gap = steps_in(F64(@plan.driving.gap), stretch)
+  var truck = Mover { id: :truck(0), brought: Spare {}, passes_on: :queueing }, seconds = 0
+  while truck.steps < gap {
+    if truck.steps >= @lengths[at] { seconds += 1 }
+    _ = truck.step(ramp_speed else stretch.speed, stretch.speed)
+  }
+
+  seconds
 }
 
 fn PlainTraffic.send_truck(edit self, number: Size, brought: Spare) {

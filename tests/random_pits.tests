@@ -225,6 +225,13 @@ test "the oversprayed pits include full ramps, two carts on one road, and odd op
   expect seen.size == 4
 }
 
+test "the rules hold every second where the gap is longer than the stretches" (seed: u64) {
+  set_time_limit(120s)
+  var plan = varied_pit(seed)
+  plan.driving.gap += 200
+  _ = run_checked(plan)
+}
+
 test "a supply that never falls short gives a lone cart the same shift as no supply" (seed: u64) {
   set_time_limit(120s)
   var plan = varied_pit(seed)

@@ -22,7 +22,16 @@ test "a junction 20 metres before a shovel adds no laps" {
   expect (laps - expected).abs() * 100 <= expected
 }
 
-// Six trucks start in line for a long stop at the end of stretch 0, which is this long. Some only
+test "the wait for a stop to clear is queueing" {
+  report = report_after(shovel_after(20, 50, 12), 3600)
+  expect report.trucks.all(truck => truck.lost.total() == truck.lost.queueing)
+}
+
+test "a lone truck on a circuit that's shorter than the gap doesn't wait for itself" {
+  expect report_after(straight_road([0, 14], 1), 600).trucks[0].lost.queueing == 0
+}
+
+// Six trucks start in line for a stop at the end of stretch 0, which is this long. Some only
 // drive past it.
 fn random_queue(metres: Int, speed: Int, edit rng: Rng) -> Plan {
   var plan = level_road([0, metres, 9000], speed)
@@ -60,9 +69,13 @@ test "a queue passes a stop at the same pace, however long the stretch is" (seed
   var long = copy short
   long.junctions[1].east = 1000
 
-  // A slowed truck's time is rounded to a second on each side of the junction.
+  // A slowed truck's time may be rounded either way. On the long stretch it also trails the one
+  // ahead by up to a step, which takes seconds at a crawl, until that one's stop lets it close up.
+  crawling_step = speed.ceil_div(short.driving.crawl_speed)
   (found, expected) = (headways(short), headways(long))
-  for at, seconds in found {
-    expect (seconds - expected[at]).abs() <= if is_wet { 1 } else { 0 }
+  for ahead, seconds in found {
+    stop = short.circuits[short.trucks[ahead].circuit].legs[0].stop_seconds
+    expect (seconds - expected[ahead]).abs()
+      <= if is_wet { max(1, crawling_step - stop) } else { 0 }
   }
 }
