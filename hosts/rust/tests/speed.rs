@@ -28,3 +28,13 @@ fn carts_of_20_or_30_km_an_hour_add_little_to_the_run_of_a_long_road() {
         assert!(slowdown < 5.0, "{slowdown:.1} times as long at {speed} km/h");
     }
 }
+
+#[test]
+fn carts_of_any_speed_are_quick_to_choose_however_the_road_is_drawn() {
+    for (metres, every) in [(12_000, 15), (20_000, 40), (30_000, 130)] {
+        for speed in [5, 15, 25] {
+            let slowdown = slowdown(&straight_road(metres, every, 60), speed);
+            assert!(slowdown < 8.0, "{slowdown:.1} times as long at {speed} km/h, every {every} m");
+        }
+    }
+}
