@@ -91,8 +91,11 @@ Carts
   all the way.
 - The price of water is taken off what each dose is expected to save, and so off each trip and each
   drive for water. It's never reported as lost time, and filling a tank costs nothing.
-- A trip's water goes first to the stretches where it saves the most. A cart drives over one
-  without spraying if it would save too little for the time that the water takes to replace.
+- Carts drive short stretches in links of up to 250 metres, and only stop or turn where one ends.
+  A link also ends at a branch, a standpipe or a cart's start. A longer stretch is a link itself.
+- A trip's water goes first to the links where it saves the most, and likewise within a link. A cart
+  drives over one without spraying if it would save too little for the time that the water takes to
+  replace.
 - A cart may make a ramp somewhat slippery, within its limit, if the dust would cost more.
 - A cart stays parked if it expects every trip to cost trucks more than it saves them. It never
   goes where it can't come back from.
@@ -146,4 +149,5 @@ Going for water
 - If it carries more than it could add from its turn and twelve hours of inflow, it first sprays
   what it has, if that pays. That doesn't stop it from topping up where a trip ends.
 - Water is worth what the trips that the cart would choose from the standpipe would save. Each
-  stretch counts once, as it will be when it's next due after the turn, up to an hour ahead.
+  link counts once, with each stretch as it will be when it's next due after the turn, up to an hour
+  ahead.

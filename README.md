@@ -213,7 +213,7 @@ Where there are supplies, the model takes only when each cart comes to fill, and
 store's level, its queue and every turn.
 
 The carts' choices are checked against their limits in the plan, against every other trip along a
-line of stretches, and by examples. These rules are tested on random cases too:
+line of long stretches, and by examples. These rules are tested on random cases too:
 
 - The order in which carts are listed changes nothing but their numbers, and of those that are free
   together, the one that would help most chooses first.

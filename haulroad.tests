@@ -632,19 +632,19 @@ test "a cart drives past a road with a little dust, to reach one where trucks ar
 }
 
 // Returns a cart's first trip along a line of stretches that differ only in their risk of dust, as
-// the millilitres that it lays on each one that it drives. Each takes 10 seconds to drive, and 300
-// litres, which take 15 seconds to replace.
+// the millilitres that it lays on each one that it drives. Each is a link of its own. It takes 10
+// seconds to drive, and 300 litres, which take 15 seconds to replace.
 fn first_trip(risks: [Int], doses_carried: Int) -> List<Int> {
   ends = List.filled_by(risks.size, at => (at, at + 1)) + [(risks.size, 0)]
   var mine = Mine.new(Plan {
-    junctions: List.filled_by(risks.size + 1, at => Junction { east: 100 * at, north: 0 }),
-    stretches: ends.map(((from, to)) => Stretch { from, to, speed: 36 }),
+    junctions: List.filled_by(risks.size + 1, at => Junction { east: 300 * at, north: 0 }),
+    stretches: ends.map(((from, to)) => Stretch { from, to, speed: 108, width: 5 }),
     weather: still,
     carts: [
       Cart {
         start: 0,
         capacity: 300 * doses_carried,
-        speed: 36,
+        speed: 108,
         heaviest_spray: 200,
         fill_per_second: 20,
       },

@@ -3,19 +3,20 @@ import ./weather { Weather }
 
 // Stretches 0 to 3 go from junction 0 out to 1 and 2 and back, and 4 and 5 go out to 3 and back.
 // Stretch 6 goes to 4, which has no way back, and 7 comes from 5, which can't be reached.
-const links: [(Size, Size); 8] = [(0, 1), (1, 2), (2, 1), (1, 0), (0, 3), (3, 0), (0, 4), (5, 0)]
+const ends: [(Size, Size); 8] = [(0, 1), (1, 2), (2, 1), (1, 0), (0, 3), (3, 0), (0, 4), (5, 0)]
 
-fn pit() -> Routes {
+// Each stretch is a link of its own, unless they're drawn much shorter.
+fn pit(metres: Int = 1000) -> Routes {
   Routes.new(Plan {
-    junctions: List.filled_by(6, at => Junction { east: at * 100, north: 0 }),
-    stretches: links.map(((from, to)) => Stretch { from, to, speed: 36 }),
+    junctions: List.filled_by(6, at => Junction { east: at * metres, north: 0 }),
+    stretches: ends.map(((from, to)) => Stretch { from, to, speed: 36 }),
     weather: Weather { evaporation: 0 },
   })
 }
 
 // Each stretch takes 100 seconds, and those with a saving need a litre.
 fn offering(savings: [(Size, F64)]) -> List<Prospect> {
-  var prospects = links.map(((from, to)) => Prospect { from, to, seconds: 100 })
+  var prospects = ends.map(((from, to)) => Prospect { from, to, seconds: 100 })
   for (stretch, saving) in savings {
     prospects[stretch].millilitres = 1000
     prospects[stretch].saving = saving
@@ -81,4 +82,20 @@ test "a drive for water is weighed against all the trips that the tankful would 
   (millilitres, is_worth_it) = each((1000, false), (1400, false), (1600, true), (9000, true))
   tankful = Payload { millilitres, fill_per_second: 1 }
   expect (benefit_of_fetching(pit(), prospects, [4], tankful) is not none) == is_worth_it
+}
+
+test "a cart drives a link whole, and its water goes first to the stretch that needs it most" {
+  payload = Payload { millilitres: 1300, fill_per_second: 1 }
+  expect best_trip(pit(100), offering([(0, 500.0)]), 0, payload)?.passes
+    == [Pass { stretch: 0, millilitres: 1000 }, Pass { stretch: 1 }]
+  expect best_trip(pit(100), offering([(0, 10.0), (1, 500.0)]), 0, payload)?.passes
+    == [Pass { stretch: 0, millilitres: 300 }, Pass { stretch: 1, millilitres: 1000 }]
+}
+
+test "a trip is expected to do as much, whether or not its stretches are joined" {
+  var prospects = offering([(0, 100.0), (1, 500.0)])
+  for edit prospect in prospects { (prospect.lag, prospect.trucks_per_second) = (32.0, 0.125) }
+  payload = Payload { millilitres: 9000, fill_per_second: 1 }
+  expect best_trip(pit(each(100, 1000)), prospects, 0, payload)?.benefit
+    == Benefit { gain: 600.0 - 256.0, seconds: 222.0 }
 }

@@ -2,7 +2,7 @@
 
 part of haulroad
 
-// A way to a standpipe, which is empty if the cart is there, and what the cart expects from it.
+// The links to a standpipe, which are none if the cart is there, and what the cart expects from it.
 data Errand { way: List<Size>, caller: Caller, offer: Offer }
 
 // Returns the job of filling at the best standpipe if the drive is worth making, or else where the
@@ -10,7 +10,7 @@ data Errand { way: List<Size>, caller: Caller, offer: Offer }
 fn Mine.fetching_bid(self, tanker: Tanker, counted: Size, bookings: Bookings) -> Bid? {
   errand = try @best_errand(tanker, bookings.coming)
   if not errand.way.is_empty() and @benefit_of(errand, counted, bookings) is some(benefit) {
-    return Bid { job: :fill(errand.way), rate: benefit.rate(), errand }
+    return Bid { job: :fill(@routes.stretches_along(errand.way)), rate: benefit.rate(), errand }
   }
 
   caller = tanker.caller()
@@ -21,7 +21,7 @@ fn Mine.fetching_bid(self, tanker: Tanker, counted: Size, bookings: Bookings) ->
 // Of the standpipes that the cart can come back from, picks the one that gives the most for each
 // second, and the nearest on a tie.
 fn Mine.best_errand(self, tanker: Tanker, coming: [Caller]) -> Errand? {
-  seconds = @roads.map(road => road.seconds_for(tanker.cart))
+  seconds = @routes.links.map(link => link.seconds(at => @roads[at].seconds_for(tanker.cart)))
   ways = @routes.quickest_from(tanker.junction, seconds)
   var best: Errand? = none
   for junction in ways.nearest_first() {
@@ -29,7 +29,7 @@ fn Mine.best_errand(self, tanker: Tanker, coming: [Caller]) -> Errand? {
     caller = Caller { ..tanker.caller(), junction, arrives_in: ways.seconds_to(junction) }
     offer = @offer_to(caller, coming) else continue
     if best is some(errand) and errand.offer.rate() >= offer.rate() { continue }
-    best = Errand { way: ways.stretches_to(junction), caller, offer }
+    best = Errand { way: ways.links_to(junction), caller, offer }
   }
 
   best

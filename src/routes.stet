@@ -1,27 +1,38 @@
-// Finds ways through the pit for carts.
+// Finds ways through the pit for carts. A way is a list of links, from the end of one to the end
+// of another.
 
 import graph
+import ./links { Link, links_of }
 import ./plan { Plan }
 
-pub type Routes { network: graph.Network, districts: graph.Components }
+pub type Routes {
+  pub readonly links: List<Link>,
+  network: graph.Network,
+  districts: graph.Components,
+}
 
 // The plan's stretches have to join junctions that are in it.
 pub fn Routes.new(plan: Plan) -> Routes {
-  edges = plan.stretches.map(stretch => (Int(stretch.from), Int(stretch.to)))
+  links = links_of(plan)
+  edges = links.map(link => (Int(link.from), Int(link.to)))
   network =
     graph.Network.from_edges(plan.junctions.size, edges) else panic("the stretches were validated")
   districts = network.graph.strongly_connected_components()
-  Routes { network, districts }
+  Routes { links, network, districts }
 }
 
 pub fn Routes.junction_count(self) -> Size { @districts.labels.size }
+
+pub fn Routes.stretches_along(self, way: [Size]) -> List<Size> {
+  way.flat_map(link => @links[link].stretches)
+}
 
 // Whether there's a way from each of these junctions to the other.
 pub fn Routes.has_round_trip(self, from: Size, to: Size) -> Bool {
   @districts.labels[from] == @districts.labels[to]
 }
 
-// Returns the quickest ways from a junction, given the seconds that each stretch takes.
+// Returns the quickest ways from a junction, given the seconds that each link takes.
 pub fn Routes.quickest_from(self, junction: Size, seconds: [u32]) -> Ways {
   // allow(slow-guard): the check loops over the starts, and there is only one.
   Ways { paths: @network.shortest_paths([junction], seconds) }
@@ -41,14 +52,14 @@ pub fn Ways.nearest_first(self) -> List<Size> {
   reached.map(((_, junction)) => junction)
 }
 
-// Returns the stretch by which the way arrives at a junction, or none for where it starts.
-pub fn Ways.last_stretch(self, junction: Size) -> Size? { (try @paths.last_step(junction)).1 }
+// Returns the link by which the way arrives at a junction, or none for where it starts.
+pub fn Ways.last_link(self, junction: Size) -> Size? { (try @paths.last_step(junction)).1 }
 
 pub fn Ways.seconds_to(self, junction: Size) -> Size {
   @paths.cost(junction) else panic("the junction can be reached")
 }
 
-pub fn Ways.stretches_to(self, junction: Size) -> List<Size> {
+pub fn Ways.links_to(self, junction: Size) -> List<Size> {
   path = @paths.path(junction) else panic("the junction can be reached")
   path.edges.map(edge => Size(edge))
 }
