@@ -3,10 +3,12 @@
 import ./activity { Activity }
 import ./driving { speed_on_ground }
 import ./plan { Driving, Stretch }
-import ./surface { dryness }
 import ./weather { Forecast, period_seconds }
 
 const dose_steps = 16
+
+// That's no spray, each of the steps, and one for a ramp's grip.
+const dose_count = dose_steps + 2
 
 // All that a forecast for one stretch depends on. It takes the wind and traffic to be steady.
 pub data Outlook {
@@ -28,31 +30,36 @@ pub fn Outlook.best_dose(self, most: Size) -> Dose? {
 
   if most == 0 or not @is_due() { return none }
 
-  unsprayed = @loss_with(0)
+  doses = @doses_to_try(min(most, @room()))
+  to_dust = @losses_to_dust(doses)
+  unsprayed = to_dust[0] + @loss_to_ground(0)
   var best = Dose { microns: 0, saving: 0.0 }
-  for microns in @doses_to_try(min(most, @room())) {
-    // If even laying all of the dust wouldn't repay this dose, no heavier one can do better.
-    price = @price_per_micron * F64(microns)
-    if unsprayed - price <= best.saving { break }
-    saving = unsprayed - @loss_with(microns) - price
-    if saving > best.saving { best = Dose { microns, saving } }
+  for at, microns in doses {
+    // The ground is slow to weigh, and can only take away from this.
+    most_saved = unsprayed - to_dust[at] - @price_per_micron * F64(microns)
+    if most_saved < best.saving { continue }
+    saving = most_saved - @loss_to_ground(microns)
+
+    // A tie saves water.
+    if saving > best.saving or (saving == best.saving and microns < best.microns) {
+      best = Dose { microns, saving }
+    }
   }
 
   // Less than a second isn't worth the water.
   if best.saving >= 1.0 { best } else { none }
 }
 
-// Returns them lightest first, so that a tie saves water.
-fn Outlook.doses_to_try(self, heaviest: Size) -> List<Size> {
-  var doses = List.filled_by(dose_steps, step => Size(heaviest * (step + 1) / dose_steps))
+// The first is no spray at all.
+fn Outlook.doses_to_try(self, heaviest: Size) -> [Size; dose_count] {
+  var doses = [Size(0); dose_count]
+  for step in 1..=dose_steps { doses[step] = heaviest * step / dose_steps }
 
   // Even steps can skip over every dose that leaves a ramp its grip.
   if @stretch.ramp is some(ramp) {
-    doses.push((ramp.slippery_above - @depth).clamp(0, heaviest))
+    doses[dose_count - 1] = (ramp.slippery_above - @depth).clamp(0, heaviest)
   }
 
-  doses.sort()
-  doses.dedup()
   doses
 }
 
@@ -60,7 +67,7 @@ fn Outlook.doses_to_try(self, heaviest: Size) -> List<Size> {
 // always seems to save a little, but the same water saves more later, and each pass holds up
 // trucks.
 fn Outlook.is_due(self) -> Bool {
-  @activity.dust_risk > 0.0 and @depth + @forecast[0] < @stretch.damp_at
+  @activity.dust_risk > 0.0 and max(0, @depth + @forecast[0]) < @stretch.damp_at
 }
 
 // Returns the outlook for when the stretch is next due for water, if it gets none for this many
@@ -87,14 +94,51 @@ fn Outlook.room(self) -> Size {
   max(0, deepest - @depth)
 }
 
-// Returns the truck seconds that the stretch would cost over the forecast, if it got this dose now.
-fn Outlook.loss_with(self, dose: Size) -> F64 {
-  var depth = @depth + dose, rate = @loss_rate(depth), loss = 0.0
+// Returns the truck seconds that the stretch's dust would cost over the forecast, if it got each of
+// these doses now. Idle carts keep weighing every dry stretch, so the doses go side by side.
+simd fn Outlook.losses_to_dust(self, doses: [Size; dose_count]) -> [F64; dose_count] {
+  (damp_at, soaked_at) = (F64(@stretch.damp_at), F64(@stretch.soaked_at))
+  var depths = [0.0; dose_count], rates = [0.0; dose_count], sums = [0.0; dose_count]
+  for at in 0..dose_count {
+    depths[at] = F64(@depth + doses[at])
+    rates[at] = dust_rate(depths[at], damp_at)
+  }
+
+  for wetting in @forecast {
+    for at in 0..dose_count {
+      depth = positive_part(depths[at] + F64(wetting))
+      depths[at] = if depth < soaked_at { depth } else { soaked_at }
+      end_rate = dust_rate(depths[at], damp_at)
+      sums[at] += rates[at] + end_rate
+      rates[at] = end_rate
+    }
+  }
+
+  // The risk is the rate for a dry road. Each period is the mean of its two ends.
+  scale = @activity.dust_risk * F64(period_seconds) / 2.0 / dust_rate(0.0, damp_at)
+  for edit sum in sums { sum *= scale }
+  sums
+}
+
+// Sensors ignore thin dust, so half the dust costs much less than half the time.
+fn dust_rate(depth: F64, damp_at: F64) -> F64 { positive_part(damp_at - depth).powi(2) }
+
+// This is one vector instruction, where `max` takes several to allow for NaN.
+fn positive_part(number: F64) -> F64 {
+  if number > 0.0 { number } else { 0.0 }
+}
+
+// Returns the truck seconds that its wet ground would cost over the forecast, after this dose.
+fn Outlook.loss_to_ground(self, dose: Size) -> F64 {
+  ramp = @stretch.ramp else return 0.0
+  if @depth + dose <= ramp.slippery_above and @forecast.all(wetting => wetting <= 0) { return 0.0 }
+
+  var depth = @depth + dose, rate = @ground_rate(depth), loss = 0.0
   for wetting in @forecast {
     depth = (depth + wetting).clamp(0, @stretch.soaked_at)
 
     // Both ends of a period count, since a ramp is at its wettest right after the spray.
-    end_rate = @loss_rate(depth)
+    end_rate = @ground_rate(depth)
     loss += (rate + end_rate) / 2.0 * F64(period_seconds)
     rate = end_rate
   }
@@ -102,9 +146,8 @@ fn Outlook.loss_with(self, dose: Size) -> F64 {
   loss
 }
 
-fn Outlook.loss_rate(self, depth: Int) -> F64 {
-  // Sensors ignore thin dust, so half the dust costs much less than half the time.
-  to_dust = @activity.dust_risk * dryness(@stretch, depth).powi(2)
-  slowness = F64(@stretch.speed) / F64(speed_on_ground(@driving, @stretch, depth))
-  to_dust + @activity.traffic * (slowness - 1.0)
+fn Outlook.ground_rate(self, depth: Int) -> F64 {
+  speed = speed_on_ground(@driving, @stretch, depth)
+  if speed == @stretch.speed { return 0.0 }
+  @activity.traffic * (F64(@stretch.speed) / F64(speed) - 1.0)
 }

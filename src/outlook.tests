@@ -1,4 +1,6 @@
+import random
 import ./plan { Ramp }
+import ./surface { dryness }
 
 const dry_flat = Outlook {
   stretch: Stretch { from: 0, to: 1, speed: 40 },
@@ -71,6 +73,48 @@ test "a ramp isn't watered just before a shower" {
   expect outlook.microns() is none
 }
 
+// Works out what the stretch would cost after one dose, the plain way.
+fn Outlook.loss_with(self, dose: Size) -> F64 {
+  var depths: List<Int> = [@depth + dose]
+  for period, wetting in @forecast {
+    depths.push((depths[period] + wetting).clamp(0, @stretch.soaked_at))
+  }
+
+  rates = depths.map(depth => {
+    slowness = F64(@stretch.speed) / F64(speed_on_ground(@driving, @stretch, depth))
+    @activity.dust_risk * dryness(@stretch, depth).powi(2) + @activity.traffic * (slowness - 1.0)
+  })
+
+  300.0 * (rates.sum() - (rates[0] + rates[12]) / 2.0)
+}
+
+// The plain way adds up in another order.
+const rounding = 1e-9
+
+test "a dose saves what the plain way says, and no even step saves more" (seed: u64) {
+  set_time_limit(120s)
+  var rng = random.new(seed), outlook = dry_flat
+  if rng.below(2) == 0 { outlook = dry_ramp(rng.float(), 1000) }
+  (outlook.stretch.damp_at, outlook.stretch.soaked_at) = (rng.below(400), rng.between(900, 1200))
+  (outlook.depth, outlook.price_per_micron) = (rng.below(100), F64(rng.below(3)) / 4.0)
+  wettest = rng.below(2) * 300
+  for edit wetting in outlook.forecast { wetting = wettest - rng.below(wettest + 200) }
+  outlook.forecast[0] = -100
+
+  savings = List.filled_by(801, microns => {
+    outlook.loss_with(0) - outlook.loss_with(microns) - outlook.price_per_micron * F64(microns)
+  })
+
+  chosen = outlook.best_dose(800)
+  if chosen is some(dose) {
+    expect (dose.saving - savings[dose.microns]).abs() < rounding
+  }
+
+  for microns in 0..=800 by 50 {
+    expect savings[microns] <= (chosen?.saving else 1.0) + rounding
+  }
+}
+
 test "in dry weather, no spray that leaves a ramp its grip beats the one that's chosen" (
   grip: u8,
   depth: u8,
@@ -86,6 +130,6 @@ test "in dry weather, no spray that leaves a ramp its grip beats the one that's 
   // No spray is chosen if none saves a second.
   chosen = outlook.best_dose(most)?.saving else 1.0
   for microns in 1..=min(Int(most), Int(min(u16(grip), limit)) - Int(depth)) {
-    expect outlook.loss_with(0) - outlook.loss_with(microns) <= chosen
+    expect outlook.loss_with(0) - outlook.loss_with(microns) <= chosen + rounding
   }
 }
