@@ -1,8 +1,9 @@
 // Sends an empty cart for water along a road that no circuit uses.
 
+import random { Rng }
 import /haulroad { Mine }
 import /src/plan { Cart, Junction, Plan, Stretch }
-import ./pits { straight_road }
+import ./pits { metres_of, straight_road }
 
 // Five trucks haul along two kilometres. The cart is at junction 0, and there's no standpipe yet.
 fn pit_without_water() -> Plan {
@@ -49,4 +50,44 @@ fn first_drive(plan: Plan) -> (Int, Size) {
 test "4,200 metres of service road take 302 seconds, however the map divides them" {
   metres = each(4200, 100, 21, 20)
   expect first_drive(with_service_road(List.filled(4200 / metres, metres))).0 == 302
+}
+
+// About this many metres, in stretches that are either all alike or uneven.
+fn random_pieces(metres: Int, shortest: Int, edit rng: Rng) -> List<Int> {
+  (least, spread) = (rng.between(shortest, 60), rng.below(2) * 40)
+  var pieces = List<Int>()
+  while pieces.sum() < metres { pieces.push(least + rng.below(spread + 1)) }
+  pieces
+}
+
+test "a service road is either refused or driven in its true time" (seed: u64) {
+  set_time_limit(120s)
+  var rng = random.new(seed)
+  pieces = random_pieces(rng.between(1, 1500), 1, edit rng)
+  var plan = with_service_road(pieces), exact = 0.0, shortfall = 0.0
+  plan.carts[0].speed = 60
+  for edit stretch in plan.stretches[8..] { stretch.speed = rng.between(45, 55) }
+  for out in 8..plan.stretches.size by 2 {
+    seconds = 3.6 * metres_of(plan, plan.stretches[out]) / F64(plan.stretches[out].speed)
+    exact += seconds
+    shortfall += max(0.0, 1.0 - seconds)
+  }
+
+  // The order of the plan's list makes no difference.
+  rng.shuffle(edit plan.stretches[8..])
+  _ = Mine.new(plan) catch _ {
+    expect pieces.count(metres => metres < 16) > 5
+    return
+  }
+
+  expect (F64(first_drive(plan).0) - exact).abs() <= 0.501 + min(shortfall, 5.0)
+}
+
+test "a cart goes to the nearer of two standpipes, however their roads are drawn" (seed: u64) {
+  set_time_limit(120s)
+  var rng = random.new(seed), plan = pit_without_water()
+  plan.carts[0].speed = rng.between(20, 60)
+  add_service_road(edit plan, random_pieces(1200, 14, edit rng).map(metres => -metres))
+  add_service_road(edit plan, random_pieces(1000, 14, edit rng))
+  expect first_drive(plan).1 == plan.standpipes[1]
 }
