@@ -37,12 +37,16 @@ Roads and dust
 Traffic
 - A lane is one-way, and a two-way road is two stretches. Opposing trucks never share a lane.
 - A stretch's driving time is rounded up or down to whole seconds, whichever keeps the first circuit
-  that uses it closer to its true time. It's at least one.
+  that uses it closer to its true time, or else its service road. It's at least one.
+- A service road is a run of stretches that no circuit uses, one way, from one branch or end to the
+  next. A branch is any junction but one where a one-way or two-way road simply carries on.
 - A plan is refused if a circuit's legs under a second fall short of one, in all, by more than two
   seconds and by more than 1% of its true time without stops. A leg's true time is its length, to
   the nearest metre, over its speed. Exactly two seconds or 1% is accepted, and a circuit counts
   even if it has no trucks. The refusal names the first such circuit and its first leg under a
   second. Any other fault in the plan is given instead, unless it's in a supply or a starting load.
+- A plan with carts is refused for a service road in the same way, if more than five of its
+  stretches are under a second. The refusal names the first of them, and comes after every other.
 - Nothing overtakes, even a cart or a truck that's loading.
 - The gap is rounded to the nearest second at the stretch's speed, so it can be shorter or longer
   than the plan's.
@@ -123,8 +127,8 @@ Supplies
 - A report shows a cart as filling if the next second is its turn, and as waiting if it's another's.
 - What's drawn at a standpipe that's listed twice is reported under its first entry.
 - A plan is refused for a supply where there's no standpipe, a second supply at one junction, or a
-  store or cart that starts above its capacity. Those come after every other fault: each supply in
-  turn, and then each cart.
+  store or cart that starts above its capacity. Those come after every fault but a service road's:
+  each supply in turn, and then each cart.
 
 Going for water
 - A cart that isn't full wants water when it starts or ends a trip at a standpipe. Elsewhere it

@@ -105,6 +105,12 @@ Draw stretches long enough to take a second or more, which is 14 metres at 50 km
 still takes a whole second, and a plan is refused if that adds more than two seconds and more than
 1% to any circuit's driving.
 
+The same goes for a service road, which no circuit uses, if the plan has carts. But it's timed and
+judged afresh from each branch to the next, and five stretches under a second are always accepted
+there. So each branch can put a drive out by half a second, and by up to five more with such a
+crossing. Both are at the road's speed, and grow for a slower cart. A road with a branch every 20
+metres can be out by a third, so leave out side roads that nothing needs.
+
 ## Limits
 
 **To judge your carts, compare the total minutes lost, queueing included, with a run that has no

@@ -9,6 +9,7 @@ import ./src/dispatch { Benefit, Payload, Prospect, benefit_of_fetching, best_tr
 import ./src/driving { cart_slowdown, share_lost_to_dust, speed_on_ground, truck_slowdown }
 import ./src/hauler { Hauler }
 import ./src/lane { HeadStart, Lane, Slowdown }
+import ./src/links { metres_into_links }
 import ./src/losses { Cause }
 import ./src/offer { Caller, Offer, offer_from, unlimited_offer }
 import ./src/opposites { opposites_of }
@@ -125,9 +126,14 @@ export fn Mine.new(plan: Plan) -> Mine fails BadPlan {
 
   validate(plan)
   haulers = plan.trucks.map(truck => Hauler.new(truck, plan.circuits))
+  routes = Routes.new(plan)
   owed = micros_owed(plan)
+  into_link = metres_into_links(plan, routes.links)
   opposites = opposites_of(plan.stretches)
-  var roads = List.filled_by(plan.stretches.size, at => Road.new(plan, at, owed[at], opposites[at]))
+  var roads = List.filled_by(
+    plan.stretches.size,
+    at => Road.new(plan, at, owed[at], into_link[at], opposites[at]),
+  )
   for number, hauler in haulers {
     invariant are_on_their_lanes(haulers[..number], roads)
 
@@ -137,7 +143,7 @@ export fn Mine.new(plan: Plan) -> Mine fails BadPlan {
   Mine {
     driving: plan.driving,
     sky: Sky { first: plan.weather, changes: plan.weather_changes },
-    routes: Routes.new(plan),
+    routes,
     standpipes: List.filled_by(plan.standpipes.size, index => Standpipe.new(plan, index)),
     supplied: plan.supplies.map(supply => standpipe_of(plan, supply)),
     roads,

@@ -37,6 +37,20 @@ pub fn links_of(plan: Plan) -> List<Link> {
   links
 }
 
+// Returns, for each stretch, the metres of its link that come before it.
+pub fn metres_into_links(plan: Plan, links: [Link]) -> List<Int> {
+  var before = List.filled(plan.stretches.size, 0)
+  for link in links {
+    var metres = 0
+    for at in link.stretches {
+      before[at] = metres
+      metres += Line.of(plan.stretches[at], plan.junctions).whole_metres
+    }
+  }
+
+  before
+}
+
 // Both ways along a road are cut at the same junctions, so a cart can turn round after any link.
 fn link_ends(plan: Plan, chains: [List<Size>]) -> Set<Size> {
   var ends = Set.of(plan.standpipes + plan.carts.map(cart => cart.start))

@@ -49,6 +49,8 @@ pub data Leg {
 // A closed loop, in which each leg begins where the one before it ends.
 pub data Circuit { legs: List<Leg> }
 
+pub fn Circuit.stretches(self) -> List<Size> { @legs.map(leg => leg.stretch) }
+
 pub data Truck {
   circuit: Size,
   // The leg of its circuit that it starts on.

@@ -11,7 +11,7 @@ import ./outlook { Dose, Outlook }
 import ./plan { Cart, Driving, Plan, Stretch }
 import ./report { StretchReport }
 import ./surface { Surface, dryness }
-import ./timetable { is_near_driving_time, seconds_allowed }
+import ./timetable { is_near_driving_time, seconds_after, seconds_allowed }
 import ./units { is_driving_time, millilitres_per_kilolitre, seconds_to_drive }
 import ./weather { Forecast }
 
@@ -28,6 +28,7 @@ pub data Road {
   // The road across the centre line, if there is one.
   opposite: Size?,
   line: Line,
+  metres_into_link: Int,
   surface: Surface,
   lane: Lane,
   // The truck seconds that the water for each micron of spray is worth.
@@ -52,7 +53,13 @@ pub spec fn Road.is_as_planned(self, plan: Plan, stretch: Stretch) -> Bool {
     and is_opposite(@opposite, stretch, plan.stretches)
 }
 
-pub fn Road.new(plan: Plan, index: Size, micros_owed: Int, opposite: Size?) -> Road {
+pub fn Road.new(
+  plan: Plan,
+  index: Size,
+  micros_owed: Int,
+  metres_into_link: Int,
+  opposite: Size?,
+) -> Road {
   proved require is_opposite(opposite, plan.stretches[index], plan.stretches)
   claim result.is_as_planned(plan, plan.stretches[index])
 
@@ -67,6 +74,7 @@ pub fn Road.new(plan: Plan, index: Size, micros_owed: Int, opposite: Size?) -> R
     stretch,
     opposite,
     line,
+    metres_into_link,
     surface,
     lane: Lane.new(stretch.speed, length, gap),
     price_per_micron: plan.water_price * F64(surface.area) / F64(millilitres_per_kilolitre),
@@ -128,7 +136,7 @@ pub fn Road.prospect(self, cart: Cart, dose: Dose?) -> Prospect {
 
 // Estimates a cart's time on this road, including its wait behind any trucks that load or tip here.
 pub fn Road.seconds_for(self, cart: Cart) -> u32 {
-  drive = seconds_to_drive(@line.whole_metres, min(cart.speed, @stretch.speed))
+  drive = seconds_after(@metres_into_link, @line.whole_metres, min(cart.speed, @stretch.speed))
   wait = @lane.vehicles.sum(vehicle => vehicle.stop_seconds)
 
   // For choosing a way, a wait of over a century is as good as forever.

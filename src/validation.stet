@@ -2,6 +2,7 @@
 
 import ./plan { Leg, Plan, Stretch, Supply }
 import ./routes { Routes }
+import ./service_roads { service_roads_of }
 import ./short_legs
 import ./weather { are_in_order }
 
@@ -22,6 +23,7 @@ pub type BadPlan =
   | supply_without_standpipe(supply: Size)
   | second_supply(supply: Size)
   | overfull_store(supply: Size)
+  | service_road_too_fine(stretch: Size)
 
 pub BadPlan is Shown {
   fn text(self) -> Text {
@@ -46,6 +48,9 @@ pub BadPlan is Shown {
       :supply_without_standpipe(supply) => "supply {supply} is at a junction that has no standpipe"
       :second_supply(supply) => "supply {supply} is at a junction that already has one"
       :overfull_store(supply) => "the store of supply {supply} starts with more than its capacity"
+      :service_road_too_fine(stretch) =>
+        "a service road has too many stretches under a second, starting with stretch {stretch}: "
+          + "draw longer stretches"
     }
   }
 }
@@ -64,6 +69,7 @@ pub fn validate(plan: Plan) fails BadPlan {
   validate_leg_times(plan)
   validate_supplies(plan)
   validate_loads(plan)
+  validate_service_roads(plan)
 }
 
 fn validate_stretches(plan: Plan) fails BadPlan {
@@ -118,7 +124,7 @@ fn validate_weather(plan: Plan) fails BadPlan {
 
 fn validate_leg_times(plan: Plan) fails BadPlan {
   for index, circuit in plan.circuits {
-    if short_legs.first_of_too_many(circuit.legs, plan) is some(leg) {
+    if short_legs.too_many_in(circuit.stretches(), plan).first() is some(leg) {
       fail :drawn_too_finely(index, leg)
     }
   }
@@ -146,5 +152,17 @@ fn validate_supplies(plan: Plan) fails BadPlan {
 fn validate_loads(plan: Plan) fails BadPlan {
   for index, cart in plan.carts {
     if cart.starting_litres() > cart.capacity { fail :overfull_cart(index) }
+  }
+}
+
+// A crossing may be all that there is of a service road between two branches.
+const stretches_in_a_crossing = 5
+
+fn validate_service_roads(plan: Plan) fails BadPlan {
+  // With no carts, nothing drives them.
+  if plan.carts.is_empty() { return }
+  for road in service_roads_of(plan) {
+    short = short_legs.too_many_in(road, plan)
+    if short.size > stretches_in_a_crossing { fail :service_road_too_fine(road[short[0]]) }
   }
 }

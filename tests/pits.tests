@@ -230,6 +230,20 @@ pub fn oversprayed_pit(seed: u64) -> Plan {
   plan
 }
 
+// A varied pit whose only standpipe is at the end of a service road of short stretches, which may
+// have a branch.
+pub fn serviced_pit(seed: u64) -> Plan {
+  var plan = varied_pit(seed), rng = random.new(seed +% 3), from: Size = 1
+  for step in 1..=rng.between(2, 12) {
+    to = plan.junctions.size
+    plan.junctions.push(Junction { east: 40, north: -30 * step - rng.below(14) })
+    plan.stretches += [random_stretch(edit rng, from, to), random_stretch(edit rng, to, from)]
+    if rng.below(6) > 0 { from = to }
+  }
+
+  Plan { ..plan, standpipes: [from] }
+}
+
 pub fn metres_of(plan: Plan, stretch: Stretch) -> F64 {
   (from, to) = (plan.junctions[stretch.from], plan.junctions[stretch.to])
   F64(
@@ -261,16 +275,46 @@ pub fn rank_of(cart: Cart) -> [Int; 7] {
   ]
 }
 
+// Whether the second stretch carries on from the first, and any other at their junction is the
+// opposite of one of them, with both or neither having one.
+fn carries_on(plan: Plan, first: Stretch, second: Stretch) -> Bool {
+  if first.to != second.from or first.from == second.to { return false }
+  here = plan.stretches.filter(other => other.from == first.to or other.to == first.to)
+  ends = here.map(other => (other.from, other.to))
+  here.size == 2
+    or (here.size == 4 and ends.has((first.to, first.from)) and ends.has((second.to, second.from)))
+}
+
+// Returns the runs of stretches that no circuit uses. It leaves out rings, which these pits lack.
+fn service_roads(plan: Plan) -> List<List<Size>> {
+  unused = List
+    .filled_by(plan.stretches.size, at => Size(at))
+    .filter(at => plan.circuits.all(circuit => circuit.legs.all(leg => leg.stretch != at)))
+  firsts = unused.filter(at => {
+    unused.all(other => not carries_on(plan, plan.stretches[other], plan.stretches[at]))
+  })
+
+  firsts.map(first => {
+    var road: List<Size> = [first], last = plan.stretches[first]
+    while unused.first_where(at => carries_on(plan, last, plan.stretches[at])) is some(next) {
+      road.push(next)
+      last = plan.stretches[next]
+    }
+
+    road
+  })
+}
+
 // Returns the whole seconds for each stretch. It gets whichever of the two next to its exact time
-// keeps its first circuit closer to the clock.
+// keeps its first circuit, or else its service road, closer to the clock.
 pub fn driving_seconds(plan: Plan) -> List<Int> {
   micros =
     plan.stretches.map(stretch => whole(metres_of(plan, stretch)) * 3_600_000 / stretch.speed)
   var seconds = micros.map(exact => max(1, whole(F64(exact) / 1e6))), settled = Set<Size>()
-  for circuit in plan.circuits {
+  for run in plan.circuits.map(circuit => circuit.legs.map(leg => leg.stretch))
+      + service_roads(plan) {
     var clock = 0, counted = 0
-    for leg in circuit.legs {
-      at = leg.stretch
+    for at in run {
       clock += micros[at]
       if not settled.has(at) {
         settled.add(at)

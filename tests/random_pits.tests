@@ -8,7 +8,8 @@ import /src/units { SecondsPerKilolitre }
 import /src/weather { Weather, WeatherChange }
 import ./cart_log { CartLog }
 import ./pits {
-  driving_seconds, metres_of, opposite_of, oversprayed_pit, random_pit, scarce_pit, varied_pit,
+  driving_seconds, metres_of, opposite_of, oversprayed_pit, random_pit, scarce_pit, serviced_pit,
+  varied_pit,
 }
 import ./plain_supplies { PlainSupplies }
 import ./plain_traffic { PlainTraffic }
@@ -230,6 +231,11 @@ test "the rules hold every second where the gap is longer than the stretches" (s
   var plan = varied_pit(seed)
   plan.driving.gap += 200
   _ = run_checked(plan)
+}
+
+test "the rules hold every second where carts fetch water along a service road" (seed: u64) {
+  set_time_limit(120s)
+  _ = run_checked(serviced_pit(seed))
 }
 
 test "a supply that never falls short gives a lone cart the same shift as no supply" (seed: u64) {

@@ -52,6 +52,33 @@ test "4,200 metres of service road take 302 seconds, however the map divides the
   expect first_drive(with_service_road(List.filled(4200 / metres, metres))).0 == 302
 }
 
+test "a service road that's drawn every 5 metres is refused, if there's a cart to drive it" {
+  plan = with_service_road([100] + List.filled(820, 5))
+  expect Mine.new(plan) fails :service_road_too_fine(10)
+  expect Mine.new(Plan { ..plan, carts: [] }).report().seconds == 0
+}
+
+test "five stretches under a second are accepted even on a short road, and six on a long one" {
+  expect first_drive(with_service_road(List.filled(5, 2))).0 == 5
+  expect Mine.new(with_service_road(List.filled(6, 2))) fails :service_road_too_fine(8)
+  expect first_drive(with_service_road([4000] + List.filled(6, 2) + [4000])).0 == 288 + 6 + 288
+}
+
+test "rounding starts afresh at a branch" {
+  // Each half takes 14.4 seconds.
+  var plan = with_service_road(List.filled(20, 20))
+  expect first_drive(plan).0 == 29
+  plan.stretches.push(Stretch { from: 14, to: 1, speed: 50 })
+  expect first_drive(plan).0 == 28
+}
+
+test "a ring that no circuit uses takes its true time too" {
+  var plan = Plan { ..with_service_road(List.filled(50, 20)), circuits: [], trucks: [] }
+  plan.stretches = plan.stretches[8..].filter(stretch => stretch.from < stretch.to)
+  plan.stretches.push(Stretch { from: plan.standpipes[0], to: 0, speed: 50 })
+  expect first_drive(plan).0 == 72
+}
+
 // About this many metres, in stretches that are either all alike or uneven.
 fn random_pieces(metres: Int, shortest: Int, edit rng: Rng) -> List<Int> {
   (least, spread) = (rng.between(shortest, 60), rng.below(2) * 40)
@@ -75,8 +102,8 @@ test "a service road is either refused or driven in its true time" (seed: u64) {
 
   // The order of the plan's list makes no difference.
   rng.shuffle(edit plan.stretches[8..])
-  _ = Mine.new(plan) catch _ {
-    expect pieces.count(metres => metres < 16) > 5
+  _ = Mine.new(plan) catch :service_road_too_fine(stretch) {
+    expect stretch >= 8 and pieces.count(metres => metres < 16) > 5
     return
   }
 
