@@ -79,6 +79,10 @@ Carts
 - Carts judge a stretch by its traffic, by what its dust would have cost if it were dry, wherever
   that drifts, and by the next hour of rain and evaporation. So none sets off before trucks
   have run. A cart's own dust slows trucks, but is no reason to spray.
+- A run of stretches that are each under a kilometre is a section. It follows the first circuit with
+  trucks that uses them, until that turns back. Half of what each one's dust would cost is shared
+  over the section, by length, speed, silt and number of trucks.
+- A dose has to save a second, or in a section, its stretch's share of one by length.
 - Their memory fades by a factor of e each half hour, so they may water a stretch for some hours
   after trucks have stopped meeting the dust that it would raise.
 - Apart from overspray, a stretch is only sprayed if it would be raising dust five minutes later,

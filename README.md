@@ -17,17 +17,17 @@ each hour.
     Truck minutes lost in the shift
     carts   dust  slippery   cart  queueing  water (kL)  tonnes
         0  187.7      76.1    0.0      50.7           0   69600
-        1   17.2      81.1   11.1      46.9         665   72000
-        2    6.3      83.5   10.2      46.4         721   72000
-        3    4.6      84.8   12.4      52.1         745   72000
+        1   17.2      79.7    4.7      37.4         711   72000
+        2    6.3      83.0   10.8      45.4         735   72000
+        3    4.2      88.3   14.9      57.6         754   72000
 
     With two carts, a 100 kL store, and a bore of this many kL an hour
      bore   dust  slippery   cart  queueing  water (kL)  tonnes
-        0   70.2      79.1    2.7      39.8         249   72000
-       20   42.7      80.5    7.0      46.1         361   72000
-       40   24.6      81.3    8.6      52.1         487   72000
-       60   15.7      83.1   10.8      52.0         596   72000
-      120    6.5      84.4   13.8      61.8         725   72000
+        0   74.7      78.9    4.0      35.1         249   72000
+       20   52.2      80.3    6.7      50.4         381   72000
+       40   27.6      80.5    8.7      36.3         491   72000
+       60   19.7      81.4    9.8      42.6         584   72000
+      120    7.9      84.1   11.5      47.8         737   72000
 
 ## Use it in your program
 
@@ -134,9 +134,24 @@ its cost.
   notice overspray as water that's already on a road, so they don't foresee that it will make a ramp
   slippery. It doesn't book the opposite stretch, so another cart may spray that one meanwhile.
 
+**How finely a road is drawn still matters a little.** Carts judge a run of stretches under a
+kilometre together, and drive the shortest of them in links of up to 250 metres. These are the
+minutes lost in twelve hours on a straight road of 6 km, with no carts and then with three:
+
+| Each stretch | 3 trucks, 50 km/h carts | 6 trucks, 50 km/h carts | 6 trucks, 30 km/h carts |
+|-|-|-|-|
+| 6,000 m | 104, 2 | 496, 10 | 496, 372 |
+| 1,000 m | 109, 8 | 506, 6 | 506, 248 |
+| 500 m | 108, 2 | 505, 8 | 505, 258 |
+| 100 m | 109, 2 | 506, 7 | 506, 184 |
+| 20 m | 123, 4 | 565, 13 | 565, 241 |
+
+So carts that keep up with the trucks save over nine tenths on each map. For slower ones, what's left
+can differ twofold or more, since they can only pull off where a link ends. Compare fleets on one map.
+
 **If water is scarce, try a few prices.** Without one, carts spend it on any dust that's worth the
 drive, and save none for a worse road or a hotter hour. On ten bores of 20 kL an hour, the large
-mine loses about 6,900 minutes, against 4,850 with no carts, and 4,100 at 20 seconds a kilolitre.
+mine loses about 4,700 minutes, against 4,850 with no carts, and 3,850 at 20 seconds a kilolitre.
 
 - A price is yours to choose, and is the same at every standpipe and hour. It's weighed against the
   next hour's expected saving, for about 16 sizes of dose. It isn't a budget.

@@ -18,6 +18,7 @@ import ./src/plan { Cart, Driving, Leg, Plan }
 import ./src/report { CartReport, LostMinutes, Report, SupplyReport, TruckReport }
 import ./src/road { Road }
 import ./src/routes { Routes }
+import ./src/sections { Section, length_shares, sections_of }
 import ./src/standpipe { Standpipe, find_standpipe, standpipe_of }
 import ./src/tank { share_of }
 import ./src/tanker { Job, Tanker }
@@ -30,6 +31,7 @@ pub type Mine {
   driving: Driving,
   sky: Sky,
   routes: Routes,
+  sections: List<Section>,
   standpipes: List<Standpipe>,
   // The standpipe that each of the plan's supplies feeds.
   supplied: List<Size>,
@@ -129,10 +131,12 @@ export fn Mine.new(plan: Plan) -> Mine fails BadPlan {
   routes = Routes.new(plan)
   owed = micros_owed(plan)
   into_link = metres_into_links(plan, routes.links)
+  sections = sections_of(plan)
+  shares = length_shares(plan, sections)
   opposites = opposites_of(plan.stretches)
   var roads = List.filled_by(
     plan.stretches.size,
-    at => Road.new(plan, at, owed[at], into_link[at], opposites[at]),
+    at => Road.new(plan, at, owed[at], into_link[at], shares[at], opposites[at]),
   )
   for number, hauler in haulers {
     invariant are_on_their_lanes(haulers[..number], roads)
@@ -144,6 +148,7 @@ export fn Mine.new(plan: Plan) -> Mine fails BadPlan {
     driving: plan.driving,
     sky: Sky { first: plan.weather, changes: plan.weather_changes },
     routes,
+    sections,
     standpipes: List.filled_by(plan.standpipes.size, index => Standpipe.new(plan, index)),
     supplied: plan.supplies.map(supply => standpipe_of(plan, supply)),
     roads,
@@ -235,6 +240,7 @@ fn Mine.drive(edit self) {
     )
   }
 
+  for section in @sections { section.spread_risk(edit latest) }
   for at, edit road in @roads { road.activity.blend(latest[at], @seconds) }
 }
 

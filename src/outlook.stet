@@ -19,6 +19,9 @@ pub data Outlook {
   depth: Int,
   // The truck seconds that the water for each micron of spray is worth.
   price_per_micron: F64 = 0.0,
+  // Saving fewer truck seconds than this isn't worth the water. The stretches of a section
+  // share one second between them, or a road would be left dry for being drawn finely.
+  least_saving: F64 = 1.0,
 }
 
 // A depth of spray, and the truck seconds that it's expected to save beyond its water's price.
@@ -46,8 +49,7 @@ pub fn Outlook.best_dose(self, most: Size) -> Dose? {
     }
   }
 
-  // Less than a second isn't worth the water.
-  if best.saving >= 1.0 { best } else { none }
+  if best.saving >= @least_saving { best } else { none }
 }
 
 // The first is no spray at all.

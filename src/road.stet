@@ -29,6 +29,7 @@ pub data Road {
   opposite: Size?,
   line: Line,
   metres_into_link: Int,
+  share_of_section: F64,
   surface: Surface,
   lane: Lane,
   // The truck seconds that the water for each micron of spray is worth.
@@ -58,6 +59,7 @@ pub fn Road.new(
   index: Size,
   micros_owed: Int,
   metres_into_link: Int,
+  share_of_section: F64,
   opposite: Size?,
 ) -> Road {
   proved require is_opposite(opposite, plan.stretches[index], plan.stretches)
@@ -75,6 +77,7 @@ pub fn Road.new(
     opposite,
     line,
     metres_into_link,
+    share_of_section,
     surface,
     lane: Lane.new(stretch.speed, length, gap),
     price_per_micron: plan.water_price * F64(surface.area) / F64(millilitres_per_kilolitre),
@@ -108,6 +111,7 @@ pub fn Road.outlook(self, driving: Driving, forecast: Forecast) -> Outlook {
     activity: @activity,
     depth: @surface.depth(),
     price_per_micron: @price_per_micron,
+    least_saving: @share_of_section,
   }
 }
 
