@@ -1,7 +1,7 @@
 //! Calls the built library as a planner would.
 
 use planner::pit;
-use stet_haulroad::{stet, BadPlan, Mine, Weather, WeatherChange};
+use stet_haulroad::{stet, BadPlan, Junction, Mine, Stretch, Weather, WeatherChange};
 
 #[test]
 fn a_shower_dries_off() {
@@ -39,6 +39,26 @@ fn a_road_that_is_drawn_too_finely_is_refused() {
     assert_eq!(
         problem.to_string(),
         "circuit 0 has too many legs under a second, starting with leg 0: draw longer stretches"
+    );
+}
+
+#[test]
+fn a_service_road_that_is_drawn_too_finely_is_refused() {
+    let mut plan = pit::plan(1);
+    let mut from = 0;
+    for step in 1..=10 {
+        let to = plan.junctions.len();
+        plan.junctions.push(Junction { north: -5 * step, ..plan.junctions[0] });
+        plan.stretches.push(Stretch::with_defaults(from, to, 50));
+        from = to;
+    }
+    let Err(stet::Error::Failed(problem)) = Mine::new(&plan) else {
+        panic!("the plan wasn't refused");
+    };
+    assert_eq!(
+        problem.to_string(),
+        "a service road has too many stretches under a second, starting with stretch 12: \
+         draw longer stretches"
     );
 }
 
