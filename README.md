@@ -94,9 +94,11 @@ The exception is a ramp opposite that's at its limit. It gets only as much of it
 room for, and the rest stays in the tank. The cart's own stretch gets no more or less for that. A
 limit on its own stretch turns the whole spray down.
 
-Twelve hours of 120 trucks, 10 carts and 1,000 stretches take about 7 seconds and 14 MB. Carts that
-idle among dusty roads keep weighing them, so that becomes 13 seconds with ten small bores, 15 to 20
-with a price, and 30 if the bores are a trickle.
+Twelve hours of 120 trucks, 10 carts and 1,000 stretches take about 6 seconds and 6 MB. Carts that
+idle among dusty roads keep weighing them, so that becomes 13 seconds with a price, and 13 to 22
+with ten small bores. One 20 km road of 1,000 stretches, with 60 trucks, takes 4 seconds with ten
+carts of 30 km/h, 5 at 20, and 8 at 15 or less. With a side road at each of its junctions, it's 30
+at 20 km/h.
 
 The dust model and the defaults are plausible, but aren't fitted to any mine. Tune `silt`,
 `damp_at`, `hazy_above` and `blind_at` against your own records before you rely on the minutes.
@@ -128,7 +130,7 @@ its cost.
 - A lane is one-way. A queue that doesn't fit piles up at the start of its stretch, and never blocks
   a junction.
 - The gap isn't kept across a junction, except behind a stop. So a queue passes a shovel at the same
-  pace however short the last stretch is.
+  pace however short the last stretch is, unless dust or a cart slows it as it moves up.
 - A ramp's limit is on its average depth. In rain, the spot behind a cart can be wetter.
 - Carts choose trips and doses as though all of a dose would land on their own stretch. They only
   notice overspray as water that's already on a road, so they don't foresee that it will make a ramp
@@ -146,8 +148,9 @@ minutes lost in twelve hours on a straight road of 6 km, with no carts and then 
 | 100 m | 109, 2 | 506, 7 | 506, 184 |
 | 20 m | 123, 4 | 565, 13 | 565, 241 |
 
-So carts that keep up with the trucks save over nine tenths on each map. For slower ones, what's left
-can differ twofold or more, since they can only pull off where a link ends. Compare fleets on one map.
+So carts that keep up with the trucks save over nine tenths on each map. For slower ones, what's
+left can differ twofold or more, since they can only pull off where a link ends. Compare fleets on
+one map.
 
 **If water is scarce, try a few prices.** Without one, carts spend it on any dust that's worth the
 drive, and save none for a worse road or a hotter hour. On ten bores of 20 kL an hour, the large
@@ -228,10 +231,10 @@ wait, accepting good plans and refusing bad ones, and the Rust caller.
 Random pits, in which every kind of number in the plan varies, run for up to an hour. Each second is
 compared with a plain model in [tests/](tests/) that shares no code with the library. From the plan
 alone, and the carts' choices of road and spray, it works out each stretch's water, the dust, each
-lane's order and the cause of every lost second. Each truck also has to be behind an unhindered one by
-just what it was charged. On random roads, a lone truck's time is compared with distance over speed.
-Where there are supplies, the model takes only when each cart comes to fill, and works out each
-store's level, its queue and every turn.
+lane's order and the cause of every lost second. Each truck also has to be behind an unhindered one
+by just what it was charged. On random roads, a lone truck's time is compared with distance over
+speed. Where there are supplies, the model takes only when each cart comes to fill, and works out
+each store's level, its queue and every turn.
 
 The carts' choices are checked against their limits in the plan, against every other trip along a
 line of long stretches, and by examples. These rules are tested on random cases too:
@@ -243,7 +246,13 @@ line of long stretches, and by examples. These rules are tested on random cases 
 - What a cart expects from a store, behind a given line of carts, is just what it would get. No cart
   queues for nothing.
 - A supply that never falls short gives a lone cart the same shift as no supply.
-- A road is refused just when it's drawn too finely.
+- A circuit is refused just when it's drawn too finely. A service road is either refused or driven
+  in its true time, and a cart goes to the nearer of two standpipes however their roads are drawn.
+- A queue passes a stop at the same pace on a short stretch as on a long one. On a wet ramp, that's
+  to within a step at a crawl.
+- Carts that keep up with the trucks save at least two thirds of the loss on a surveyed road.
+
+The Rust tests time slow carts on long roads, against the same run with no carts.
 
 ## What's checked at run time
 
