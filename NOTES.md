@@ -15,12 +15,9 @@ None.
 8. No water comes from nowhere. A store's start and inflow equal its level, spill and draw, and it's
    never below empty or above capacity. All that carts load after starting was drawn at a standpipe.
 9. A supply fills one cart at a time, in turn, no faster than its rate.
-10. Supplies, starting loads, a price and overspray each change nothing for a plan that doesn't use
-    them.
-11. Every millilitre that leaves a tank is reported on exactly one stretch: the cart's own, or its
-    opposite.
-12. Water that the opposite ramp has no room for stays in the tank, and takes nothing from the
-    cart's own stretch.
+10. Every millilitre that leaves a tank is reported on exactly one stretch. The opposite gets the
+    cart's overspray, as far as it has room, and the cart's own gets the rest of each second's water.
+    What the opposite has no room for stays in the tank, and takes nothing from the cart's own.
 
 ## Other rules
 Roads and dust
@@ -110,15 +107,12 @@ Carts
 - It rests for 20 seconds after each trip. Parking, waiting and filling are off the road.
 
 Overspray
-- A cart's overspray is a whole percent from 0 to 50. In each second, that share of its water is for
-  the opposite stretch, rounded down to a millilitre, and the rest for its own.
-- The opposite stretch is the first in the plan between the same two junctions, the other way. Other
-  junctions in the same places don't count. With no opposite, all lands on the cart's own stretch.
-- Overspray is ordinary water where it lands, and is reported as sprayed there.
-- A second's water is the most that keeps the cart's own stretch within its limit. The opposite gets
-  as much of its share as it has room for. What either is denied isn't made up later in the pass.
+- The opposite's share is rounded down to a millilitre in each second.
+- Only a stretch between the same two junctions can be an opposite. Other junctions in the same
+  places don't count.
+- A second's water is the most that keeps the cart's own stretch within its limit. What either
+  stretch is denied isn't made up later in the pass.
 - Carts that spray in the same second go by the tie rule, so the first gets a ramp's last room.
-- Carts choose as though all of a dose would land on their own stretch, and don't book the opposite.
 
 Supplies
 - A standpipe with no supply never runs dry, and fills any number of carts at once.
