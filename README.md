@@ -61,6 +61,10 @@ fn main() -> Result<(), Box<dyn std::error::Error>> {
 }
 ```
 
+It prints:
+
+    LostMinutes { dust: 3.3, slippery_ground: 23.6, following_cart: 13.2, queueing: 11.8 }
+
 Call `run` again to carry on, and `report` whenever you want a point on a chart. A report also has
 the losses of each truck and stretch, where each vehicle is, and the water used.
 [src/plan.stet](src/plan.stet) and [src/report.stet](src/report.stet) explain every field. A number

@@ -35,6 +35,19 @@ test "half of the risk stays where it was seen, and half goes by the dust that e
   expect risks_after(plan, [8.0, 0.0, 0.0, 0.0, 0.0, 0.0]) == [5.0, 3.0, 0.0, 0.0, 0.0, 0.0]
 }
 
+test "a section shares its risk by speed" {
+  var plan = straight_road([0, 100, 200], 1)
+  (plan.stretches[0].speed, plan.stretches[1].speed) = (20, 60)
+  expect risks_after(plan, [8.0, 0.0, 0.0, 0.0]) == [5.0, 3.0, 0.0, 0.0]
+}
+
+test "a section shares its risk by the number of trucks" {
+  var plan = straight_road([0, 100, 200], 1)
+  plan.circuits.push(Circuit { legs: [1, 2].map(stretch => Leg { stretch }) })
+  plan.trucks += List.filled(2, Truck { circuit: 1 })
+  expect risks_after(plan, [8.0, 0.0, 0.0, 0.0]) == [5.0, 3.0, 0.0, 0.0]
+}
+
 test "spreading neither adds risk nor loses any, and puts none on a stretch with no silt" (
   seed: u64,
 ) {

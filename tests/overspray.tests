@@ -1,28 +1,12 @@
 // Has a cart throw some of its spray across the centre line of a short road.
 
 import /haulroad { Mine }
-import /src/plan { Cart, Junction, Leg, Plan, Ramp, Stretch, Truck }
+import /src/plan { Junction, Leg, Plan, Ramp, Stretch }
 import /src/report { Report }
 import /src/units { PercentUpToHalf }
 import /src/weather { Weather }
-import ./pits { level_road, shift_seconds }
+import ./pits { shift_seconds, short_road }
 import ./shifts { litres_sprayed, minutes_lost, report_after }
-
-// Half a kilometre that's dusty on the way out, and clean on the way back.
-fn short_road(overspray: PercentUpToHalf) -> Plan {
-  var plan = Plan {
-    ..level_road([0, 500], 36),
-    weather: Weather { evaporation: 1000 },
-    trucks: [0, 1].map(first_leg => Truck { circuit: 0, first_leg }),
-    carts: [Cart { start: 0, capacity: 20_000, speed: 36, overspray }],
-    standpipes: [0],
-  }
-
-  plan.stretches[0].silt = 12
-  plan.circuits[0].legs[0].stop_seconds = 45
-  plan.circuits[0].legs[1].stop_seconds = 60
-  plan
-}
 
 fn sprayed(report: Report) -> List<Int> { report.stretches.map(stretch => stretch.sprayed) }
 

@@ -2,6 +2,7 @@
 
 import random { Rng }
 import /src/plan { Cart, Circuit, Driving, Junction, Leg, Plan, Ramp, Stretch, Supply, Truck }
+import /src/units { PercentUpToHalf }
 import /src/weather { Weather, WeatherChange }
 
 // A level road with no silt and no trucks. It has a stretch each way between neighbours, numbered
@@ -34,6 +35,22 @@ pub fn straight_road(metres_east: [Int], trucks: Size) -> Plan {
     }),
     standpipes: [0],
   }
+}
+
+// Half a kilometre that's dusty on the way out, and clean on the way back.
+pub fn short_road(overspray: PercentUpToHalf) -> Plan {
+  var plan = Plan {
+    ..level_road([0, 500], 36),
+    weather: Weather { evaporation: 1000 },
+    trucks: [0, 1].map(first_leg => Truck { circuit: 0, first_leg }),
+    carts: [Cart { start: 0, capacity: 20_000, speed: 36, overspray }],
+    standpipes: [0],
+  }
+
+  plan.stretches[0].silt = 12
+  plan.circuits[0].legs[0].stop_seconds = 45
+  plan.circuits[0].legs[1].stop_seconds = 60
+  plan
 }
 
 pub fn empty_cart(start: Size, capacity: Int) -> Cart { Cart { start, capacity, load: 0 } }

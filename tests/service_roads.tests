@@ -2,7 +2,7 @@
 
 import random { Rng }
 import /haulroad { Mine }
-import /src/plan { Cart, Junction, Plan, Stretch }
+import /src/plan { Cart, Junction, Plan, Stretch, Supply }
 import ./pits { metres_of, straight_road }
 
 // Five trucks haul along two kilometres. The cart is at junction 0, and there's no standpipe yet.
@@ -56,6 +56,16 @@ test "a service road that's drawn every 5 metres is refused, if there's a cart t
   plan = with_service_road([100] + List.filled(820, 5))
   expect Mine.new(plan) fails :service_road_too_fine(10)
   expect Mine.new(Plan { ..plan, carts: [] }).report().seconds == 0
+}
+
+test "a service road's refusal comes after every other" {
+  var plan = with_service_road(List.filled(20, 5))
+  expect Mine.new(plan) fails :service_road_too_fine(8)
+  plan.carts[0].load = 75_001
+  expect Mine.new(plan) fails :overfull_cart(0)
+  plan.carts[0].load = 0
+  plan.supplies = [Supply { junction: 0, capacity: 1000, fill_per_second: 10 }]
+  expect Mine.new(plan) fails :supply_without_standpipe(0)
 }
 
 test "five stretches under a second are accepted even on a short road, and six on a long one" {

@@ -46,6 +46,26 @@ test "a store takes in its inflow exactly, and spills what doesn't fit, whatever
     == [SupplyReport { level: 10_000_000, inflow: 12_000_000, spilled: 6_000_000 }]
 }
 
+// An empty cart is at a bore of 10 litres a second, whose store holds this many.
+fn at_a_bore(capacity: Int) -> Plan {
+  Plan {
+    ..level_road([0, 500], 30),
+    carts: [empty_cart(0, 20_000)],
+    standpipes: [0],
+    supplies: [Supply { junction: 0, capacity, fill_per_second: 10, inflow: 36_000 }],
+  }
+}
+
+test "a store of no capacity never delivers" {
+  report = report_after(at_a_bore(0), 3600)
+  expect report.carts[0].loaded == 0 and report.supplies[0].spilled == 36_000_000
+}
+
+test "a store of one second's inflow delivers at the bore's rate" {
+  expect_full_after(at_a_bore(10), 0, 2001)
+  expect report_after(at_a_bore(10), 3600).supplies[0].spilled == 16_000_000
+}
+
 const large_store = Supply { junction: 0, capacity: 100_000, fill_per_second: 100 }
 
 fn two_at_a_store(smaller: Size) -> Plan { Plan { ..two_carts(smaller), supplies: [large_store] } }

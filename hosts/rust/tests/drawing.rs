@@ -34,6 +34,16 @@ fn carts_save_nearly_all_of_it_with_one_stretch_each_way() {
     assert!(minutes_lost(&with_three_carts(&straight_road(6000, 6000, 3))) < 5.0);
 }
 
+#[test]
+fn with_a_price_the_drawing_can_matter_much_more() {
+    for (every, expected) in [(1200, "[79.9, 1.3, 1.7]"), (20, "[95.5, 1.2, 28.4]")] {
+        let dry = straight_road(2400, every, 2);
+        let free = with_three_carts(&dry);
+        let priced = Plan { water_price: 2.0, ..free.clone() };
+        assert_eq!(format!("{:.1?}", [&dry, &free, &priced].map(minutes_lost)), expected);
+    }
+}
+
 struct Dice(u64);
 
 impl Dice {
