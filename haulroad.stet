@@ -9,20 +9,20 @@ import ./src/dispatch { Benefit, Payload, Prospect, benefit_of_fetching, best_tr
 import ./src/driving { cart_slowdown, share_lost_to_dust, speed_on_ground, truck_slowdown }
 import ./src/hauler { Hauler }
 import ./src/lane { HeadStart, Lane, Slowdown }
-import ./src/links { metres_into_links }
+import ./src/layout/links { metres_into_links }
 import ./src/losses { Cause }
 import ./src/offer { Caller, Offer, offer_from, unlimited_offer }
-import ./src/opposites { opposites_of }
+import ./src/layout/opposites { opposites_of }
 import ./src/outlook { Outlook }
 import ./src/plan { Cart, Driving, Leg, Plan }
 import ./src/report { CartReport, LostMinutes, Report, SupplyReport, TruckReport }
 import ./src/road { Road }
 import ./src/routes { Routes }
-import ./src/sections { Section, length_shares, sections_of }
+import ./src/layout/sections { Section, length_shares, sections_of }
 import ./src/standpipe { Standpipe, find_standpipe, standpipe_of }
 import ./src/tank { share_of }
 import ./src/tanker { Job, Tanker }
-import ./src/timetable { micros_owed }
+import ./src/layout/timetable { micros_owed }
 import ./src/validation { BadPlan, validate }
 import ./src/weather { Sky, are_in_order }
 

@@ -1,7 +1,7 @@
 // Chooses the trip on which a cart saves the trucks the most time for each second of its own, and
 // weighs a drive for water by the trips that the water is for.
 
-import ./links { Link }
+import ./layout/links { Link }
 import ./routes { Routes }
 import ./units { Litres }
 

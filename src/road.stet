@@ -6,12 +6,12 @@ import ./dispatch { Prospect }
 import ./geometry { Line, is_distance }
 import ./lane { Lane }
 import ./losses { Losses }
-import ./opposites { is_opposite }
+import ./layout/opposites { is_opposite }
 import ./outlook { Dose, Outlook }
 import ./plan { Cart, Driving, Plan, Stretch }
 import ./report { StretchReport }
 import ./surface { Surface, dryness }
-import ./timetable { is_near_driving_time, seconds_after, seconds_allowed }
+import ./layout/timetable { is_near_driving_time, seconds_after, seconds_allowed }
 import ./units { is_driving_time, millilitres_per_kilolitre, seconds_to_drive }
 import ./weather { Forecast }
 

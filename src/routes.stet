@@ -2,7 +2,7 @@
 // of another.
 
 import graph
-import ./links { Link, links_of }
+import ./layout/links { Link, links_of }
 import ./plan { Plan }
 
 pub type Routes {

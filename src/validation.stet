@@ -2,8 +2,8 @@
 
 import ./plan { Leg, Plan, Stretch, Supply }
 import ./routes { Routes }
-import ./service_roads { service_roads_of }
-import ./short_legs
+import ./layout/service_roads { service_roads_of }
+import ./layout/too_fine
 import ./weather { are_in_order }
 
 // Why a plan was refused. Each number is an index into one of its lists.
@@ -124,7 +124,7 @@ fn validate_weather(plan: Plan) fails BadPlan {
 
 fn validate_leg_times(plan: Plan) fails BadPlan {
   for index, circuit in plan.circuits {
-    if short_legs.too_many_in(circuit.stretches(), plan).first() is some(leg) {
+    if too_fine.too_many_in(circuit.stretches(), plan).first() is some(leg) {
       fail :drawn_too_finely(index, leg)
     }
   }
@@ -162,7 +162,7 @@ fn validate_service_roads(plan: Plan) fails BadPlan {
   // With no carts, nothing drives them.
   if plan.carts.is_empty() { return }
   for road in service_roads_of(plan) {
-    short = short_legs.too_many_in(road, plan)
+    short = too_fine.too_many_in(road, plan)
     if short.size > stretches_in_a_crossing { fail :service_road_too_fine(road[short[0]]) }
   }
 }

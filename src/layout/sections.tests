@@ -1,5 +1,5 @@
 import /tests/pits { oversprayed_pit, straight_road }
-import ./plan { Circuit, Leg, Truck }
+import ../plan { Circuit, Leg, Truck }
 
 fn stretches_in(plan: Plan) -> List<List<Size>> {
   sections_of(plan).map(section => section.parts.map(part => part.stretch))

@@ -1,7 +1,7 @@
 // Finds the roads that only carts drive.
 
 import ./chains { chains_of }
-import ./plan { Plan }
+import ../plan { Plan }
 
 // Returns each run of stretches that no circuit uses, from one branch or end to the next.
 pub fn service_roads_of(plan: Plan) -> List<List<Size>> {

@@ -1,5 +1,5 @@
-import ./plan { Junction, Stretch }
-import ./weather { Weather }
+import ../plan { Junction, Stretch }
+import ../weather { Weather }
 
 fn chains_between(ends: [(Size, Size)]) -> List<List<Size>> {
   chains_of(Plan {

@@ -1,6 +1,6 @@
 // Finds the chains of stretches that run from one branch or end of the road to the next.
 
-import ./plan { Plan }
+import ../plan { Plan }
 
 // Returns each chain's stretches in driving order. Every stretch is in just one. A ring with no
 // branch begins with the first of its stretches in the plan.

@@ -1,5 +1,5 @@
 import /tests/pits { level_road }
-import ./plan { Cart }
+import ../plan { Cart }
 
 fn ends_of(plan: Plan) -> List<(Size, Size)> { links_of(plan).map(link => (link.from, link.to)) }
 

@@ -2,9 +2,9 @@
 // whole one, so many of them would make a vehicle far too slow.
 
 import big { Integer }
-import ./geometry { Line }
-import ./plan { Plan, Stretch }
-import ./units { seconds_per_hour }
+import ../geometry { Line }
+import ../plan { Plan, Stretch }
+import ../units { seconds_per_hour }
 
 // Returns the places in a run of its stretches under a second, if together they fall short by more
 // than two seconds, and by more than 1% of the run's true time. Otherwise it returns none of them.

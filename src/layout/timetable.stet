@@ -1,10 +1,10 @@
 // Gives each stretch a whole number of seconds to drive. Rounding each to the nearest would let the
 // errors add up, so that a road drawn in many short stretches was driven at the wrong speed.
 
-import ./geometry { Line }
-import ./plan { Plan }
+import ../geometry { Line }
+import ../plan { Plan }
 import ./service_roads { service_roads_of }
-import ./units { KmPerHour, is_driving_time, micros_per_second }
+import ../units { KmPerHour, is_driving_time, micros_per_second }
 
 // Returns, for each stretch, the microseconds that were rounded off those before it, in the first
 // circuit that uses it, or else on its service road.

@@ -3,8 +3,8 @@
 // drawn.
 
 import ./chains { chains_of }
-import ./geometry { Line }
-import ./plan { Plan }
+import ../geometry { Line }
+import ../plan { Plan }
 
 // A single stretch may be longer.
 const longest_metres = 250

@@ -1,6 +1,6 @@
 // Finds the lane across the centre line from each stretch.
 
-import ./plan { Stretch }
+import ../plan { Stretch }
 
 // Whether this is the first of the stretches to join the same junctions in the other direction, or
 // is none because none does.

@@ -4,9 +4,9 @@
 // long stretch evens that out. Short ones would each be judged by luck, and carts would chase the
 // last meeting over dry road.
 
-import ./activity { Activity }
-import ./geometry { Line }
-import ./plan { Plan }
+import ../activity { Activity }
+import ../geometry { Line }
+import ../plan { Plan }
 
 // A stretch of this length is long enough to be judged alone.
 const long_metres = 1000
