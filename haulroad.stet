@@ -9,21 +9,18 @@ import ./src/dispatch { Benefit, Payload, Prospect, benefit_of_fetching, best_tr
 import ./src/driving { cart_slowdown, share_lost_to_dust, speed_on_ground, truck_slowdown }
 import ./src/hauler { Hauler }
 import ./src/lane { HeadStart, Lane, Slowdown }
-import ./src/layout/links { metres_into_links }
 import ./src/losses { Cause }
 import ./src/offer { Caller, Offer, offer_from, unlimited_offer }
-import ./src/layout/opposites { opposites_of }
 import ./src/outlook { Outlook }
 import ./src/plan { Cart, Driving, Leg, Plan }
 import ./src/report { CartReport, LostMinutes, Report, SupplyReport, TruckReport }
 import ./src/road { Road }
 import ./src/routes { Routes }
-import ./src/layout/sections { Section, length_shares, sections_of }
+import ./src/layout/sections { Section }
 import ./src/standpipe { Standpipe, find_standpipe, standpipe_of }
 import ./src/tank { share_of }
 import ./src/tanker { Job, Tanker }
-import ./src/layout/timetable { micros_owed }
-import ./src/validation { BadPlan, validate }
+import ./src/validation { BadPlan, validated_layout }
 import ./src/weather { Sky, are_in_order }
 
 // A mine at work, which runs a second at a time.
@@ -126,18 +123,9 @@ export fn Mine.new(plan: Plan) -> Mine fails BadPlan {
       and identical(result.sky.changes, plan.weather_changes)
   }
 
-  validate(plan)
+  layout = validated_layout(plan)
   haulers = plan.trucks.map(truck => Hauler.new(truck, plan.circuits))
-  routes = Routes.new(plan)
-  owed = micros_owed(plan)
-  into_link = metres_into_links(plan, routes.links)
-  sections = sections_of(plan)
-  shares = length_shares(plan, sections)
-  opposites = opposites_of(plan.stretches)
-  var roads = List.filled_by(
-    plan.stretches.size,
-    at => Road.new(plan, at, owed[at], into_link[at], shares[at], opposites[at]),
-  )
+  var roads = List.filled_by(plan.stretches.size, at => Road.new(plan, at, layout.stretches[at]))
   for number, hauler in haulers {
     invariant are_on_their_lanes(haulers[..number], roads)
 
@@ -147,8 +135,8 @@ export fn Mine.new(plan: Plan) -> Mine fails BadPlan {
   Mine {
     driving: plan.driving,
     sky: Sky { first: plan.weather, changes: plan.weather_changes },
-    routes,
-    sections,
+    routes: layout.routes,
+    sections: layout.sections,
     standpipes: List.filled_by(plan.standpipes.size, index => Standpipe.new(plan, index)),
     supplied: plan.supplies.map(supply => standpipe_of(plan, supply)),
     roads,

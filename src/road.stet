@@ -5,14 +5,15 @@ import ./air { Air, Wisp }
 import ./dispatch { Prospect }
 import ./geometry { Line, is_distance }
 import ./lane { Lane }
+import ./layout { StretchLayout }
 import ./losses { Losses }
 import ./layout/opposites { is_opposite }
 import ./outlook { Dose, Outlook }
 import ./plan { Cart, Driving, Plan, Stretch }
 import ./report { StretchReport }
 import ./surface { Surface, dryness }
-import ./layout/timetable { is_near_driving_time, seconds_after, seconds_allowed }
-import ./units { is_driving_time, millilitres_per_kilolitre, seconds_to_drive }
+import ./layout/timetable { is_near_driving_time, owed_after, seconds_allowed }
+import ./units { capped_seconds, is_driving_time, millilitres_per_kilolitre, seconds_to_drive }
 import ./weather { Forecast }
 
 // How far ahead of a truck its sensor looks. In still air, that's beyond the reach of its own dust.
@@ -54,32 +55,22 @@ pub spec fn Road.is_as_planned(self, plan: Plan, stretch: Stretch) -> Bool {
     and is_opposite(@opposite, stretch, plan.stretches)
 }
 
-pub fn Road.new(
-  plan: Plan,
-  index: Size,
-  micros_owed: Int,
-  metres_into_link: Int,
-  share_of_section: F64,
-  opposite: Size?,
-) -> Road {
-  proved require is_opposite(opposite, plan.stretches[index], plan.stretches)
+pub fn Road.new(plan: Plan, index: Size, layout: StretchLayout) -> Road {
+  proved require layout.is_as_planned(plan, plan.stretches[index])
   claim result.is_as_planned(plan, plan.stretches[index])
 
   stretch = plan.stretches[index]
-  line = Line.of(stretch, plan.junctions)
-  metres = line.whole_metres
-  length = seconds_allowed(metres, stretch.speed, micros_owed)
+  surface = Surface.new(stretch, layout.line.whole_metres)
   gap = seconds_to_drive(plan.driving.gap, stretch.speed)
-  surface = Surface.new(stretch, metres)
   Road {
     index,
     stretch,
-    opposite,
-    line,
-    metres_into_link,
-    share_of_section,
+    opposite: layout.opposite,
+    line: layout.line,
+    metres_into_link: layout.metres_into_link,
+    share_of_section: layout.share_of_section,
     surface,
-    lane: Lane.new(stretch.speed, length, gap),
+    lane: Lane.new(stretch.speed, layout.seconds, gap),
     price_per_micron: plan.water_price * F64(surface.area) / F64(millilitres_per_kilolitre),
   }
 }
@@ -140,11 +131,10 @@ pub fn Road.prospect(self, cart: Cart, dose: Dose?) -> Prospect {
 
 // Estimates a cart's time on this road, including its wait behind any trucks that load or tip here.
 pub fn Road.seconds_for(self, cart: Cart) -> u32 {
-  drive = seconds_after(@metres_into_link, @line.whole_metres, min(cart.speed, @stretch.speed))
+  speed = min(cart.speed, @stretch.speed)
+  drive = seconds_allowed(@line.whole_metres, speed, owed_after(@metres_into_link, speed))
   wait = @lane.vehicles.sum(vehicle => vehicle.stop_seconds)
-
-  // For choosing a way, a wait of over a century is as good as forever.
-  u32.of(max(drive, wait)) else u32.max_value()
+  capped_seconds(max(drive, wait))
 }
 
 // Estimates the time that a cart still needs from this position on the lane.

@@ -2,8 +2,7 @@
 // of another.
 
 import graph
-import ./layout/links { Link, links_of }
-import ./plan { Plan }
+import ./layout/links { Link }
 
 pub type Routes {
   pub readonly links: List<Link>,
@@ -11,12 +10,10 @@ pub type Routes {
   districts: graph.Components,
 }
 
-// The plan's stretches have to join junctions that are in it.
-pub fn Routes.new(plan: Plan) -> Routes {
-  links = links_of(plan)
+pub fn Routes.new(junction_count: Size, take links: List<Link>) -> Routes {
   edges = links.map(link => (Int(link.from), Int(link.to)))
   network =
-    graph.Network.from_edges(plan.junctions.size, edges) else panic("the stretches were validated")
+    graph.Network.from_edges(junction_count, edges) else panic("the stretches were validated")
   districts = network.graph.strongly_connected_components()
   Routes { links, network, districts }
 }

@@ -51,6 +51,9 @@ pub fn seconds_to_drive(metres: Int, speed: KmPerHour) -> Int {
   max(1, (metres * seconds_per_hour + metres_per_hour / 2) / metres_per_hour)
 }
 
+// For choosing a way, a wait of over a century is as good as forever.
+pub fn capped_seconds(seconds: Int) -> u32 { u32.of(seconds) else u32.max_value() }
+
 test seconds_to_drive {
   1000, 36 => 100
   1004, 36 => 100

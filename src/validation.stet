@@ -2,8 +2,8 @@
 
 import ./plan { Leg, Plan, Stretch, Supply }
 import ./routes { Routes }
-import ./layout/service_roads { service_roads_of }
-import ./layout/too_fine
+import ./layout { Layout }
+import ./layout/too_fine { too_short_in }
 import ./weather { are_in_order }
 
 // Why a plan was refused. Each number is an index into one of its lists.
@@ -55,21 +55,25 @@ pub BadPlan is Shown {
   }
 }
 
-pub fn validate(plan: Plan) fails BadPlan {
+// Returns the plan's layout, which some of the checks need, if it passes them all.
+pub fn validated_layout(plan: Plan) -> Layout fails BadPlan {
   claim if succeeds { are_in_order(plan.weather_changes) }
   claim if succeeds { are_apart(plan.supplies) }
+  claim if succeeds { result.is_as_planned(plan) }
 
+  // Callers rely on which of several faults is given, so the order of these checks matters.
   validate_stretches(plan)
   for index, circuit in plan.circuits { validate_circuit(index, circuit.legs, plan.stretches) }
   validate_trucks(plan)
-  validate_carts(plan)
-  validate_weather(plan)
 
-  // Callers rely on which of several faults is given, so the order of these checks matters.
-  validate_leg_times(plan)
+  layout = Layout.of(plan)
+  validate_carts(plan, layout.routes)
+  validate_weather(plan)
+  validate_leg_times(plan, layout)
   validate_supplies(plan)
   validate_loads(plan)
-  validate_service_roads(plan)
+  validate_service_roads(plan, layout)
+  layout
 }
 
 fn validate_stretches(plan: Plan) fails BadPlan {
@@ -99,12 +103,11 @@ fn validate_trucks(plan: Plan) fails BadPlan {
   }
 }
 
-fn validate_carts(plan: Plan) fails BadPlan {
+fn validate_carts(plan: Plan, routes: Routes) fails BadPlan {
   if plan.standpipes.find_where(junction => junction >= plan.junctions.size) is some(index) {
     fail :unknown_standpipe(index)
   }
 
-  routes = Routes.new(plan)
   for index, cart in plan.carts {
     if cart.start >= plan.junctions.size { fail :unknown_cart_start(index) }
     if not plan.standpipes.any(junction => routes.has_round_trip(cart.start, junction)) {
@@ -122,9 +125,9 @@ fn validate_weather(plan: Plan) fails BadPlan {
   }
 }
 
-fn validate_leg_times(plan: Plan) fails BadPlan {
+fn validate_leg_times(plan: Plan, layout: Layout) fails BadPlan {
   for index, circuit in plan.circuits {
-    if too_fine.too_many_in(circuit.stretches(), plan).first() is some(leg) {
+    if too_short_in(circuit.stretches(), plan, layout).first() is some(leg) {
       fail :drawn_too_finely(index, leg)
     }
   }
@@ -158,11 +161,11 @@ fn validate_loads(plan: Plan) fails BadPlan {
 // A crossing may be all that there is of a service road between two branches.
 const stretches_in_a_crossing = 5
 
-fn validate_service_roads(plan: Plan) fails BadPlan {
+fn validate_service_roads(plan: Plan, layout: Layout) fails BadPlan {
   // With no carts, nothing drives them.
   if plan.carts.is_empty() { return }
-  for road in service_roads_of(plan) {
-    short = too_fine.too_many_in(road, plan)
+  for road in layout.service_roads {
+    short = too_short_in(road, plan, layout)
     if short.size > stretches_in_a_crossing { fail :service_road_too_fine(road[short[0]]) }
   }
 }

@@ -1,4 +1,4 @@
-// Finds the chains of stretches that run from one branch or end of the road to the next.
+// Finds the chains of stretches that go from one branch or end of the road to the next.
 
 import ../plan { Plan }
 

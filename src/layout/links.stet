@@ -2,9 +2,8 @@
 // with the cube of the places where one may end, so it mustn't depend on how finely a road is
 // drawn.
 
-import ./chains { chains_of }
-import ../geometry { Line }
 import ../plan { Plan }
+import ../units { capped_seconds }
 
 // A single stretch may be longer.
 const longest_metres = 250
@@ -13,14 +12,12 @@ const longest_metres = 250
 pub data Link { from: Size, to: Size, stretches: List<Size> }
 
 pub fn Link.seconds(self, seconds_on: fn(Size) -> u32) -> u32 {
-  // For choosing a way, a wait of over a century is as good as forever.
-  u32.of(@stretches.sum(at => Int(seconds_on(at)))) else u32.max_value()
+  capped_seconds(@stretches.sum(at => Int(seconds_on(at))))
 }
 
 // Returns them in the order of their first stretches.
-pub fn links_of(plan: Plan) -> List<Link> {
-  chains = chains_of(plan)
-  ends = link_ends(plan, chains)
+pub fn links_of(plan: Plan, chains: [List<Size>], metres: [Int]) -> List<Link> {
+  ends = link_ends(plan, chains, metres)
   var links = List<Link>()
   for at in chains.flat_map(chain => chain) {
     stretch = plan.stretches[at]
@@ -37,31 +34,16 @@ pub fn links_of(plan: Plan) -> List<Link> {
   links
 }
 
-// Returns, for each stretch, the metres of its link that come before it.
-pub fn metres_into_links(plan: Plan, links: [Link]) -> List<Int> {
-  var before = List.filled(plan.stretches.size, 0)
-  for link in links {
-    var metres = 0
-    for at in link.stretches {
-      before[at] = metres
-      metres += Line.of(plan.stretches[at], plan.junctions).whole_metres
-    }
-  }
-
-  before
-}
-
 // Both ways along a road are cut at the same junctions, so a cart can turn round after any link.
-fn link_ends(plan: Plan, chains: [List<Size>]) -> Set<Size> {
+fn link_ends(plan: Plan, chains: [List<Size>], metres: [Int]) -> Set<Size> {
   var ends = Set.of(plan.standpipes + plan.carts.map(cart => cart.start))
   for chain in chains { ends.add(plan.stretches[chain[0]].from) }
   for chain in chains {
     var so_far = 0
     for at in chain {
-      stretch = plan.stretches[at]
-      metres = Line.of(stretch, plan.junctions).whole_metres
-      if so_far + metres > longest_metres { ends.add(stretch.from) }
-      so_far = if ends.has(stretch.from) { metres } else { so_far + metres }
+      from = plan.stretches[at].from
+      if so_far + metres[at] > longest_metres { ends.add(from) }
+      so_far = if ends.has(from) { metres[at] } else { so_far + metres[at] }
     }
   }
 

@@ -1,12 +1,15 @@
 import /tests/pits { level_road }
+import ../layout { Layout }
 import ../plan { Cart }
 
-fn ends_of(plan: Plan) -> List<(Size, Size)> { links_of(plan).map(link => (link.from, link.to)) }
+fn links_in(plan: Plan) -> List<Link> { Layout.of(plan).routes.links }
+
+fn ends_of(plan: Plan) -> List<(Size, Size)> { links_in(plan).map(link => (link.from, link.to)) }
 
 test "short stretches are joined up to 250 metres, and at the same junctions both ways" {
   plan = level_road([0, 100, 200, 250, 300, 400, 1400], 36)
   expect ends_of(plan) == [(0, 3), (3, 5), (5, 6), (6, 5), (5, 3), (3, 0)]
-  expect links_of(plan).flat_map(link => link.stretches) == List.filled_by(12, at => at)
+  expect links_in(plan).flat_map(link => link.stretches) == List.filled_by(12, at => at)
 }
 
 test "a link ends at a standpipe, and where a cart starts" {

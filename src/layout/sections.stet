@@ -5,7 +5,6 @@
 // last meeting over dry road.
 
 import ../activity { Activity }
-import ../geometry { Line }
 import ../plan { Plan }
 
 // A stretch of this length is long enough to be judged alone.
@@ -16,25 +15,24 @@ const long_metres = 1000
 const share_spread = 0.5
 
 // A stretch, with its share of its section's length, and of the dust that it would raise when dry.
-data Part { stretch: Size, length_share: F64, dust_share: F64 }
+pub data Part { stretch: Size, length_share: F64, dust_share: F64 }
 
 // Short stretches that trucks drive one after another.
-pub type Section { parts: List<Part> }
+pub type Section { pub readonly parts: List<Part> }
 
 // Returns the sections that have dust, and more than one stretch to spread it over.
-pub fn sections_of(plan: Plan) -> List<Section> {
-  metres = plan.stretches.map(stretch => Line.of(stretch, plan.junctions).whole_metres)
+pub fn sections_of(plan: Plan, metres: [Int]) -> List<Section> {
   trucks = trucks_using(plan)
   var sections = List<Section>()
-  for run in runs_of(plan, metres) {
-    dust = run.map(
+  for piece in pieces_of_circuits(plan, metres) {
+    dust = piece.map(
       at => F64(trucks[at] * metres[at] * plan.stretches[at].speed * plan.stretches[at].silt)
     )
-    (all_dust, all_metres) = (dust.sum(), run.sum(at => metres[at]))
-    if run.size == 1 or all_dust == 0.0 { continue }
-    parts = List.filled_by(run.size, place => Part {
-      stretch: run[place],
-      length_share: F64(metres[run[place]]) / F64(all_metres),
+    (all_dust, all_metres) = (dust.sum(), piece.sum(at => metres[at]))
+    if piece.size == 1 or all_dust == 0.0 { continue }
+    parts = List.filled_by(piece.size, place => Part {
+      stretch: piece[place],
+      length_share: F64(metres[piece[place]]) / F64(all_metres),
       dust_share: dust[place] / all_dust,
     })
 
@@ -42,16 +40,6 @@ pub fn sections_of(plan: Plan) -> List<Section> {
   }
 
   sections
-}
-
-// Returns each stretch's share of its section's length, which is 1 if it's judged alone.
-pub fn length_shares(plan: Plan, sections: [Section]) -> List<F64> {
-  var shares = List.filled(plan.stretches.size, 1.0)
-  for section in sections {
-    for part in section.parts { shares[part.stretch] = part.length_share }
-  }
-
-  shares
 }
 
 fn trucks_using(plan: Plan) -> List<Int> {
@@ -64,8 +52,8 @@ fn trucks_using(plan: Plan) -> List<Int> {
 }
 
 // Cuts up each circuit that has trucks. A short stretch goes with the first that uses it.
-fn runs_of(plan: Plan, metres: [Int]) -> List<List<Size>> {
-  var runs = List<List<Size>>(), taken = Set<Size>()
+fn pieces_of_circuits(plan: Plan, metres: [Int]) -> List<List<Size>> {
+  var pieces = List<List<Size>>(), taken = Set<Size>()
   for index, circuit in plan.circuits {
     if plan.trucks.all(truck => truck.circuit != index) { continue }
     var previous: Size? = none
@@ -76,14 +64,14 @@ fn runs_of(plan: Plan, metres: [Int]) -> List<List<Size>> {
       }
 
       carries_on = previous is some(last) and plan.stretches[last].from != plan.stretches[at].to
-      if not carries_on { runs.push([]) }
-      runs[runs.size - 1].push(at)
+      if not carries_on { pieces.push([]) }
+      pieces[pieces.size - 1].push(at)
       taken.add(at)
       previous = at
     }
   }
 
-  runs
+  pieces
 }
 
 pub fn Section.spread_risk(self, edit stretches: [Activity]) {

@@ -1,13 +1,14 @@
 import /tests/pits { oversprayed_pit, straight_road }
+import ../layout { Layout }
 import ../plan { Circuit, Leg, Truck }
 
 fn stretches_in(plan: Plan) -> List<List<Size>> {
-  sections_of(plan).map(section => section.parts.map(part => part.stretch))
+  Layout.of(plan).sections.map(section => section.parts.map(part => part.stretch))
 }
 
 fn risks_after(plan: Plan, risks: [F64]) -> List<F64> {
   var stretches = risks.map(dust_risk => Activity { dust_risk })
-  for section in sections_of(plan) { section.spread_risk(edit stretches) }
+  for section in Layout.of(plan).sections { section.spread_risk(edit stretches) }
   stretches.map(stretch => stretch.dust_risk)
 }
 
@@ -19,7 +20,8 @@ test "a section ends where its circuit turns back" {
 test "a stretch of a kilometre is judged alone" {
   plan = straight_road([0, 20, 1020, 1353, 2352], 1)
   expect stretches_in(plan) == [[2, 3], [4, 5]]
-  expect length_shares(plan, sections_of(plan)) == [1.0, 1.0, 0.25, 0.75, 0.75, 0.25, 1.0, 1.0]
+  expect Layout.of(plan).stretches.map(stretch => stretch.share_of_section)
+    == [1.0, 1.0, 0.25, 0.75, 0.75, 0.25, 1.0, 1.0]
 }
 
 test "no risk is spread along a circuit that has no trucks" {

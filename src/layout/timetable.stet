@@ -1,28 +1,49 @@
 // Gives each stretch a whole number of seconds to drive. Rounding each to the nearest would let the
 // errors add up, so that a road drawn in many short stretches was driven at the wrong speed.
+//
+// So `seconds_allowed` makes up for what's owed, which is what was rounded off the stretches
+// before. There are two ways to find that. A lane has one time for every vehicle, so `timetable_of`
+// adds up what's owed just once, along whole circuits and service roads. What a cart expects
+// depends on its own speed, and on no circuit, so `owed_after` works it out on the spot, from the
+// start of a link.
 
-import ../geometry { Line }
 import ../plan { Plan }
-import ./service_roads { service_roads_of }
 import ../units { KmPerHour, is_driving_time, micros_per_second }
 
-// Returns, for each stretch, the microseconds that were rounded off those before it, in the first
-// circuit that uses it, or else on its service road.
-pub fn micros_owed(plan: Plan) -> List<Int> {
+// Returns an unhindered truck's seconds for each stretch.
+pub fn timetable_of(plan: Plan, service_roads: [List<Size>], metres: [Int]) -> List<Int> {
+  claim result.size == plan.stretches.size and every at, stretch in plan.stretches {
+    is_near_driving_time(result[at], metres[at], stretch.speed)
+  }
+
+  owed = owed_along(plan.circuits.map(circuit => circuit.stretches()) + service_roads, plan, metres)
+  List.filled_by(
+    plan.stretches.size,
+    at => seconds_allowed(metres[at], plan.stretches[at].speed, owed[at]),
+  )
+}
+
+// Returns the microseconds that are owed at each stretch, on the first of these roads that has it.
+fn owed_along(roads: [List<Size>], plan: Plan, metres: [Int]) -> List<Int> {
   var owed_at = List<Int?>.filled(plan.stretches.size, none)
-  for run in plan.circuits.map(circuit => circuit.stretches()) + service_roads_of(plan) {
+  for road in roads {
     var owed = 0
-    for at in run {
-      stretch = plan.stretches[at]
-      metres = Line.of(stretch, plan.junctions).whole_metres
+    for at in road {
+      speed = plan.stretches[at].speed
       first_owed = owed_at[at] else owed
       owed_at[at] = first_owed
-      seconds = seconds_allowed(metres, stretch.speed, first_owed)
-      owed += micros_to_drive(metres, stretch.speed) - seconds * micros_per_second
+      seconds = seconds_allowed(metres[at], speed, first_owed)
+      owed += micros_to_drive(metres[at], speed) - seconds * micros_per_second
     }
   }
 
   owed_at.map(owed => owed else panic("a stretch is in a circuit or a service road"))
+}
+
+// Returns the microseconds that are owed after driving this far at one speed.
+pub fn owed_after(metres: Int, speed: KmPerHour) -> Int {
+  half = micros_per_second / 2
+  (micros_to_drive(metres, speed) + half) % micros_per_second - half
 }
 
 // Whether this is less than a second from the exact time.
@@ -41,13 +62,6 @@ pub fn seconds_allowed(metres: Int, speed: KmPerHour, owed: Int) -> Int {
   max(1, nearest.clamp(exact.floor_div(micros_per_second), exact.ceil_div(micros_per_second)))
 }
 
-// Rounds a stretch's time so that it makes up for what was rounded off the metres before it.
-pub fn seconds_after(metres_before: Int, metres: Int, speed: KmPerHour) -> Int {
-  half = micros_per_second / 2
-  owed = (micros_to_drive(metres_before, speed) + half) % micros_per_second - half
-  seconds_allowed(metres, speed, owed)
-}
-
 fn micros_to_drive(metres: Int, speed: KmPerHour) -> Int { metres * 3_600_000 / speed }
 
 test seconds_allowed {
@@ -58,8 +72,6 @@ test seconds_allowed {
   1, 200, -9_000_000  => 1
 }
 
-test seconds_after {
-  0, 20, 50  => 1
-  20, 20, 50 => 2
-  40, 20, 50 => 1
+test "what's rounded off earlier stretches is made up by a later one" {
+  expect [0, 20, 40].map(before => seconds_allowed(20, 50, owed_after(before, 50))) == [1, 2, 1]
 }

@@ -2,21 +2,21 @@
 // whole one, so many of them would make a vehicle far too slow.
 
 import big { Integer }
-import ../geometry { Line }
-import ../plan { Plan, Stretch }
-import ../units { seconds_per_hour }
+import ../layout { Layout }
+import ../plan { Plan }
+import ../units { KmPerHour, seconds_per_hour }
 
-// Returns the places in a run of its stretches under a second, if together they fall short by more
-// than two seconds, and by more than 1% of the run's true time. Otherwise it returns none of them.
-pub fn too_many_in(run: [Size], plan: Plan) -> List<Size> {
-  // A plan may be exactly on either limit, so time is counted in ticks so small that no leg's needs
-  // rounding. With many different speeds, there are more in a second than an Int can hold.
+// Returns the places along a road of its stretches under a second, if together they fall short by
+// more than two seconds, and by more than 1% of its true time. Otherwise it returns none of them.
+pub fn too_short_in(road: [Size], plan: Plan, layout: Layout) -> List<Size> {
+  // A plan may be exactly on either limit, so time is counted in ticks so small that no stretch's
+  // needs rounding. With many different speeds, there are more in a second than an Int can hold.
   var second = Integer.from_int(1000)
-  for speed in Set.of(run.map(at => plan.stretches[at].speed)) { second = second.mul_int(speed) }
+  for speed in Set.of(road.map(at => plan.stretches[at].speed)) { second = second.mul_int(speed) }
 
   var whole = Integer.from_int(0), shortfall = Integer.from_int(0), short = List<Size>()
-  for place, at in run {
-    ticks = true_time(plan.stretches[at], plan, second)
+  for place, at in road {
+    ticks = true_time(layout.stretches[at].line.whole_metres, plan.stretches[at].speed, second)
     whole = whole.add(ticks)
     if ticks.compare(second) < 0 {
       shortfall = shortfall.add(second.sub(ticks))
@@ -29,9 +29,8 @@ pub fn too_many_in(run: [Size], plan: Plan) -> List<Size> {
   if is_too_much { short } else { [] }
 }
 
-fn true_time(stretch: Stretch, plan: Plan, second: Integer) -> Integer {
-  metres = Line.of(stretch, plan.junctions).whole_metres
-  metres_per_hour = Integer.from_int(stretch.speed * 1000)
+fn true_time(metres: Int, speed: KmPerHour, second: Integer) -> Integer {
+  metres_per_hour = Integer.from_int(speed * 1000)
   division = second.mul_int(metres * seconds_per_hour).div_rem_floor(metres_per_hour)
   division?.quotient else panic("no speed is 0")
 }
