@@ -5,7 +5,10 @@ part src/fetching, src/rules, src/splitting, src/watering
 
 import ./src/activity { Activity, share_dust_risk }
 import ./src/air { Air, level_of }
-import ./src/dispatch { Benefit, Payload, Prospect, benefit_of_fetching, best_trip, book }
+import ./src/dispatch/passes { Pass, passes_of }
+import ./src/dispatch/prospects { StretchProspect, joined }
+import ./src/dispatch/trips { Benefit, Payload, best_trip }
+import ./src/dispatch/water_drives { benefit_of_fetching }
 import ./src/driving { cart_slowdown, share_lost_to_dust, speed_on_ground, truck_slowdown }
 import ./src/hauler { Hauler }
 import ./src/lane { HeadStart, Lane, Slowdown }
@@ -15,7 +18,7 @@ import ./src/outlook { Outlook }
 import ./src/plan { Cart, Driving, Leg, Plan }
 import ./src/report { CartReport, LostMinutes, Report, SupplyReport, TruckReport }
 import ./src/road { Road }
-import ./src/routes { Routes }
+import ./src/routes { Routes, Way }
 import ./src/layout/sections { Section }
 import ./src/standpipe { Standpipe, find_standpipe, standpipe_of }
 import ./src/tank { share_of }

@@ -1,5 +1,4 @@
 import random
-import ./src/dispatch { Pass }
 import ./src/losses { Losses }
 import ./src/plan { Circuit, Junction, Ramp, Stretch, Supply, Truck }
 import ./src/weather { Weather, WeatherChange }

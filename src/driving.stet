@@ -4,6 +4,9 @@ import ./lane { Slowdown }
 import ./plan { Cart, Driving, Stretch }
 import ./units { KmPerHour }
 
+// A cart pulls off the road for this long after each trip, which lets the trucks behind it go by.
+pub const rest_seconds = 20
+
 spec fn is_slippery(stretch: Stretch, depth: Int) -> Bool {
   stretch.ramp is some(ramp) and depth > ramp.slippery_above
 }

@@ -2,20 +2,20 @@
 
 part of haulroad
 
-// The links to a standpipe, which are none if the cart is there, and what the cart expects from it.
-data Errand { way: List<Size>, caller: Caller, offer: Offer }
+// The way to a standpipe, and what the cart expects from it.
+data Errand { way: Way, caller: Caller, offer: Offer }
 
 // Returns the job of filling at the best standpipe if the drive is worth making, or else where the
 // cart stands. The drive is weighed by what it gets there, and `counted` millilitres of its own.
 fn Mine.fetching_bid(self, tanker: Tanker, counted: Size, bookings: Bookings) -> Bid? {
   errand = try @best_errand(tanker, bookings.coming)
-  if not errand.way.is_empty() and @benefit_of(errand, counted, bookings) is some(benefit) {
+  if not errand.way.links.is_empty() and @benefit_of(errand, counted, bookings) is some(benefit) {
     return Bid { job: :fill(@routes.stretches_along(errand.way)), rate: benefit.rate(), errand }
   }
 
   caller = tanker.caller()
   offer = try @offer_to(caller, bookings.coming)
-  Bid { job: :fill([]), errand: Errand { way: [], caller, offer } }
+  Bid { job: :fill([]), errand: Errand { way: Way {}, caller, offer } }
 }
 
 // Of the standpipes that the cart can come back from, picks the one that gives the most for each
@@ -29,7 +29,7 @@ fn Mine.best_errand(self, tanker: Tanker, coming: [Caller]) -> Errand? {
     caller = Caller { ..tanker.caller(), junction, arrives_in: ways.seconds_to(junction) }
     offer = @offer_to(caller, coming) else continue
     if best is some(errand) and errand.offer.rate() >= offer.rate() { continue }
-    best = Errand { way: ways.links_to(junction), caller, offer }
+    best = Errand { way: ways.way_to(junction), caller, offer }
   }
 
   best
@@ -65,7 +65,8 @@ fn Mine.benefit_of(self, errand: Errand, counted: Size, bookings: Bookings) -> B
     bookings.is_booked,
     outlook => outlook.when_due_after(offer.seconds),
   )
-  var benefit = try benefit_of_fetching(@routes, prospects, errand.way, tankful)
+  var benefit =
+    try benefit_of_fetching(@routes, joined(@routes.links, prospects), errand.way, tankful)
 
   // That counts the drive, and filling at the cart's own rate, but not what a supply adds.
   benefit.seconds += F64(

@@ -1,6 +1,6 @@
 // Works out what a cart can expect from a standpipe, and when.
 
-import ./dispatch { rest_seconds }
+import ./driving { rest_seconds }
 import ./plan { Cart, Supply }
 import ./store { Store, inflow_by }
 import ./units { seconds_per_hour }

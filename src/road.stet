@@ -2,7 +2,7 @@
 
 import ./activity { Activity }
 import ./air { Air, Wisp }
-import ./dispatch { Prospect }
+import ./dispatch/prospects { Drive, Need, StretchProspect }
 import ./geometry { Line, is_distance }
 import ./lane { Lane }
 import ./layout { StretchLayout }
@@ -117,15 +117,14 @@ pub fn Road.best_dose(self, cart: Cart, millilitres: Size, outlook: Outlook) -> 
 
 pub fn Road.millilitres_for(self, dose: Dose?) -> Size { (dose?.microns else 0) * @surface.area }
 
-pub fn Road.prospect(self, cart: Cart, dose: Dose?) -> Prospect {
-  Prospect {
-    from: @stretch.from,
-    to: @stretch.to,
-    seconds: @seconds_for(cart),
-    lag: F64(@lane.length) * max(0.0, F64(@stretch.speed) / F64(cart.speed) - 1.0),
-    trucks_per_second: @activity.traffic / F64(@lane.length),
-    millilitres: @millilitres_for(dose),
-    saving: dose?.saving else 0.0,
+pub fn Road.prospect(self, cart: Cart, dose: Dose?) -> StretchProspect {
+  StretchProspect {
+    drive: Drive {
+      seconds: @seconds_for(cart),
+      lag: F64(@lane.length) * max(0.0, F64(@stretch.speed) / F64(cart.speed) - 1.0),
+      trucks_per_second: @activity.traffic / F64(@lane.length),
+    },
+    need: Need { millilitres: @millilitres_for(dose), saving: dose?.saving else 0.0 },
   }
 }
 

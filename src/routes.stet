@@ -1,8 +1,10 @@
-// Finds ways through the pit for carts. A way is a list of links, from the end of one to the end
-// of another.
+// Finds ways through the pit for carts.
 
 import graph
 import ./layout/links { Link }
+
+// The links that a cart drives, in order. There are none if it's already there.
+pub data Way { links: List<Size> = [] }
 
 pub type Routes {
   pub readonly links: List<Link>,
@@ -20,8 +22,8 @@ pub fn Routes.new(junction_count: Size, take links: List<Link>) -> Routes {
 
 pub fn Routes.junction_count(self) -> Size { @districts.labels.size }
 
-pub fn Routes.stretches_along(self, way: [Size]) -> List<Size> {
-  way.flat_map(link => @links[link].stretches)
+pub fn Routes.stretches_along(self, way: Way) -> List<Size> {
+  way.links.flat_map(link => @links[link].stretches)
 }
 
 // Whether there's a way from each of these junctions to the other.
@@ -56,7 +58,7 @@ pub fn Ways.seconds_to(self, junction: Size) -> Size {
   @paths.cost(junction) else panic("the junction can be reached")
 }
 
-pub fn Ways.links_to(self, junction: Size) -> List<Size> {
+pub fn Ways.way_to(self, junction: Size) -> Way {
   path = @paths.path(junction) else panic("the junction can be reached")
-  path.edges.map(edge => Size(edge))
+  Way { links: path.edges.map(edge => Size(edge)) }
 }

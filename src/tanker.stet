@@ -1,13 +1,14 @@
 // A water cart while the mine runs, which carries out the trips that it's given.
 
-import ./dispatch { Pass, rest_seconds }
+import ./dispatch/passes { Pass }
+import ./driving { rest_seconds }
 import ./offer { Caller }
 import ./plan { Cart }
 import ./report { CartPlace, CartReport }
 import ./surface { Surface }
 import ./tank { Tank }
 
-pub type Job = spray(List<Pass>) | fill(way: List<Size>) | wait
+pub type Job = spray(List<Pass>) | fill(stretches: List<Size>) | wait
 
 // A cart first drives its passes, and then does its chore off the road, where it holds nobody up.
 type Chore = rest(seconds: Size) | fill
@@ -55,7 +56,7 @@ pub fn Tanker.is_low(self) -> Bool { @tank.level < @tank.capacity / 4 }
 pub fn Tanker.assign(edit self, job: Job) {
   @passes = match job {
     :spray(passes) => passes
-    :fill(way) => way.map(stretch => Pass { stretch })
+    :fill(stretches) => stretches.map(stretch => Pass { stretch })
     :wait => []
   }
 

@@ -61,6 +61,13 @@ data Bid { job: Job, rate: F64 = 0.0, errand: Errand? = none }
 // What other carts have set out to do: the stretches to spray, and the supplies to fill at.
 data Bookings { is_booked: List<Bool>, coming: List<Caller> }
 
+// Marks the stretches that these passes spray, so that no other cart sets out to.
+fn book(edit is_booked: [Bool], passes: [Pass]) {
+  for pass in passes {
+    if pass.millilitres > 0 { is_booked[pass.stretch] = true }
+  }
+}
+
 // Returns each free cart's number and job, in the order that they choose and set off.
 fn Mine.jobs_in_turn(self) -> List<(Size, Job)> {
   var jobs = List<(Size, Job)>(), is_booked = List.filled(@roads.size, false), free = List<Size>()
@@ -126,8 +133,8 @@ fn Mine.best_bid(self, tanker: Tanker, bookings: Bookings) -> Bid {
 fn Mine.spraying_bid(self, tanker: Tanker, millilitres: Size, is_booked: [Bool]) -> Bid? {
   prospects = @prospects(tanker.cart, millilitres, is_booked, outlook => outlook)
   payload = Payload { millilitres, fill_per_second: tanker.cart.fill_per_second }
-  trip = try best_trip(@routes, prospects, tanker.junction, payload)
-  Bid { job: :spray(trip.passes), rate: trip.benefit.rate() }
+  trip = try best_trip(@routes, joined(@routes.links, prospects), tanker.junction, payload)
+  Bid { job: :spray(passes_of(trip, @routes.links, prospects)), rate: trip.benefit.rate() }
 }
 
 // Returns what each road offers a cart with this much water. `when_sprayed` turns a road's present
@@ -138,7 +145,7 @@ fn Mine.prospects(
   millilitres: Size,
   is_booked: [Bool],
   when_sprayed: fn(Outlook) -> Outlook,
-) -> List<Prospect> {
+) -> List<StretchProspect> {
   forecast = @sky.forecast(@seconds)
   @roads.map(road => {
     dose = if is_booked[road.index] {
