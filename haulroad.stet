@@ -1,7 +1,7 @@
 // Dries and waters a mine's haul roads as driverless trucks pass, and counts the time that the
 // trucks lose.
 
-part src/fetching, src/rules, src/splitting, src/watering
+part src/bidding, src/fetching, src/rules, src/splitting, src/watering
 
 import ./src/activity { Activity, share_dust_risk }
 import ./src/air { Air, level_of }
@@ -18,7 +18,7 @@ import ./src/outlook { Outlook }
 import ./src/plan { Cart, Driving, Leg, Plan }
 import ./src/report { CartReport, LostMinutes, Report, SupplyReport, TruckReport }
 import ./src/road { Road }
-import ./src/routes { Routes, Way }
+import ./src/routes { Routes, Way, Ways }
 import ./src/layout/sections { Section }
 import ./src/standpipe { Standpipe, find_standpipe, standpipe_of }
 import ./src/tank { share_of }

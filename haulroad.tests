@@ -298,7 +298,7 @@ fn lost_behind_cart(speed: Int, ramp: Ramp?) -> Losses {
 
   var mine = Mine.new(plan)
   mine.run(99)
-  mine.tankers[1].assign(:fill([0, 1]))
+  mine.tankers[1].assign(:fetch([0, 1]))
   mine.begin_pass(1, 0)
   mine.run(61)
   mine.report().trucks[0].lost
@@ -364,16 +364,16 @@ fn job_with(plan: Plan, millilitres: Size, dust_risk: F64) -> Job {
 test "a cart sprays with a quarter of a tank, and with less goes to the nearest standpipe" {
   var plan = Plan { ..with_cart(out_and_back()), standpipes: [1] }
   expect job_with(plan, 7_500_000, 0.2) is :spray(_)
-  expect job_with(plan, 7_499_999, 0.2) == :fill([0])
+  expect job_with(plan, 7_499_999, 0.2) == :fetch([0])
   plan.standpipes = [1, 0]
-  expect job_with(plan, 7_499_999, 0.2) == :fill([])
+  expect job_with(plan, 7_499_999, 0.2) == :fill_here
 }
 
 test "a cart fills at the nearest standpipe that it can come back from" {
   // Junctions 1 and 2 are along one road and 3 along another, and there's no way back from 4.
   links = [(0, 1), (1, 2), (2, 1), (1, 0), (0, 3), (3, 0), (0, 4)]
-  (start, standpipes, way) =
-    each((0, [2, 3], List.filled(1, 4)), (0, [4, 2], [0, 1]), (2, [3, 2], []))
+  (start, standpipes, job) =
+    each((0, [2, 3], Job.fetch([4])), (0, [4, 2], Job.fetch([0, 1])), (2, [3, 2], Job.fill_here))
   mine = Mine.new(Plan {
     junctions: [0, 100, 200, -100, 50].map(east => Junction { east, north: 0 }),
     stretches: links.map(((from, to)) => Stretch { from, to, speed: 36 }),
@@ -382,48 +382,48 @@ test "a cart fills at the nearest standpipe that it can come back from" {
     standpipes: standpipes.map(junction => Size(junction)),
   })
 
-  expect mine.jobs_in_turn()[0].1 == :fill(way.map(stretch => Size(stretch)))
+  expect mine.jobs_in_turn()[0].1 == job
 }
 
 test "a cart refills for a trip that only pays with a full tank" {
   // It takes 15 litres to lay a micron.
   var plan = Plan { ..with_cart(out_and_back()), standpipes: [1] }
   plan.carts[0].capacity = 20
-  expect job_with(plan, 10_000, 0.25) == :fill([0])
-  expect job_with(plan, 10_000, 0.0) == :wait
+  expect job_with(plan, 10_000, 0.25) == :fetch([0])
+  expect job_with(plan, 10_000, 0.0) == :rest
 
   // This would save 7 seconds, and the drive there and back costs 8.
-  expect job_with(plan, 10_000, 0.2) == :wait
+  expect job_with(plan, 10_000, 0.2) == :rest
 }
 
 test "a cart fetches water for a road that will dry within the hour, and not for one that won't" {
   var plan = Plan { ..with_cart(out_and_back()), standpipes: [1], weather: hot }
   plan.stretches[0].water = 1000
-  expect job_with(plan, 0, 0.2) == :fill([0])
+  expect job_with(plan, 0, 0.2) == :fetch([0])
   plan.stretches[0].water = 2000
-  expect job_with(plan, 0, 0.2) == :wait
+  expect job_with(plan, 0, 0.2) == :rest
 }
 
 test "a cart doesn't fetch water if rain will have laid the dust by the time that it's full" {
   var plan = Plan { ..with_cart(out_and_back()), standpipes: [1], weather: hot }
   plan.weather_changes = [WeatherChange { at: 1200, weather: Weather { ..still, rain: 5000 } }]
-  expect job_with(plan, 0, 0.2) == :fill([0])
+  expect job_with(plan, 0, 0.2) == :fetch([0])
   plan.carts[0].fill_per_second = 20
-  expect job_with(plan, 0, 0.2) == :wait
+  expect job_with(plan, 0, 0.2) == :rest
 }
 
 test "a cart neither sprays nor fetches water whose price leaves too little to repay the drive" {
   // The stretch would cost 720 seconds in the hour, which no more than 3 kilolitres would save.
   var plan = Plan { ..with_cart(out_and_back()), standpipes: [1], water_price: 100.0 }
   expect job_with(plan, 30_000_000, 0.2) == :spray([Pass { stretch: 0, millilitres: 2_250_000 }])
-  expect job_with(plan, 0, 0.2) == :fill([0])
+  expect job_with(plan, 0, 0.2) == :fetch([0])
 
   // Now the best dose gains 3.75 seconds, a pass costs 2, and the drive there and back costs 8.
   plan.water_price = 415.0
   expect job_with(plan, 30_000_000, 0.2) == :spray([Pass { stretch: 0, millilitres: 750_000 }])
-  expect job_with(plan, 0, 0.2) == :wait
+  expect job_with(plan, 0, 0.2) == :rest
   plan.water_price = 418.0
-  expect job_with(plan, 30_000_000, 0.2) == :wait
+  expect job_with(plan, 30_000_000, 0.2) == :rest
 }
 
 fn store_at(junction: Size, litres: Int) -> Supply {
@@ -433,10 +433,10 @@ fn store_at(junction: Size, litres: Int) -> Supply {
 test "a drive is weighed by the water that the cart expects, and not by a full tank" {
   // The drive there and back costs 8 seconds. Each 15 litres lay a micron, which saves 7.
   var plan = Plan { ..with_cart(out_and_back()), standpipes: [1], supplies: [store_at(1, 30)] }
-  expect job_with(plan, 0, 0.2) == :fill([0])
+  expect job_with(plan, 0, 0.2) == :fetch([0])
   plan.supplies[0].capacity = 29
-  expect job_with(plan, 0, 0.2) == :wait
-  expect job_with(plan, 1000, 0.2) == :fill([0])
+  expect job_with(plan, 0, 0.2) == :rest
+  expect job_with(plan, 1000, 0.2) == :fetch([0])
 }
 
 test "a cart expects the water before one that comes in the same second, if it wins the tie" {
@@ -454,32 +454,32 @@ test "a cart fills where it stands if the drive to a better standpipe doesn't pa
     supplies: [Supply { ..store_at(0, 50_000), fill_per_second: 1 }],
   }
 
-  expect job_with(plan, 0, 0.2) == :fill([0])
-  expect job_with(plan, 0, 0.0) == :fill([])
+  expect job_with(plan, 0, 0.2) == :fetch([0])
+  expect job_with(plan, 0, 0.0) == :fill_here
 }
 
 test "a cart at a dry standpipe doesn't hold up trucks to top up, unless the extra would pay" {
   // With both stretches damp, there's nothing to spray for the next quarter of an hour.
   var plan = Plan { ..with_cart(damp_haul(0)), weather: hot, standpipes: [0, 1] }
   plan.supplies = [store_at(0, 0)]
-  expect job_with(plan, 29_990_000, 0.2) == :wait
-  expect job_with(plan, 20_000_000, 0.2) == :fill([0])
+  expect job_with(plan, 29_990_000, 0.2) == :rest
+  expect job_with(plan, 20_000_000, 0.2) == :fetch([0])
 }
 
 test "a cart sprays before it goes for less water than it already has, unless it's topping up" {
   var plan = Plan { ..with_cart(out_and_back()), standpipes: [1], supplies: [store_at(1, 4000)] }
-  expect job_with(plan, 4_000_000, 0.2) == :fill([0])
+  expect job_with(plan, 4_000_000, 0.2) == :fetch([0])
   expect job_with(plan, 4_000_001, 0.2) is :spray(_)
 
   // This adds 555 millilitres during the turn, and 1,200 litres in twelve hours.
   plan.supplies[0].inflow = 100
-  expect job_with(plan, 5_200_555, 0.2) == :fill([0])
+  expect job_with(plan, 5_200_555, 0.2) == :fetch([0])
   expect job_with(plan, 5_200_556, 0.2) is :spray(_)
 
   (plan.standpipes, plan.supplies) = ([0, 1], [store_at(0, 0)])
   expect job_with(plan, 15_000_001, 0.2) is :spray(_)
   plan.supplies[0].capacity = 4000
-  expect job_with(plan, 15_000_001, 0.2) == :fill([])
+  expect job_with(plan, 15_000_001, 0.2) == :fill_here
 }
 
 test "a drive for water takes its turn by what it's expected to gain, as a trip to spray does" {
@@ -579,7 +579,7 @@ test "a cart spreads its pass evenly along the stretch" {
 
 test "a cart doesn't count its own driving as traffic" {
   var mine = Mine.new(with_cart(out_and_back()))
-  mine.tankers[0].assign(:fill([0, 1]))
+  mine.tankers[0].assign(:fetch([0, 1]))
   mine.begin_pass(0, 0)
   mine.run(60)
   expect mine.report().carts[0].place == :driving(0) and mine.roads[0].activity.traffic == 0.0

@@ -2,34 +2,35 @@
 
 part of haulroad
 
-// The way to a standpipe, and what the cart expects from it.
-data Errand { way: Way, caller: Caller, offer: Offer }
+// A cart's call at a standpipe, and what it expects there.
+data Errand { caller: Caller, offer: Offer }
 
-// Returns the job of filling at the best standpipe if the drive is worth making, or else where the
-// cart stands. The drive is weighed by what it gets there, and `counted` millilitres of its own.
-fn Mine.fetching_bid(self, tanker: Tanker, counted: Size, bookings: Bookings) -> Bid? {
-  errand = try @best_errand(tanker, bookings.coming)
-  if not errand.way.links.is_empty() and @benefit_of(errand, counted, bookings) is some(benefit) {
-    return Bid { job: :fill(@routes.stretches_along(errand.way)), rate: benefit.rate(), errand }
+// Bids to fetch from the best standpipe if the drive is worth making, or else to fill where the
+// cart stands. The drive is weighed by what it gets there, and these millilitres of its own.
+fn Mine.water_bid(self, tanker: Tanker, own_water: Size, bookings: Bookings) -> Bid? {
+  seconds = @routes.links.map(link => link.seconds(at => @roads[at].seconds_for(tanker.cart)))
+  ways = @routes.quickest_from(tanker.junction, seconds)
+  errand = try @best_errand(tanker, ways, bookings.coming)
+  way = ways.way_to(errand.caller.junction)
+  if not way.links.is_empty() and @benefit_of(errand, way, own_water, bookings) is some(benefit) {
+    return Bid { job: :fetch(@routes.stretches_along(way)), rate: benefit.rate(), errand }
   }
 
   caller = tanker.caller()
   offer = try @offer_to(caller, bookings.coming)
-  Bid { job: :fill([]), errand: Errand { way: Way {}, caller, offer } }
+  Bid { job: :fill_here, errand: Errand { caller, offer } }
 }
 
 // Of the standpipes that the cart can come back from, picks the one that gives the most for each
 // second, and the nearest on a tie.
-fn Mine.best_errand(self, tanker: Tanker, coming: [Caller]) -> Errand? {
-  seconds = @routes.links.map(link => link.seconds(at => @roads[at].seconds_for(tanker.cart)))
-  ways = @routes.quickest_from(tanker.junction, seconds)
+fn Mine.best_errand(self, tanker: Tanker, ways: Ways, coming: [Caller]) -> Errand? {
   var best: Errand? = none
   for junction in ways.nearest_first() {
     if not @routes.has_round_trip(tanker.junction, junction) { continue }
     caller = Caller { ..tanker.caller(), junction, arrives_in: ways.seconds_to(junction) }
     offer = @offer_to(caller, coming) else continue
     if best is some(errand) and errand.offer.rate() >= offer.rate() { continue }
-    best = Errand { way: ways.way_to(junction), caller, offer }
+    best = Errand { caller, offer }
   }
 
   best
@@ -50,10 +51,16 @@ fn Mine.offer_to(self, caller: Caller, coming: [Caller]) -> Offer? {
   offer_from(store, standpipe.queue.map(number => @tankers[number].caller()) + joining, caller)
 }
 
-fn Mine.benefit_of(self, errand: Errand, counted: Size, bookings: Bookings) -> Benefit? {
+fn Mine.benefit_of(
+  self,
+  errand: Errand,
+  way: Way,
+  own_water: Size,
+  bookings: Bookings,
+) -> Benefit? {
   (cart, offer) = (errand.caller.cart, errand.offer)
   tankful = Payload {
-    millilitres: counted + offer.millilitres,
+    millilitres: own_water + offer.millilitres,
     fill_per_second: cart.fill_per_second,
   }
 
@@ -65,8 +72,7 @@ fn Mine.benefit_of(self, errand: Errand, counted: Size, bookings: Bookings) -> B
     bookings.is_booked,
     outlook => outlook.when_due_after(offer.seconds),
   )
-  var benefit =
-    try benefit_of_fetching(@routes, joined(@routes.links, prospects), errand.way, tankful)
+  var benefit = try benefit_of_fetching(@routes, joined(@routes.links, prospects), way, tankful)
 
   // That counts the drive, and filling at the cart's own rate, but not what a supply adds.
   benefit.seconds += F64(
@@ -78,13 +84,11 @@ fn Mine.benefit_of(self, errand: Errand, counted: Size, bookings: Bookings) -> B
 // Many small loads save less than a few large ones, so a cart is willing to collect for this long.
 const hours_of_patience = 12
 
-// Whether this bid's turn, and the inflow after it, would add less than the cart already carries.
-// If it put that first, it could sit at a trickle all shift and never use what it has.
-fn Mine.is_scant(self, bid: Bid, carrying: Size) -> Bool {
-  errand = bid.errand else return false
+// Returns the millilitres that a cart could add from its turn, and the inflow after it.
+fn Mine.most_to_collect(self, errand: Errand) -> Size {
   store = @standpipes[standpipe_at(@standpipes, errand.caller.junction)].store
   later = (store?.supply.inflow else 0) * 1000 * hours_of_patience
-  min(errand.offer.millilitres + later, errand.caller.room) < carrying
+  min(errand.offer.millilitres + later, errand.caller.room)
 }
 
 // Returns the carts that are going to a supply for water, and aren't yet in its queue.

@@ -8,7 +8,8 @@ import ./report { CartPlace, CartReport }
 import ./surface { Surface }
 import ./tank { Tank }
 
-pub type Job = spray(List<Pass>) | fill(stretches: List<Size>) | wait
+// To fetch is to drive these stretches and then fill. A cart that rests stays parked.
+pub type Job = spray(List<Pass>) | fetch(stretches: List<Size>) | fill_here | rest
 
 // A cart first drives its passes, and then does its chore off the road, where it holds nobody up.
 type Chore = rest(seconds: Size) | fill
@@ -56,12 +57,12 @@ pub fn Tanker.is_low(self) -> Bool { @tank.level < @tank.capacity / 4 }
 pub fn Tanker.assign(edit self, job: Job) {
   @passes = match job {
     :spray(passes) => passes
-    :fill(stretches) => stretches.map(stretch => Pass { stretch })
-    :wait => []
+    :fetch(stretches) => stretches.map(stretch => Pass { stretch })
+    :fill_here | :rest => []
   }
 
-  @chore = if job is :fill(_) { :fill } else { :rest(rest_seconds) }
-  if job is not :wait { @is_left_short = false }
+  @chore = if job is :fetch(_) | :fill_here { :fill } else { :rest(rest_seconds) }
+  if job is not :rest { @is_left_short = false }
 }
 
 // Returns the millilitres that aren't meant for the stretches after the one that it's on.
