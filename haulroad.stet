@@ -293,7 +293,7 @@ fn Mine.hand_on(edit self, at: Size) {
   if vehicle.is_in_stop_queue {
     edit road = @roads[at]
     speed = speed_on_ground(@driving, road.stretch, road.surface.depth())
-    road.lane.close_behind(vehicle.id, speed)
+    road.lane.keep_gap_behind(vehicle.id, speed)
   }
 
   match vehicle.id {

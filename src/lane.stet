@@ -50,9 +50,9 @@ pub type Lane {
   pub readonly vehicles: List<Vehicle> = [],
   // How many have left by its end.
   pub readonly departures: Size = 0,
-  // The seconds until its stop is clear for the next truck, and the last one that left that queue.
-  closed_seconds: Size = 0,
-  closed_by: VehicleId? = none,
+  // What's left to wait out of the gap behind its stop, and the last truck that left that queue.
+  gap_seconds_left: Size = 0,
+  last_truck_from_stop: Size? = none,
 }
   // **Order.** Once a vehicle has set off, it's at least a gap behind every one that came before
   // it.
@@ -126,15 +126,15 @@ pub fn Lane.leave(edit self) -> Vehicle? {
 
 // On a long lane, the next vehicle has a whole gap to drive once a stop is free. A shorter lane
 // makes it wait for as long as the rest of that gap would take at this speed.
-pub fn Lane.close_behind(edit self, gone: VehicleId, speed: KmPerHour) {
-  @closed_seconds = max(0, (@gap * @speed).ceil_div(speed) - (@length * @speed).ceil_div(speed))
-  if gone is :truck(_) { @closed_by = gone }
+pub fn Lane.keep_gap_behind(edit self, gone: VehicleId, speed: KmPerHour) {
+  @gap_seconds_left = max(0, (@gap * @speed).ceil_div(speed) - (@length * @speed).ceil_div(speed))
+  if gone is :truck(number) { @last_truck_from_stop = number }
 }
 
 // On a very short circuit, a truck may be back before its own gap has passed. It doesn't wait.
-fn Lane.is_closed(self) -> Bool {
-  @closed_seconds > 0
-    and @vehicles.any(vehicle => vehicle.id is :truck(_) and vehicle.id != @closed_by)
+fn Lane.is_waiting_out_gap(self) -> Bool {
+  @gap_seconds_left > 0
+    and @vehicles.any(vehicle => vehicle.id is :truck(number) and @last_truck_from_stop != number)
 }
 
 // Passes one second, given what slows each vehicle, and sets their outcomes.
@@ -157,7 +157,7 @@ pub fn Lane.advance(edit self, slowdowns: [Slowdown?]) {
     was = (old @vehicles)[at]
     is_held = at > 0 and was.position + 1 + @gap > @vehicles[at - 1].position
     if @vehicles[at].outcome is some(:lost(cause)) {
-      if at == 0 and (old self).is_closed() {
+      if at == 0 and (old self).is_waiting_out_gap() {
         cause == :queueing
       } else {
         cause == if is_held { @vehicles[at - 1].blame } else { slowdowns[at]?.cause }
@@ -179,12 +179,12 @@ pub fn Lane.advance(edit self, slowdowns: [Slowdown?]) {
     if slowdowns[at]?.speed == 0 { @vehicles[at].position == (old @vehicles)[at].position }
   }
 
-  is_closed = @is_closed()
+  is_waiting_out_gap = @is_waiting_out_gap()
   for at in 0..@vehicles.size {
     var vehicle = @vehicles[at]
     if vehicle.position >= @length {
       vehicle.stand()
-    } else if at == 0 and is_closed {
+    } else if at == 0 and is_waiting_out_gap {
       vehicle.lose(:queueing)
       vehicle.is_in_stop_queue = true
     } else if at > 0 and @vehicles[at - 1].position - vehicle.position <= @gap {
@@ -196,7 +196,7 @@ pub fn Lane.advance(edit self, slowdowns: [Slowdown?]) {
     @vehicles[at] = vehicle
   }
 
-  if @closed_seconds > 0 { @closed_seconds -= 1 }
+  if @gap_seconds_left > 0 { @gap_seconds_left -= 1 }
 }
 
 // A second counts as lost exactly when the vehicle had road ahead of it and didn't take a step.
