@@ -371,12 +371,12 @@ test "a cart sprays with a quarter of a tank, and with less goes to the nearest 
 
 test "a cart fills at the nearest standpipe that it can come back from" {
   // Junctions 1 and 2 are along one road and 3 along another, and there's no way back from 4.
-  links = [(0, 1), (1, 2), (2, 1), (1, 0), (0, 3), (3, 0), (0, 4)]
+  ends = [(0, 1), (1, 2), (2, 1), (1, 0), (0, 3), (3, 0), (0, 4)]
   (start, standpipes, job) =
     each((0, [2, 3], Job.fetch([4])), (0, [4, 2], Job.fetch([0, 1])), (2, [3, 2], Job.fill_here))
   mine = Mine.new(Plan {
     junctions: [0, 100, 200, -100, 50].map(east => Junction { east, north: 0 }),
-    stretches: links.map(((from, to)) => Stretch { from, to, speed: 36 }),
+    stretches: ends.map(((from, to)) => Stretch { from, to, speed: 36 }),
     weather: still,
     carts: [Cart { start, capacity: 1000, load: 0 }],
     standpipes: standpipes.map(junction => Size(junction)),

@@ -3,7 +3,7 @@
 
 import /src/plan { Cart, Plan }
 import /src/report { CartPlace, CartReport, Report }
-import ./pits { area_of, weather_in }
+import ./plain_plan { area_of, weather_in }
 
 const rest_seconds = 20
 

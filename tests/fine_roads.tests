@@ -4,7 +4,8 @@ import random
 import /haulroad { Mine }
 import /src/plan { Cart, Circuit, Leg, Plan, Truck }
 import /src/weather { WeatherChange }
-import ./pits { level_road, metres_of, shift_seconds, too_fine_at, whole }
+import ./pits { level_road, shift_seconds }
+import ./plain_plan { metres_of, too_fine_at, whole }
 
 // Returns the laps that a lone truck makes, or none if the plan is refused.
 fn laps_in(seconds: u32, plan: Plan) -> Int? {
@@ -79,7 +80,7 @@ test "a plan that's too fine and has another fault is refused for that one" {
   expect Mine.new(plan) fails :empty_circuit(1)
 }
 
-// Short links at mixed speeds, among long ones that may or may not make up for them.
+// Short stretches at mixed speeds, among long ones that may or may not make up for them.
 fn random_road(seed: u64) -> Plan {
   var rng = random.new(seed), metres_east: List<Int> = [0]
   for at in 0..rng.between(2, 10) {

@@ -3,7 +3,7 @@
 
 import /src/plan { Plan, Stretch }
 import /src/weather { Weather }
-import ./pits { metres_of }
+import ./plain_plan { metres_of }
 
 pub data Spot { east: F64, north: F64, height: F64 }
 

@@ -3,7 +3,7 @@
 
 import /src/plan { Plan, Supply }
 import /src/report { Report, SupplyReport }
-import ./pits { rank_of }
+import ./plain_plan { rank_of }
 
 data PlainSupply {
   supply: Supply,

@@ -7,8 +7,8 @@ import /src/losses { Cause, Losses }
 import /src/plan { Plan, Stretch }
 import /src/report { Report }
 import ./cart_log { stretch_of }
-import ./pits { driving_seconds, metres_of, weather_in, whole }
 import ./plain_air { PlainAir, spot_along }
+import ./plain_plan { driving_seconds, metres_of, weather_in, whole }
 import ./plain_water { PlainWater }
 
 // A part of a second, as the distance that a speed covers in it.

@@ -3,7 +3,7 @@
 
 import /src/plan { Plan }
 import /src/report { Report }
-import ./pits { area_of, opposite_of, rank_of, weather_in }
+import ./plain_plan { area_of, opposite_of, rank_of, weather_in }
 
 // The weather works in whole millilitres, and keeps the 3,600ths of one for the next second.
 data Puddle { area: Int, millilitres: Int, fraction: Int = 0 }

@@ -7,10 +7,8 @@ import /src/report { Report }
 import /src/units { SecondsPerKilolitre }
 import /src/weather { Weather, WeatherChange }
 import ./cart_log { CartLog }
-import ./pits {
-  driving_seconds, metres_of, opposite_of, oversprayed_pit, random_pit, scarce_pit, serviced_pit,
-  varied_pit,
-}
+import ./pits { oversprayed_pit, random_pit, scarce_pit, serviced_pit, varied_pit }
+import ./plain_plan { driving_seconds, metres_of, opposite_of }
 import ./plain_supplies { PlainSupplies }
 import ./plain_traffic { PlainTraffic }
 import ./plain_water { PlainWater }

@@ -3,7 +3,8 @@
 import random { Rng }
 import /haulroad { Mine }
 import /src/plan { Cart, Junction, Plan, Stretch, Supply }
-import ./pits { metres_of, straight_road }
+import ./pits { straight_road }
+import ./plain_plan { metres_of }
 
 // Five trucks haul along two kilometres. The cart is at junction 0, and there's no standpipe yet.
 fn pit_without_water() -> Plan {

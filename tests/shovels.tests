@@ -2,9 +2,8 @@
 
 import random { Rng }
 import /haulroad { Mine }
-import /src/plan { Circuit, Leg, Plan, Ramp, Truck }
-import /src/weather { Weather }
-import ./pits { level_road, shift_seconds, straight_road, whole }
+import /src/plan { Plan, Ramp, Truck }
+import ./pits { level_road, shift_seconds, straight_road }
 import ./shifts { report_after }
 
 // Two kilometres of clean road, whose last stretch before the shovel at junction 0 is this long.

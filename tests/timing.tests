@@ -3,7 +3,7 @@
 import /haulroad { Mine }
 import /src/plan { Circuit, Driving, Junction, Leg, Plan, Ramp, Stretch, Truck }
 import /src/weather { Weather }
-import ./pits { too_fine_at, whole }
+import ./plain_plan { too_fine_at, whole }
 
 // A stretch, and the km/h that its wet ground takes off a truck's speed.
 data Piece { metres: Int, speed: Int, slowed_by: Int = 0 }
