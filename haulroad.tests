@@ -2,18 +2,8 @@ import random
 import ./src/losses { Losses }
 import ./src/plan { Circuit, Junction, Ramp, Stretch, Supply, Truck }
 import ./src/weather { Weather, WeatherChange }
-
-const still = Weather { evaporation: 0 }
-
-// A kilometre of road, out to the east and back. Each way takes 100 seconds, at 10 metres a second.
-fn out_and_back() -> Plan {
-  Plan {
-    junctions: [Junction { east: 0, north: 0 }, Junction { east: 1000, north: 0 }],
-    stretches: [Stretch { from: 0, to: 1, speed: 36 }, Stretch { from: 1, to: 0, speed: 36 }],
-    weather: still,
-    circuits: [Circuit { legs: [Leg { stretch: 0 }, Leg { stretch: 1 }] }],
-  }
-}
+import ./tests/pits { out_and_back, roads_between, still }
+import ./tests/shifts { report_after }
 
 // The same road, damp enough to raise no dust, with trucks that set off together.
 fn damp_haul(trucks: Size) -> Plan {
@@ -23,17 +13,12 @@ fn damp_haul(trucks: Size) -> Plan {
   plan
 }
 
-fn report_after(plan: Plan, weather: Weather, seconds: u32) -> Report {
-  var mine = Mine.new(Plan { ..plan, weather })
-  mine.run(seconds)
-  mine.report()
-}
-
 test "each stretch dries from its own depth, through changing weather" {
   var plan = out_and_back()
   plan.stretches[0].water = 500
   plan.weather_changes = [WeatherChange { at: 600, weather: Weather { ..still, rain: 600 } }]
-  report = report_after(plan, Weather { evaporation: 1200 }, 660)
+  plan.weather.evaporation = 1200
+  report = report_after(plan, 660)
   expect report.seconds == 660
   expect report.stretches.map(stretch => stretch.water) == [310, 10]
 }
@@ -71,7 +56,7 @@ test "a truck has to start on a leg that's in the plan" {
 test "an unhindered truck loses nothing, and its stops count as work" {
   var plan = damp_haul(1)
   plan.circuits[0].legs[0].stop_seconds = 50
-  expect report_after(plan, still, 3 * 250 + 170).trucks[0] == TruckReport {
+  expect report_after(plan, 3 * 250 + 170).trucks[0] == TruckReport {
     working_seconds: 920,
     lost: Losses {},
     laps: 3,
@@ -83,7 +68,7 @@ test "an unhindered truck loses nothing, and its stops count as work" {
 test "trucks queue for a shovel in the order that they came" {
   var plan = damp_haul(3)
   plan.circuits[0].legs[0].stop_seconds = 120
-  report = report_after(plan, still, 190)
+  report = report_after(plan, 190)
   expect report.stretches[0].traffic == [:truck(0), :truck(1), :truck(2)]
   expect report.trucks.map(truck => truck.metres_along) == [1000.0, 950.0, 900.0]
   expect report.trucks.map(truck => truck.lost.total()) == [0, 95, 100]
@@ -98,7 +83,7 @@ test "a truck that crawls up a wet ramp loses the extra time to slippery ground"
   plan.stretches[0].ramp = clay_ramp
 
   // A kilometre at 5 km/h takes 720 seconds.
-  report = report_after(plan, still, 820)
+  report = report_after(plan, 820)
   expect report.trucks[0].laps == 1
   expect report.stretches.map(stretch => stretch.lost)
     == [Losses { slippery_ground: 620 }, Losses {}]
@@ -109,7 +94,7 @@ test "a slowed truck loses no extra time at junctions" {
   plan.junctions[1].east = 10
   plan.driving.crawl_speed = 27
   for edit stretch in plan.stretches { stretch.ramp = clay_ramp }
-  expect report_after(plan, still, 400).trucks[0].lost == Losses { slippery_ground: 100 }
+  expect report_after(plan, 400).trucks[0].lost == Losses { slippery_ground: 100 }
 }
 
 // The same road, dry, with a truck starting from each end.
@@ -119,16 +104,17 @@ fn dusty_haul() -> Plan {
 
 test "trucks that pass on a dry road lose time in each other's dust, and on a damp one don't" {
   var plan = dusty_haul()
-  for truck in report_after(plan, still, 100).trucks { expect truck.lost == Losses { dust: 6 } }
+  for truck in report_after(plan, 100).trucks { expect truck.lost == Losses { dust: 6 } }
 
   for edit stretch in plan.stretches { stretch.water = stretch.damp_at }
-  expect report_after(plan, still, 100).trucks.all(truck => truck.lost == Losses {})
+  expect report_after(plan, 100).trucks.all(truck => truck.lost == Losses {})
 }
 
 test "a truck outruns its own dust, unless the wind carries it ahead" {
-  plan = Plan { ..out_and_back(), trucks: [Truck { circuit: 0 }] }
-  expect report_after(plan, still, 100).trucks[0].lost.dust == 0
-  expect report_after(plan, Weather { ..still, wind_east: 12.0 }, 100).trucks[0].lost.dust > 0
+  var plan = Plan { ..out_and_back(), trucks: [Truck { circuit: 0 }] }
+  expect report_after(plan, 100).trucks[0].lost.dust == 0
+  plan.weather.wind_east = 12.0
+  expect report_after(plan, 100).trucks[0].lost.dust > 0
 }
 
 // Two roads side by side, each with a truck. The southern one is all silt, and the one that's 60
@@ -148,7 +134,7 @@ fn neighbours() -> Plan {
 
 test "dust blinds a truck on the road downwind, and not on the one upwind" {
   wind_north = each(-5.0, 0.0, 5.0)
-  report = report_after(neighbours(), Weather { ..still, wind_north }, 100)
+  report = report_after(Plan { ..neighbours(), weather: Weather { ..still, wind_north } }, 100)
   expect (report.trucks[1].lost.dust > 0) == (wind_north > 0.0)
 }
 
@@ -181,8 +167,8 @@ test "a cart starts with any load from empty to full, and no more" {
 }
 
 test "a cart keeps refilling, and saves more time than trucks lose behind it" {
-  dry = report_after(dusty_haul(), hot, 7200).lost_minutes
-  report = report_after(with_cart(dusty_haul()), hot, 7200)
+  dry = report_after(Plan { ..dusty_haul(), weather: hot }, 7200).lost_minutes
+  report = report_after(Plan { ..with_cart(dusty_haul()), weather: hot }, 7200)
   expect report.lost_minutes.dust + report.lost_minutes.following_cart < dry.dust / 4.0
   expect report.carts[0].sprayed > 2 * 30_000_000
 }
@@ -190,18 +176,19 @@ test "a cart keeps refilling, and saves more time than trucks lose behind it" {
 test "a cart waters the road that the dust comes from, and not the one where it's seen" {
   var plan = with_cart(neighbours())
   plan.stretches += [Stretch { from: 0, to: 2, speed: 36 }, Stretch { from: 2, to: 0, speed: 36 }]
-  report = report_after(plan, Weather { ..hot, wind_north: 5.0 }, 900)
+  report = report_after(Plan { ..plan, weather: Weather { ..hot, wind_north: 5.0 } }, 900)
   expect report.trucks[0].lost.dust == 0
   expect report.stretches[..4].map(stretch => stretch.sprayed > 0) == [true, true, false, false]
 }
 
 test "a cart stays parked in the rain" {
-  report = report_after(with_cart(dusty_haul()), Weather { evaporation: 0, rain: 5000 }, 1800)
+  rain = Weather { evaporation: 0, rain: 5000 }
+  report = report_after(Plan { ..with_cart(dusty_haul()), weather: rain }, 1800)
   expect report.carts[0].place == :parked(0) and report.carts[0].sprayed == 0
 }
 
 test "two carts that are free together don't both water the same stretch" {
-  report = report_after(with_cart(with_cart(dusty_haul())), hot, 900)
+  report = report_after(Plan { ..with_cart(with_cart(dusty_haul())), weather: hot }, 900)
   expect report.stretches.map(stretch => stretch.sprayed) == [12_000_000, 12_000_000]
 }
 
@@ -237,7 +224,7 @@ test "of the carts that are free together, the nearest gets the worst dust, and 
 }
 
 test "a mine with nothing in it runs, and loses nothing" {
-  report = report_after(Plan { junctions: [], stretches: [], weather: still }, hot, 60)
+  report = report_after(Plan { junctions: [], stretches: [], weather: hot }, 60)
   expect report.seconds == 60 and report.lost_minutes == LostMinutes.of([Losses {}])
 }
 
@@ -251,8 +238,8 @@ test "the largest numbers that a plan allows don't overflow" {
   }
 
   plan.carts = [Cart { start: 0, capacity: 10_000_000, speed: 1, heaviest_spray: 1_000_000 }]
-  report =
-    report_after(plan, Weather { evaporation: 1_000_000 - rain, rain, wind_east: 200.0 }, 3600)
+  plan.weather = Weather { evaporation: 1_000_000 - rain, rain, wind_east: 200.0 }
+  report = report_after(plan, 3600)
   expect report.stretches.all(stretch => stretch.water == rain)
 }
 
@@ -265,17 +252,17 @@ test "a ramp gets just the litres that its limit allows, for its own width and s
     stretch.ramp = Ramp { slippery_above: 500, crawl_at: 900, water_limit: 150 }
   }
 
-  report = report_after(plan, still, 1800)
+  report = report_after(plan, 1800)
   expect report.stretches.all(stretch => stretch.sprayed == 150 * 1000 * width)
 }
 
 test "a cart lays its heaviest spray in a pass, and no more" {
-  var plan = with_cart(dusty_haul())
+  var plan = Plan { ..with_cart(dusty_haul()), weather: hot }
   heaviest_spray = each(120, 350)
   plan.carts[0].heaviest_spray = heaviest_spray
 
   // That's long enough to finish the first stretch, and too soon to come round to it again.
-  expect report_after(plan, hot, 300).stretches[0].sprayed == heaviest_spray * 1000 * 15
+  expect report_after(plan, 300).stretches[0].sprayed == heaviest_spray * 1000 * 15
 }
 
 test "a queue is spaced by the plan's gap" {
@@ -283,7 +270,7 @@ test "a queue is spaced by the plan's gap" {
   gap = each(20, 120)
   plan.driving.gap = gap
   plan.circuits[0].legs[0].stop_seconds = 120
-  expect report_after(plan, still, 190).trucks.map(truck => truck.metres_along)
+  expect report_after(plan, 190).trucks.map(truck => truck.metres_along)
     == [1000.0, F64(1000 - gap), F64(1000 - 2 * gap)]
 }
 
@@ -371,13 +358,11 @@ test "a cart sprays with a quarter of a tank, and with less goes to the nearest 
 
 test "a cart fills at the nearest standpipe that it can come back from" {
   // Junctions 1 and 2 are along one road and 3 along another, and there's no way back from 4.
-  ends = [(0, 1), (1, 2), (2, 1), (1, 0), (0, 3), (3, 0), (0, 4)]
+  ends: List<(Size, Size)> = [(0, 1), (1, 2), (2, 1), (1, 0), (0, 3), (3, 0), (0, 4)]
   (start, standpipes, job) =
     each((0, [2, 3], Job.fetch([4])), (0, [4, 2], Job.fetch([0, 1])), (2, [3, 2], Job.fill_here))
   mine = Mine.new(Plan {
-    junctions: [0, 100, 200, -100, 50].map(east => Junction { east, north: 0 }),
-    stretches: ends.map(((from, to)) => Stretch { from, to, speed: 36 }),
-    weather: still,
+    ..roads_between([0, 100, 200, -100, 50], ends, 36),
     carts: [Cart { start, capacity: 1000, load: 0 }],
     standpipes: standpipes.map(junction => Size(junction)),
   })
@@ -545,23 +530,23 @@ test "a low cart takes to the road just when it expects that to pay, or to hold 
 test "a cart that the rain kept parked sets off once the road dries" {
   var plan = with_cart(dusty_haul())
   plan.weather_changes = [WeatherChange { at: 600, weather: hot }]
-  shower = Weather { evaporation: 0, rain: 3000 }
-  expect report_after(plan, shower, 1200).carts[0].sprayed == 0
-  expect report_after(plan, shower, 2400).carts[0].sprayed > 0
+  plan.weather = Weather { evaporation: 0, rain: 3000 }
+  expect report_after(plan, 1200).carts[0].sprayed == 0
+  expect report_after(plan, 2400).carts[0].sprayed > 0
 }
 
 test "a cart stays parked if the plan's trucks can see through the dust" {
-  var plan = with_cart(dusty_haul())
+  var plan = Plan { ..with_cart(dusty_haul()), weather: hot }
   plan.driving = Driving { hazy_above: 10_000, blind_at: 20_000 }
-  expect report_after(plan, hot, 900).carts[0].sprayed == 0
+  expect report_after(plan, 900).carts[0].sprayed == 0
 }
 
 test "a cart weighs a wet ramp by the plan's crawl speed" {
-  var plan = with_cart(dusty_haul())
+  var plan = Plan { ..with_cart(dusty_haul()), weather: hot }
   plan.stretches[0].ramp = Ramp { slippery_above: 0, crawl_at: 1, water_limit: 800 }
-  expect report_after(plan, hot, 300).stretches[0].sprayed == 0
+  expect report_after(plan, 300).stretches[0].sprayed == 0
   plan.driving.crawl_speed = 36
-  expect report_after(plan, hot, 300).stretches[0].sprayed == 12_000_000
+  expect report_after(plan, 300).stretches[0].sprayed == 12_000_000
 }
 
 test "a cart spreads its pass evenly along the stretch" {
@@ -612,7 +597,7 @@ test "a cart expects to wait out the loading that's left on a stretch" {
 
 test "a cart drives past a road with a little dust, to reach one where trucks are blinded" {
   // Three kilometres of wide, nearly clean road lead from the standpipe to a short, silty one.
-  var plan = with_cart(dusty_haul())
+  var plan = Plan { ..with_cart(dusty_haul()), weather: hot }
   plan.junctions = [0, 3000, 3500].map(east => Junction { east, north: 0 })
   for edit stretch in plan.stretches {
     stretch = Stretch { ..stretch, speed: 40, width: 30, silt: 4 }
@@ -626,8 +611,8 @@ test "a cart drives past a road with a little dust, to reach one where trucks ar
   plan.trucks[1].first_leg = 3
   plan.trucks += [0, 1, 0, 1].map(first_leg => Truck { circuit: 1, first_leg })
 
-  dry = report_after(Plan { ..plan, carts: [] }, hot, 4 * 3600).lost_minutes
-  expect report_after(plan, hot, 4 * 3600).lost_minutes.dust < dry.dust / 10.0
+  dry = report_after(Plan { ..plan, carts: [] }, 4 * 3600).lost_minutes
+  expect report_after(plan, 4 * 3600).lost_minutes.dust < dry.dust / 10.0
 }
 
 // Returns a cart's first trip along a line of stretches that differ only in their risk of dust, as
@@ -753,5 +738,5 @@ test "a cart with a heavy spray still waters a ramp that can only take a light o
     stretch.ramp = Ramp { slippery_above: 100, crawl_at: 180, water_limit: 3000 }
   }
 
-  expect report_after(plan, still, 900).stretches.all(stretch => stretch.water == 100)
+  expect report_after(plan, 900).stretches.all(stretch => stretch.water == 100)
 }

@@ -2,10 +2,11 @@
 
 import random
 import /haulroad { Mine }
-import /src/plan { Cart, Plan, Ramp }
+import /src/plan { Cart, Plan }
 import /src/report { Report }
 import /src/weather { Weather }
-import ./pits { long_pit, random_supplies, shift_seconds, varied_pit }
+import ./pits { long_pit, ramp_up_to, random_supplies, shift_seconds, varied_pit }
+import ./shifts { report_after }
 
 // `order` gives the first plan's number for each cart of the second.
 fn relisted(plan: Plan, order: [Size]) -> Plan {
@@ -40,9 +41,7 @@ fn cart_at_each_end(speed: Int) -> Plan {
 test "a cart that's far away doesn't take the job of one beside the dust" {
   // At 40 km/h the far cart holds nobody up, so its trip would save as much in all.
   (near, speed) = (each(0, 1), each(30, 40))
-  var mine = Mine.new(relisted(cart_at_each_end(speed), [near, 1 - near]))
-  mine.run(120)
-  carts = mine.report().carts
+  carts = report_after(relisted(cart_at_each_end(speed), [near, 1 - near]), 120).carts
   expect carts[near].sprayed > 0 and carts[1 - near].sprayed == 0
 }
 
@@ -92,9 +91,7 @@ test "of two carts that differ only in their loads, the lighter wins a tie, and 
   )
   var plan = long_pit(12, loads.map(load => Cart { start: 0, capacity: 20_000, load }), [2])
   plan.stretches[3].silt = 0
-  var mine = Mine.new(plan)
-  mine.run(120)
-  carts = mine.report().carts
+  carts = report_after(plan, 120).carts
   expect carts[first].sprayed > 0 and carts[1 - first].sprayed == 0
 }
 
@@ -113,9 +110,7 @@ test "less overspray wins a tie, but only after the load" {
 
   var plan = long_pit(12, pair, [2])
   plan.stretches[3].silt = 0
-  var mine = Mine.new(plan)
-  mine.run(120)
-  carts = mine.report().carts
+  carts = report_after(plan, 120).carts
   expect carts[first].sprayed > 0 and carts[1 - first].sprayed == 0
 }
 
@@ -124,9 +119,7 @@ test "two carts that pass on a ramp share its last room the same way, whichever 
   var plan = long_pit(12, [0, 1].map(start => Cart { start, capacity: 20_000, overspray: 40 }), [0])
   plan.weather = Weather { evaporation: 300 }
   plan.stretches[3].width = 5
-  for short in [0, 3] {
-    plan.stretches[short].ramp = Ramp { slippery_above: 1000, crawl_at: 2000, water_limit }
-  }
+  for short in [0, 3] { plan.stretches[short].ramp = ramp_up_to(water_limit) }
 
   var mine = Mine.new(plan), have_met_at_limit = false
   for _ in 0..300 {

@@ -4,6 +4,7 @@ import /haulroad { Mine }
 import /src/plan { Cart, Plan }
 import ./cart_log { stretch_of }
 import ./pits { long_pit, shift_seconds }
+import ./shifts { report_after }
 
 fn far_from_water(speed: Int) -> Plan {
   long_pit(6, [Cart { start: 0, capacity: 20_000, speed }], [2])
@@ -21,9 +22,7 @@ test "a slow cart doesn't hold up the fleet for a tankful that can't repay the d
 }
 
 test "a quicker cart still fetches water from afar" {
-  var mine = Mine.new(far_from_water(30))
-  mine.run(shift_seconds)
-  report = mine.report()
+  report = report_after(far_from_water(30), shift_seconds)
   lost = report.lost_minutes
   expect report.carts[0].sprayed > 2 * 20_000_000
   expect lost.dust + lost.slippery_ground + lost.following_cart + lost.queueing < 60.0

@@ -5,7 +5,7 @@ import /src/plan { Junction, Leg, Plan, Ramp, Stretch }
 import /src/report { Report }
 import /src/units { PercentUpToHalf }
 import /src/weather { Weather }
-import ./pits { shift_seconds, short_road }
+import ./pits { ramp_up_to, shift_seconds, short_road, still }
 import ./shifts { litres_sprayed, minutes_lost, report_after }
 
 fn sprayed(report: Report) -> List<Int> { report.stretches.map(stretch => stretch.sprayed) }
@@ -81,15 +81,15 @@ test "overspray changes nothing on a stretch with no opposite" {
   expect litres_sprayed(wide.report()) == 96_000 and sprayed(wide.report()) == [96_000_000, 0, 0]
 }
 
-// It's never slippery below the limit.
-fn ramp_up_to(water_limit: Int) -> Ramp {
-  Ramp { slippery_above: 1000, crawl_at: 2000, water_limit }
+// The way back is a ramp that's never slippery.
+fn opposite_a_ramp(water_limit: Int, overspray: PercentUpToHalf) -> Plan {
+  var plan = short_road(overspray)
+  plan.stretches[1].ramp = ramp_up_to(water_limit)
+  plan
 }
 
 test "a cart shuts its side spray rather than wet the opposite ramp beyond its limit" {
-  var plan = Plan { ..short_road(25), weather: Weather { evaporation: 0 } }
-  plan.stretches[1].ramp = ramp_up_to(20)
-  report = report_after(plan, 100)
+  report = report_after(Plan { ..opposite_a_ramp(20, 25), weather: still }, 100)
   expect report.stretches[1].sprayed == 150_000 and report.stretches[1].water == 20
   expect report.stretches[0].sprayed == 1_125_000
   expect report.carts[0].carrying == 20_000_000 - sprayed(report).sum()
@@ -100,13 +100,6 @@ test "overspray makes the opposite ramp slippery, like any other water" {
   var plan = short_road(overspray)
   plan.stretches[1].ramp = Ramp { slippery_above: 100, crawl_at: 600, water_limit: 500 }
   expect (report_after(plan, 600).stretches[1].lost.slippery_ground > 0) == (overspray > 0)
-}
-
-// The way back is a ramp that's never slippery.
-fn opposite_a_ramp(water_limit: Int, overspray: PercentUpToHalf) -> Plan {
-  var plan = short_road(overspray)
-  plan.stretches[1].ramp = Ramp { slippery_above: 2999, crawl_at: 3000, water_limit }
-  plan
 }
 
 test "opposite a ramp that may take no water, the side spray stays in the tank" {

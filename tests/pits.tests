@@ -5,25 +5,41 @@ import /src/plan { Cart, Circuit, Driving, Junction, Leg, Plan, Ramp, Stretch, S
 import /src/units { PercentUpToHalf }
 import /src/weather { Weather, WeatherChange }
 
-// A level road with no silt and no trucks. It has a stretch each way between neighbours, numbered
-// in the order that its circuit drives them, from the first junction to the last and back.
-pub fn level_road(metres_east: [Int], speed: Int) -> Plan {
-  out = List.filled_by(metres_east.size - 1, at => Stretch { from: at, to: at + 1, speed, silt: 0 })
-  back = out.reversed().map(stretch => Stretch { ..stretch, from: stretch.to, to: stretch.from })
+pub const still = Weather { evaporation: 0 }
+
+// Level junctions in a line from west to east, with a stretch between each of these pairs. It has
+// no circuits, and nothing dries.
+pub fn roads_between(metres_east: [Int], ends: [(Size, Size)], speed: Int) -> Plan {
   Plan {
     junctions: metres_east.map(east => Junction { east, north: 0 }),
-    stretches: out + back,
-    weather: Weather { evaporation: 0 },
-    circuits: [Circuit { legs: List.filled_by(2 * out.size, stretch => Leg { stretch }) }],
+    stretches: ends.map(((from, to)) => Stretch { from, to, speed }),
+    weather: still,
   }
+}
+
+// A level road with no trucks. It has a stretch each way between neighbours, numbered in the order
+// that its circuit drives them, from the first junction to the last and back.
+pub fn level_road(metres_east: [Int], speed: Int, silt: Int = 0) -> Plan {
+  out = List.filled_by(metres_east.size - 1, at => (Size(at), Size(at + 1)))
+  var plan = roads_between(metres_east, out + out.reversed().map(((from, to)) => (to, from)), speed)
+  for edit stretch in plan.stretches { stretch.silt = silt }
+  plan.circuits = [Circuit { legs: List.filled_by(2 * out.size, stretch => Leg { stretch }) }]
+  plan
+}
+
+// A kilometre of dusty road. Each way takes 100 seconds, at 10 metres a second.
+pub fn out_and_back() -> Plan { level_road([0, 1000], 36, silt: 8) }
+
+// It's never slippery below the limit.
+pub fn ramp_up_to(water_limit: Int) -> Ramp {
+  Ramp { slippery_above: 2999, crawl_at: 3000, water_limit }
 }
 
 // A level road at 50 km/h with a stop at each end, a standpipe at junction 0, and trucks that are
 // spread evenly over its legs.
 pub fn straight_road(metres_east: [Int], trucks: Size) -> Plan {
-  var plan = level_road(metres_east, 50)
+  var plan = level_road(metres_east, 50, silt: 8)
   legs = plan.stretches.size
-  for edit stretch in plan.stretches { stretch.silt = 8 }
   plan.circuits[0].legs[legs / 2 - 1].stop_seconds = 45
   plan.circuits[0].legs[legs - 1].stop_seconds = 60
   Plan {

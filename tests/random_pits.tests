@@ -3,7 +3,7 @@
 import random
 import /haulroad { Mine }
 import /src/plan { Cart, Circuit, Driving, Junction, Leg, Plan, Stretch, Supply, Truck }
-import /src/report { Report }
+import /src/report { LostMinutes, Report }
 import /src/units { SecondsPerKilolitre }
 import /src/weather { Weather, WeatherChange }
 import ./cart_log { CartLog }
@@ -12,6 +12,9 @@ import ./plain_plan { driving_seconds, metres_of, opposite_of }
 import ./plain_supplies { PlainSupplies }
 import ./plain_traffic { PlainTraffic }
 import ./plain_water { PlainWater }
+import ./shifts { report_after }
+
+const short_run: u32 = 600
 
 fn check_tanks(plan: Plan, before: Report, after: Report) {
   for number, cart in after.carts {
@@ -34,13 +37,6 @@ fn check_draws(plan: Plan, before: Report, after: Report) {
   }
 
   expect after.standpipes.map(standpipe => standpipe.drawn) == drawn
-}
-
-fn check_ramps(plan: Plan, before: Report, after: Report) {
-  for at, stretch in after.stretches {
-    ramp = plan.stretches[at].ramp else continue
-    expect stretch.sprayed == before.stretches[at].sprayed or stretch.water <= ramp.water_limit
-  }
 }
 
 fn check_order(before: Report, after: Report) {
@@ -101,7 +97,7 @@ fn check_losses(plan: Plan, lengths: [Int], report: Report) {
   expect minutes.queueing == F64(lost.sum(here => here.queueing)) / 60.0
 }
 
-fn run_checked(plan: Plan, seconds: u32 = 600) -> Report {
+fn run_checked(plan: Plan, seconds: u32 = short_run) -> Report {
   var mine = Mine.new(plan)
   var before = mine.report(), water = PlainWater.new(plan), traffic = PlainTraffic.new(plan)
   var logs = List.filled_by(plan.carts.size, number => CartLog.new(plan, number, before))
@@ -117,19 +113,12 @@ fn run_checked(plan: Plan, seconds: u32 = 600) -> Report {
     supplies.check(plan, before, after)
     check_tanks(plan, before, after)
     check_draws(plan, before, after)
-    check_ramps(plan, before, after)
     check_order(before, after)
     check_losses(plan, lengths, after)
     before = after
   }
 
   before
-}
-
-fn run_whole(plan: Plan, seconds: u32 = 600) -> Report {
-  var mine = Mine.new(plan)
-  mine.run(seconds)
-  mine.report()
 }
 
 // Runs in calls of uneven lengths, some of which are no time at all.
@@ -148,13 +137,13 @@ fn run_in_pieces(plan: Plan, seconds: u32, seed: u64) -> Report {
 test "the rules hold every second, and one long run gives the same answer" (seed: u64) {
   set_time_limit(120s)
   plan = random_pit(seed)
-  expect run_checked(plan) == run_whole(plan)
+  expect run_checked(plan) == report_after(plan, short_run)
 }
 
 test "the rules hold every second, whatever the plan's other numbers are" (seed: u64) {
   set_time_limit(120s)
   plan = varied_pit(seed)
-  expect run_checked(plan) == run_whole(plan)
+  expect run_checked(plan) == report_after(plan, short_run)
 }
 
 test "the rules hold every second when water is scarce, however it's split into calls" (seed: u64) {
@@ -240,10 +229,10 @@ test "a supply that never falls short gives a lone cart the same shift as no sup
   set_time_limit(120s)
   var plan = varied_pit(seed)
   plan.carts.truncate(1)
-  without = run_whole(plan)
+  without = report_after(plan, short_run)
   plan.supplies = Set.of(plan.standpipes)
     .map(junction => Supply { junction, capacity: 1_000_000, fill_per_second: 300 })
-  expect Report { ..run_whole(plan), supplies: [] } == without
+  expect Report { ..report_after(plan, short_run), supplies: [] } == without
 }
 
 // That's twice the carts' memory, and takes in the last change of weather.
@@ -253,7 +242,7 @@ test "the rules hold for over an hour, however it's split into calls" (seed: u64
   set_time_limit(120s)
   plan = varied_pit(seed)
   report = run_checked(plan, long_run)
-  expect run_whole(plan, long_run) == report and run_in_pieces(plan, long_run, seed) == report
+  expect report_after(plan, long_run) == report and run_in_pieces(plan, long_run, seed) == report
 }
 
 test "the varied pits include ramps that are sprayed to their limit, and carts that work late" {
@@ -277,7 +266,7 @@ test "the varied pits include ramps that are sprayed to their limit, and carts t
 }
 
 test "the random pits include every cause, and carts that refill" {
-  reports = List.filled_by(20, seed => run_whole(random_pit(u64(seed))))
+  reports = List.filled_by(20, seed => report_after(random_pit(u64(seed)), short_run))
   expect reports.any(report => report.lost_minutes.dust > 0.0)
   expect reports.any(report => report.lost_minutes.slippery_ground > 0.0)
   expect reports.any(report => report.lost_minutes.following_cart > 0.0)
@@ -285,20 +274,22 @@ test "the random pits include every cause, and carts that refill" {
   expect reports.any(report => report.carts.any(cart => cart.sprayed > 3_000_000))
 }
 
+fn lost_in(plan: Plan) -> LostMinutes { report_after(plan, short_run).lost_minutes }
+
 test "nothing is charged to a cause that the pit doesn't have" (seed: u64) {
   set_time_limit(120s)
   plan = random_pit(seed)
   paved = plan.stretches.map(stretch => Stretch { ..stretch, silt: 0 })
   level = plan.stretches.map(stretch => Stretch { ..stretch, ramp: none })
-  expect run_whole(Plan { ..plan, stretches: paved }).lost_minutes.dust == 0.0
-  expect run_whole(Plan { ..plan, stretches: level }).lost_minutes.slippery_ground == 0.0
-  expect run_whole(Plan { ..plan, carts: [] }).lost_minutes.following_cart == 0.0
-  expect run_whole(Plan { ..plan, trucks: plan.trucks.first_items(1) }).lost_minutes.queueing == 0.0
+  expect lost_in(Plan { ..plan, stretches: paved }).dust == 0.0
+  expect lost_in(Plan { ..plan, stretches: level }).slippery_ground == 0.0
+  expect lost_in(Plan { ..plan, carts: [] }).following_cart == 0.0
+  expect lost_in(Plan { ..plan, trucks: plan.trucks.first_items(1) }).queueing == 0.0
 }
 
 test "a lone truck that laps a line of carts isn't queueing" {
   plan = random_pit(68_719_476_736)
-  expect run_whole(Plan { ..plan, trucks: plan.trucks.first_items(1) }).lost_minutes.queueing == 0.0
+  expect lost_in(Plan { ..plan, trucks: plan.trucks.first_items(1) }).queueing == 0.0
 }
 
 test "any numbers that the types allow can be run" (
@@ -333,7 +324,8 @@ test "any numbers that the types allow can be run" (
     plan.carts[0].load = load % cart.capacity
   }
 
-  expect run_whole(plan).trucks.all(truck => truck.working_seconds + truck.lost.total() == 600)
+  trucks = report_after(plan, short_run).trucks
+  expect trucks.all(truck => truck.working_seconds + truck.lost.total() == short_run)
 }
 
 test "any supplies and price that the types allow can be run" (

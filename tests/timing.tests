@@ -1,8 +1,8 @@
 // Compares the time that a lone truck takes with what distance and speed give.
 
 import /haulroad { Mine }
-import /src/plan { Circuit, Driving, Junction, Leg, Plan, Ramp, Stretch, Truck }
-import /src/weather { Weather }
+import /src/plan { Circuit, Driving, Plan, Ramp, Stretch, Truck }
+import ./pits { level_road }
 import ./plain_plan { too_fine_at, whole }
 
 // A stretch, and the km/h that its wet ground takes off a truck's speed.
@@ -10,41 +10,25 @@ data Piece { metres: Int, speed: Int, slowed_by: Int = 0 }
 
 // A straight road with no dust. Its truck drives out along the pieces, and back the same way.
 fn road_of(pieces: [Piece]) -> Plan {
-  var plan = Plan {
-    junctions: [Junction { east: 0, north: 0 }],
-    stretches: [],
-    weather: Weather { evaporation: 0 },
-    circuits: [turning_after(pieces.size)],
-    trucks: [Truck { circuit: 0 }],
-    driving: Driving { crawl_speed: 1 },
-  }
-
-  for at, piece in pieces {
-    plan.junctions.push(Junction { east: plan.junctions[at].east + piece.metres, north: 0 })
+  metres_east = List.filled_by(pieces.size + 1, at => pieces[..at].sum(piece => piece.metres))
+  var plan = level_road(metres_east, 1)
+  for edit stretch in plan.stretches {
+    piece = pieces[min(stretch.from, stretch.to)]
     ramp = Ramp { slippery_above: 0, crawl_at: piece.speed - 1, water_limit: 0 }
-    out = Stretch {
-      from: at,
-      to: at + 1,
-      speed: piece.speed,
-      silt: 0,
-      ramp,
-      water: piece.slowed_by,
-    }
-
-    plan.stretches += [out, Stretch { ..out, from: at + 1, to: at }]
+    stretch = Stretch { ..stretch, speed: piece.speed, ramp, water: piece.slowed_by }
   }
 
-  plan
+  Plan { ..plan, trucks: [Truck { circuit: 0 }], driving: Driving { crawl_speed: 1 } }
 }
 
-fn turning_after(pieces: Size) -> Circuit {
-  out = List.filled_by(pieces, at => Leg { stretch: 2 * at })
-  Circuit { legs: out + out.reversed().map(leg => Leg { stretch: leg.stretch + 1 }) }
+fn turning_after(reach: Size, pieces: [Piece]) -> Circuit {
+  legs = road_of(pieces).circuits[0].legs
+  Circuit { legs: legs.first_items(reach) + legs.last_items(reach) }
 }
 
 fn seconds_to_far_end(pieces: [Piece]) -> Int {
   var mine = Mine.new(road_of(pieces))
-  while mine.report().trucks[0].stretch % 2 == 0 { mine.run(1) }
+  while mine.report().trucks[0].stretch < pieces.size { mine.run(1) }
   mine.report().seconds
 }
 
@@ -95,7 +79,7 @@ test "rounding doesn't build up over a lap, even where two circuits share a road
   if each(false, true) { reaches.reverse() }
 
   // A road that's refused is mended as a planner would, by lengthening the leg that's named.
-  circuits = reaches.map(reach => turning_after(reach))
+  circuits = reaches.map(reach => turning_after(reach, pieces))
   while too_fine_at(Plan { ..road_of(pieces), circuits }) is some((circuit, leg)) {
     expect Mine.new(Plan { ..road_of(pieces), circuits }) fails :drawn_too_finely(circuit, leg)
     pieces[leg].metres *= 2

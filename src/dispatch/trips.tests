@@ -1,6 +1,5 @@
+import /tests/pits { roads_between }
 import ../layout { Layout }
-import ../plan { Junction, Plan, Stretch }
-import ../weather { Weather }
 import ./passes { Pass, passes_of }
 import ./prospects { Drive, StretchProspect, joined }
 import ./water_drives { benefit_of_fetching }
@@ -11,11 +10,7 @@ const ends: [(Size, Size); 8] = [(0, 1), (1, 2), (2, 1), (1, 0), (0, 3), (3, 0),
 
 // Each stretch is a link of its own, unless they're drawn much shorter.
 fn pit(metres: Int = 1000) -> Routes {
-  Layout.of(Plan {
-    junctions: List.filled_by(6, at => Junction { east: at * metres, north: 0 }),
-    stretches: ends.map(((from, to)) => Stretch { from, to, speed: 36 }),
-    weather: Weather { evaporation: 0 },
-  }).routes
+  Layout.of(roads_between(List.filled_by(6, at => at * metres), ends, 36)).routes
 }
 
 // Each stretch takes 100 seconds, and those with a saving need a litre.

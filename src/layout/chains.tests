@@ -1,12 +1,7 @@
-import ../plan { Junction, Stretch }
-import ../weather { Weather }
+import /tests/pits { roads_between }
 
 fn chains_between(ends: [(Size, Size)]) -> List<List<Size>> {
-  chains_of(Plan {
-    junctions: List.filled_by(5, at => Junction { east: at * 100, north: 0 }),
-    stretches: ends.map(((from, to)) => Stretch { from, to, speed: 36 }),
-    weather: Weather { evaporation: 0 },
-  })
+  chains_of(roads_between([0, 100, 200, 300, 400], ends, 36))
 }
 
 test "a two-way road is a chain each way, however it's listed" {
