@@ -6,6 +6,7 @@ import /src/units { PercentUpToHalf }
 import /src/weather { Weather, WeatherChange }
 
 pub const still = Weather { evaporation: 0 }
+pub const hot = Weather { evaporation: 1200 }
 
 // Level junctions in a line from west to east, with a stretch between each of these pairs. It has
 // no circuits, and nothing dries.
@@ -29,6 +30,40 @@ pub fn level_road(metres_east: [Int], speed: Int, silt: Int = 0) -> Plan {
 
 // A kilometre of dusty road. Each way takes 100 seconds, at 10 metres a second.
 pub fn out_and_back() -> Plan { level_road([0, 1000], 36, silt: 8) }
+
+// The same road, damp enough to raise no dust, with trucks that set off together.
+pub fn damp_haul(trucks: Size) -> Plan {
+  var plan = out_and_back()
+  for edit stretch in plan.stretches { stretch.water = 500 }
+  plan.trucks = List.filled(trucks, Truck { circuit: 0 })
+  plan
+}
+
+// The same road, dry, with a truck starting from each end.
+pub fn dusty_haul() -> Plan {
+  Plan { ..out_and_back(), trucks: [Truck { circuit: 0 }, Truck { circuit: 0, first_leg: 1 }] }
+}
+
+// Two roads side by side, each with a truck. The southern one is all silt, and the one that's 60
+// metres north of it has none.
+pub fn neighbours() -> Plan {
+  var plan = out_and_back()
+  for edit stretch in plan.stretches { stretch.silt = 100 }
+  plan.junctions += [Junction { east: 0, north: 60 }, Junction { east: 1000, north: 60 }]
+  plan.stretches += [
+    Stretch { from: 2, to: 3, speed: 36, silt: 0 },
+    Stretch { from: 3, to: 2, speed: 36, silt: 0 },
+  ]
+  plan.circuits.push(Circuit { legs: [Leg { stretch: 3 }, Leg { stretch: 2 }] })
+  plan.trucks = [Truck { circuit: 0 }, Truck { circuit: 1 }]
+  plan
+}
+
+pub fn with_cart(plan: Plan) -> Plan {
+  Plan { ..plan, carts: plan.carts + [Cart { start: 0, capacity: 30_000 }], standpipes: [0] }
+}
+
+pub const clay_ramp = Ramp { slippery_above: 200, crawl_at: 500, water_limit: 300 }
 
 // It's never slippery below the limit.
 pub fn ramp_up_to(water_limit: Int) -> Ramp {
