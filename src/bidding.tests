@@ -1,7 +1,7 @@
 // Which trip a cart takes, if any, and which of several carts chooses first.
 
 import random
-import /tests/pits { dusty_haul, hot, neighbours, still, with_cart }
+import /tests/pits { dusty_haul, hot, neighbours, roads_between, still, with_cart }
 import /tests/shifts { report_after }
 import ./plan { Circuit, Junction, Stretch, Truck }
 import ./weather { Weather, WeatherChange }
@@ -61,33 +61,37 @@ test "a cart drives past a road with a little dust, to reach one where trucks ar
   expect report_after(plan, 4 * 3600).lost_minutes.dust < dry.dust / 10.0
 }
 
+// Each stretch takes 10 seconds to drive, and 300 litres, which take 15 seconds to replace.
+table Drawing | per_link: Size | metres: Int | speed: Int | width: Int {
+  long        | 1              | 300         | 108        | 5
+  in_twos     | 2              | 100         | 36         | 15
+  in_threes   | 3              | 75          | 27         | 20
+  in_fives    | 5              | 50          | 18         | 30
+}
+
 // Returns a cart's first trip along a line of stretches that differ only in their risk of dust, as
-// the millilitres that it lays on each one that it drives. Each is a link of its own. It takes 10
-// seconds to drive, and 300 litres, which take 15 seconds to replace.
-fn first_trip(risks: [Int], doses_carried: Int) -> List<Int> {
-  ends = List.filled_by(risks.size, at => (at, at + 1)) + [(risks.size, 0)]
-  var mine = Mine.new(Plan {
-    junctions: List.filled_by(risks.size + 1, at => Junction { east: 300 * at, north: 0 }),
-    stretches: ends.map(((from, to)) => Stretch { from, to, speed: 108, width: 5 }),
-    weather: still,
-    carts: [
-      Cart {
-        start: 0,
-        capacity: 300 * doses_carried,
-        speed: 108,
-        heaviest_spray: 200,
-        fill_per_second: 20,
-      },
-    ],
-    standpipes: [0],
+// the millilitres that it lays on each one that it drives.
+fn first_trip(drawing: Drawing, risks: [Int], doses_carried: Int) -> List<Int> {
+  metres_east = List.filled_by(risks.size + 1, at => drawing.metres * at)
+  ends = List.filled_by(metres_east.size, at => (Size(at), Size((at + 1) % metres_east.size)))
+  var plan = Plan { ..roads_between(metres_east, ends, drawing.speed), standpipes: [0] }
+  for edit stretch in plan.stretches { stretch.width = drawing.width }
+  plan.carts.push(Cart {
+    start: 0,
+    capacity: 300 * doses_carried,
+    speed: drawing.speed,
+    heaviest_spray: 200,
+    fill_per_second: 20,
   })
+
+  var mine = Mine.new(plan)
 
   // The cart's memory has to be long enough to hold the risks for the whole trip.
   mine.run(1800)
   for at, risk in risks { mine.roads[at].activity.dust_risk = F64(risk) }
 
   var driven = 0
-  for _ in 0..100 {
+  for _ in 0..10 * risks.size + 40 {
     mine.run(1)
     if mine.report().carts[0].place is :driving(at) | :spraying(at) {
       driven = at + 1
@@ -99,20 +103,45 @@ fn first_trip(risks: [Int], doses_carried: Int) -> List<Int> {
   mine.report().stretches[..driven].map(stretch => stretch.sprayed)
 }
 
+// Water that's spread over a link saves the mean risk of its dusty stretches. Returns that for each
+// of those, in sixtieths, so that it's exact.
+fn evenly_spread(link: [Int]) -> List<Int> {
+  dusty = link.filter(risk => risk > 0)
+  dusty.map(_ => 60 * dusty.sum() / dusty.size)
+}
+
+// Compares the cart's trip with each that ends where a link does, for each amount of water, given
+// to the best links on the way.
+fn expect_best_trip(drawing: Drawing, risks: [Int], doses_carried: Int) {
+  laid = first_trip(drawing, risks, doses_carried)
+  saved = List.filled_by(laid.size, at => 60 * risks[at] * laid[at]).sum()
+  seconds = 20 + 10 * laid.size + laid.sum() / 20_000
+  expect laid.size % drawing.per_link == 0 or laid.size == risks.size
+
+  var length = 0, savings = List<Int>()
+  for link in risks.chunks(drawing.per_link) {
+    length += link.size
+    savings += evenly_spread(link)
+    for doses in 1..=min(length, doses_carried) {
+      could_save = savings.sorted().last_items(doses).sum() * 300_000
+      expect could_save * seconds <= saved * (20 + 10 * length + 15 * doses)
+    }
+  }
+}
+
 test "no other trip, and no other use of the water, would save more for each of a cart's seconds" (
   drawn: [u8; 6],
 ) {
   set_time_limit(120s)
-  (risks, doses_carried) = (drawn.map(risk => Int(risk)), each(1, 2, 3, 6))
-  laid = first_trip(risks, doses_carried)
-  saved = List.filled_by(laid.size, at => risks[at] * laid[at]).sum()
-  seconds = 20 + 10 * laid.size + laid.sum() / 20_000
-  for length in 1..=risks.size {
-    for doses in 1..=min(length, doses_carried) {
-      could_save = risks[..length].sorted().last_items(doses).sum() * 300_000
-      expect could_save * seconds <= saved * (20 + 10 * length + 15 * doses)
-    }
-  }
+  expect_best_trip(:long, drawn.map(risk => Int(risk)), each(1, 2, 3, 6))
+}
+
+test "where links have several stretches, no trip to the end of another link would save more" (
+  drawn: [u8; 13],
+) {
+  set_time_limit(120s)
+  drawing = each(Drawing.in_twos, :in_threes, :in_fives)
+  expect_best_trip(drawing, drawn.map(risk => Int(risk)), each(1, 2, 3, 6, 13))
 }
 
 test "two carts that are free together don't both water the same stretch" {
