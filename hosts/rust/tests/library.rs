@@ -1,7 +1,20 @@
 //! Calls the built library as a planner would.
 
 use planner::pit;
-use stet_haulroad::{stet, BadPlan, Junction, Mine, Stretch, Weather, WeatherChange};
+use stet_haulroad::{stet, BadPlan, Junction, Mine, Plan, Stretch, Weather, WeatherChange};
+
+fn refusal(plan: &Plan) -> BadPlan {
+    let Err(stet::Error::Failed(problem)) = Mine::new(plan) else {
+        panic!("the plan wasn't refused");
+    };
+    problem
+}
+
+/// Whether the call is turned away for a number that's out of range.
+fn is_rejected(plan: &Plan) -> bool {
+    let Err(stet::Error::Call(error)) = Mine::new(plan) else { return false };
+    error.kind == stet::ErrorKind::InvalidArgument
+}
 
 #[test]
 fn a_shower_dries_off() {
@@ -17,9 +30,7 @@ fn a_shower_dries_off() {
 fn a_broken_plan_says_what_is_wrong() {
     let mut plan = pit::plan(0);
     plan.stretches[3].to = 99;
-    let Err(stet::Error::Failed(problem)) = Mine::new(&plan) else {
-        panic!("the plan wasn't refused");
-    };
+    let problem = refusal(&plan);
     assert_eq!(problem, BadPlan::UnknownJunction { stretch: 3 });
     assert_eq!(problem.to_string(), "stretch 3 names a junction that isn't in the plan");
 }
@@ -32,9 +43,7 @@ fn a_road_that_is_drawn_too_finely_is_refused() {
         junction.north /= 200;
         junction.height /= 20;
     }
-    let Err(stet::Error::Failed(problem)) = Mine::new(&plan) else {
-        panic!("the plan wasn't refused");
-    };
+    let problem = refusal(&plan);
     assert_eq!(problem, BadPlan::DrawnTooFinely { circuit: 0, leg: 0 });
     assert_eq!(
         problem.to_string(),
@@ -52,9 +61,7 @@ fn a_service_road_that_is_drawn_too_finely_is_refused() {
         plan.stretches.push(Stretch::with_defaults(from, to, 50));
         from = to;
     }
-    let Err(stet::Error::Failed(problem)) = Mine::new(&plan) else {
-        panic!("the plan wasn't refused");
-    };
+    let problem = refusal(&plan);
     assert_eq!(
         problem.to_string(),
         "a service road has too many stretches under a second, starting with stretch 12: \
@@ -66,9 +73,7 @@ fn a_service_road_that_is_drawn_too_finely_is_refused() {
 fn a_second_supply_at_a_junction_is_refused() {
     let mut plan = pit::plan_with_bore(1, 0);
     plan.supplies.push(plan.supplies[0].clone());
-    let Err(stet::Error::Failed(problem)) = Mine::new(&plan) else {
-        panic!("the plan wasn't refused");
-    };
+    let problem = refusal(&plan);
     assert_eq!(problem, BadPlan::SecondSupply { supply: 1 });
     assert_eq!(problem.to_string(), "supply 1 is at a junction that already has one");
 }
@@ -77,10 +82,7 @@ fn a_second_supply_at_a_junction_is_refused() {
 fn a_number_out_of_range_is_rejected() {
     let mut plan = pit::plan(0);
     plan.stretches[0].speed = 0;
-    let Err(stet::Error::Call(error)) = Mine::new(&plan) else {
-        panic!("the call wasn't rejected");
-    };
-    assert_eq!(error.kind, stet::ErrorKind::InvalidArgument);
+    assert!(is_rejected(&plan));
 }
 
 #[test]
@@ -90,10 +92,7 @@ fn a_price_may_be_a_fraction_but_never_negative() {
     assert!(Mine::new(&plan).is_ok());
     for price in [-1.0, f64::NAN] {
         plan.water_price = price;
-        let Err(stet::Error::Call(error)) = Mine::new(&plan) else {
-            panic!("the call wasn't rejected");
-        };
-        assert_eq!(error.kind, stet::ErrorKind::InvalidArgument);
+        assert!(is_rejected(&plan));
     }
 }
 
@@ -105,9 +104,6 @@ fn an_overspray_may_be_up_to_half() {
     assert!(Mine::new(&plan).is_ok());
     for overspray in [51, -1] {
         plan.carts[0].overspray = overspray;
-        let Err(stet::Error::Call(error)) = Mine::new(&plan) else {
-            panic!("the call wasn't rejected");
-        };
-        assert_eq!(error.kind, stet::ErrorKind::InvalidArgument);
+        assert!(is_rejected(&plan));
     }
 }
