@@ -1,6 +1,7 @@
-// Drives every vehicle by the rules in NOTES.md, and says which cause each lost second goes to. It
-// shares no code with the library. From the reports it takes only the carts' choice of road, the
-// order of those that set off together, and the water that their spray has left.
+// Drives every vehicle by the rules in README.md and NOTES.md, and says which cause each lost
+// second goes to. It shares no code with the library. From the reports it takes only the carts'
+// choice of road, the order of those that set off together, and the water that their spray has
+// left.
 
 import /src/lane { VehicleId }
 import /src/losses { Cause, Losses }
